@@ -1,0 +1,34 @@
+const sample = Farm([3, 2], ["Sw.Cw~w*R", "....._w.."])
+
+test "roofs stand shoulder to shoulder, with one valley between them" {
+  expect sample.rows.map(row => Int(row.height)) == [1, 2, 3, 2, 1, 0, 1, 2, 1]
+  expect sample.rows.map(row => Int(row.downhill)) == [-1, -1, 0, 1, 1, 0, -1, 0, 1]
+}
+
+test "a map gives each square its ground, and each tuft its own number" {
+  expect sample.start == Square { row: 0, lane: 0 }
+  expect sample.buttercup == Square { row: 7, lane: 0 }
+  expect sample.tuft_count == 5
+  expect sample.ground(sample.start) == :earth
+  expect sample.ground(sample.buttercup) == :turf(3)
+  expect sample.ground(Square { row: 6, lane: 1 }) == :turf(4)
+  expect sample.obstacle(Square { row: 3, lane: 0 }) == :chimney
+  expect sample.obstacle(Square { row: 5, lane: 0 }) == :stream
+  expect sample.obstacle(Square { row: 8, lane: 0 }) == :rival
+  expect sample.obstacle(Square { row: 5, lane: 1 }) is none
+}
+
+test "there is hay on all four sides" {
+  (row, lane) = each((-1, 0), (9, 0), (0, -1), (0, 2))
+  expect sample.obstacle(Square { row, lane }) == :hay
+}
+
+test "a slope's height is the number of rows from it down to a valley" (roofs: List<Height>) {
+  farm = Farm { ..sample, rows: rows_of(roofs) }
+  for index, row in farm.rows {
+    if row.downhill == 0 { continue }
+    for fallen in 0..=row.height {
+      expect farm.row(index + row.downhill * fallen).height == row.height - fallen
+    }
+  }
+}
