@@ -1,0 +1,136 @@
+// How the ewe moves, eats and slides.
+import ./farm { Farm, Square }
+
+pub table Direction | rows: Int | lanes: Int {
+  left              | -1        | 0
+  right             | 1         | 0
+  up                | 0         | -1
+  down              | 0         | 1
+}
+
+// Where she is, and a bit for each tuft that's still there.
+pub data Position { square: Square, tufts: u32 }
+
+// A slide goes through the valley. A skid is stopped on the way down, and so carries her nowhere.
+pub type Travel = walk | skid | slide(drop: Int)
+
+// `entry` is the square that she steps onto, before any sliding.
+pub data Move { from: Position, direction: Direction, entry: Square, travel: Travel, to: Position }
+
+pub fn opening_position(farm: Farm) -> Position {
+  Position { square: farm.start, tufts: u32((1 << farm.tuft_count) - 1) }
+}
+
+pub fn Position.is_clean(self) -> Bool { @tufts == 0 }
+
+pub fn Position.tufts_left(self) -> Int { @tufts.count_ones() }
+
+pub fn Position.has_grass(self, farm: Farm, square: Square) -> Bool {
+  farm.ground(square) is :turf(tuft) and (@tufts >> tuft) & 1 == 1
+}
+
+pub fn Position.is_bare(self, farm: Farm, square: Square) -> Bool {
+  not farm.is_blocked(square) and not @has_grass(farm, square)
+}
+
+pub fn Move.is_mouthful(self) -> Bool { @to.tufts != @from.tufts }
+
+// Returns none if an obstacle is in her way, or if she has landed on one and is stuck there.
+pub fn step(farm: Farm, from: Position, direction: Direction) -> Move? {
+  claim (result is none)
+    == (farm.is_blocked(from.square) or farm.is_blocked(neighbor(from.square, direction)))
+  claim if result is some(move) {
+    move.from == from
+      and move.direction == direction
+      and move.entry == neighbor(from.square, direction)
+      and starts_by_the_rules(farm, move)
+      and stops_by_the_rules(farm, move)
+      and eats_only_where_it_stops(farm, move)
+  }
+
+  entry = neighbor(from.square, direction)
+  if farm.is_blocked(from.square) or farm.is_blocked(entry) { return none }
+  (travel, stop) = travel_from(farm, from, entry)
+  Move { from, direction, entry, travel, to: graze(farm, from, stop) }
+}
+
+pub fn neighbor(square: Square, direction: Direction) -> Square {
+  claim (result.row - square.row).abs() + (result.lane - square.lane).abs() == 1
+
+  Square { row: square.row + direction.rows, lane: square.lane + direction.lanes }
+}
+
+fn travel_from(farm: Farm, position: Position, entry: Square) -> (Travel, Square) {
+  slope = farm.row(entry.row)
+  if slope.downhill == 0 or position.has_grass(farm, entry) { return (:walk, entry) }
+
+  for fallen in 1..slope.height {
+    square = along_run(farm, entry, fallen)
+    if farm.is_blocked(square) { return (:skid, along_run(farm, entry, fallen - 1)) }
+    if position.has_grass(farm, square) { return (:skid, square) }
+  }
+
+  // The two outer slopes end in hay, where the others have a valley.
+  if farm.obstacle(along_run(farm, entry, slope.height)) == :hay {
+    return (:skid, along_run(farm, entry, slope.height - 1))
+  }
+
+  (:slide(slope.height), along_run(farm, entry, 2 * slope.height))
+}
+
+// The square that she reaches by going on for a number of rows, in the way that `entry` slopes.
+pub fn along_run(farm: Farm, entry: Square, rows: Int) -> Square {
+  entry.shifted(farm.row(entry.row).downhill * rows)
+}
+
+fn graze(farm: Farm, position: Position, square: Square) -> Position {
+  :turf(tuft) = farm.ground(square) else return Position { ..position, square }
+  Position { square, tufts: position.tufts & ~(u32(1) << tuft) }
+}
+
+// She loses her footing on a bare slope, and nowhere else.
+pub spec fn starts_by_the_rules(farm: Farm, move: Move) -> Bool {
+  is_bare_slope = farm.row(move.entry.row).downhill != 0 and move.from.is_bare(farm, move.entry)
+  is_bare_slope == (move.travel != :walk)
+}
+
+// If the run is bare all the way down to a valley, she stops as many rows beyond the valley as she
+// fell, whatever is there. Otherwise she doesn't get as far as the valley.
+pub spec fn stops_by_the_rules(farm: Farm, move: Move) -> Bool {
+  slope = farm.row(move.entry.row)
+  valley = move.entry.row + slope.downhill * slope.height
+  carry = (move.to.square.row - valley) * slope.downhill
+  move.to.square.lane == move.entry.lane and match move.travel {
+    :walk => move.to.square == move.entry
+    :skid => not has_open_run(farm, move) and carry < 0
+    :slide(drop) => has_open_run(farm, move) and drop == slope.height and carry == drop
+  }
+}
+
+spec fn has_open_run(farm: Farm, move: Move) -> Bool {
+  height = farm.row(move.entry.row).height
+  farm.obstacle(along_run(farm, move.entry, height)) != :hay
+    and every fallen in 1..height { move.from.is_bare(farm, along_run(farm, move.entry, fallen)) }
+}
+
+// She eats the tuft that she stops on. No other tuft goes, and none grows back.
+pub spec fn eats_only_where_it_stops(farm: Farm, move: Move) -> Bool {
+  every tuft in 0..32 {
+    was_there = (move.from.tufts >> tuft) & 1 == 1
+    is_there = (move.to.tufts >> tuft) & 1 == 1
+    is_there == (was_there and farm.ground(move.to.square) != :turf(tuft))
+  }
+}
+
+// This holds for any two slides, on any two farms.
+pub proof fn same_drop_same_distance(
+  a: (Farm, Position, Direction),
+  b: (Farm, Position, Direction),
+) {
+  claim if step(a.0, a.1, a.2) returns some(first) and step(b.0, b.1, b.2) returns some(second) {
+    if first.travel is :slide(_) and first.travel == second.travel {
+      (first.to.square.row - first.entry.row).abs()
+        == (second.to.square.row - second.entry.row).abs()
+    }
+  }
+}
