@@ -1,0 +1,88 @@
+// One try at a farm: the moves so far, and whether she can still finish.
+import ./farm { Farm }
+import ./moves { Direction, Move, Position, opening_position, step }
+import ./search { find_route, is_true_verdict, wins }
+
+// `route` is a way to finish after this move, or none if there isn't one.
+pub data Turn { move: Move, route: List<Direction>? }
+
+pub type Attempt {
+  pub readonly farm: Farm,
+  pub readonly opening: Position,
+  pub readonly best_route: List<Direction>,
+  pub readonly turns: List<Turn> = [],
+}
+  // The farm can be grazed clean.
+  claim wins(@farm, @opening, @best_route)
+  // The moves are all legal, and each begins where the one before it ended.
+  claim every turn in @turns {
+    step(@farm, turn.move.from, turn.move.direction) == turn.move
+  }
+  claim every i, turn in @turns {
+    turn.move.from == if i == 0 { @opening } else { @turns[i - 1].move.to }
+  }
+  // What's recorded about her chances is true.
+  claim every turn in @turns { is_true_verdict(@farm, turn.move.to, turn.route) }
+
+// Returns none for a farm that can't be grazed clean.
+pub fn begin(farm: Farm) -> Attempt? {
+  claim if result is some(attempt) { attempt.farm == farm and attempt.turns.is_empty() }
+  claim if result is some(attempt) { attempt.opening == opening_position(farm) }
+
+  opening = opening_position(farm)
+  Attempt { farm, opening, best_route: try find_route(farm, opening) }
+}
+
+pub fn Attempt.position(self) -> Position {
+  turn = @turns.last() else return @opening
+  turn.move.to
+}
+
+// A shortest way to finish from where she is now.
+pub fn Attempt.route(self) -> List<Direction>? {
+  claim is_true_verdict(@farm, @position(), result)
+
+  turn = @turns.last() else return @best_route
+  turn.route
+}
+
+pub fn Attempt.moves(self) -> List<Move> { @turns.map(turn => turn.move) }
+
+pub fn Attempt.is_won(self) -> Bool { @position().is_clean() }
+
+pub fn Attempt.is_lost(self) -> Bool {
+  claim result == every route: List<Direction> { not wins(@farm, @position(), route) }
+
+  @route() is none
+}
+
+// How many moves she made before the one that ended her chances.
+pub fn Attempt.moves_before_mistake(self) -> Size? { @turns.find_where(turn => turn.route is none) }
+
+// Returns none, and changes nothing, if she can't go that way or has already finished.
+pub fn Attempt.play(edit self, direction: Direction) -> Move? {
+  claim @farm == old @farm
+  claim result == if old @is_won() { none } else { step(@farm, old @position(), direction) }
+  claim match result {
+    some(move) => @turns.size == old @turns.size + 1
+      and (old @turns).is_prefix_of(@turns)
+      and @turns[@turns.size - 1].move == move
+    none => identical(self, old self)
+  }
+
+  if @is_won() { return none }
+  move = try step(@farm, @position(), direction)
+  @turns.push(Turn { move, route: find_route(@farm, move.to) })
+  move
+}
+
+// Takes back the last move, and returns it.
+pub fn Attempt.take_back(edit self) -> Move? {
+  claim @farm == old @farm
+  claim (result is none) == old @turns.is_empty()
+  claim @turns == (old @turns)[..max(old @turns.size - 1, 0)]
+  claim if result is some(move) { move.to == old @position() and move.from == @position() }
+
+  turn = try @turns.pop()
+  turn.move
+}
