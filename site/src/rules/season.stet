@@ -1,0 +1,86 @@
+// The farms of the championship, in the order that they're played.
+import ./attempt { Attempt }
+import ./farm { Farm }
+
+pub type Weather = morning | noon | drizzle | evening | aurora
+
+pub table Round | stage: Str      | place: Str      | title: Str              | weather: Weather {
+  brook         | "Heat 1"        | "Lækjarbakki"   | "Over the brook"        | :morning
+  halfpipe      | "Heat 2"        | "Tvíburstir"    | "The half-pipe"         | :noon
+  smokehouse    | "Heat 3"        | "Reykjakot"     | "Clear the chimney"     | :evening
+  kitchens      | "Heat 4"        | "Eldhúsavellir" | "Three kitchens"        | :drizzle
+  rivals        | "Quarter-final" | "Hrútastaðir"   | "Let sleeping rams lie" | :noon
+  island        | "Semi-final"    | "Millilækja"    | "There and back"        | :evening
+  final         | "The Final"     | "Stóra-Burst"   | "The Great Gable"       | :aurora
+}
+
+fn survey(round: Round) -> Farm {
+  match round {
+    :brook => Farm(
+      [3, 2, 2],
+      [
+        "..www~www_w*.",
+        "Swwww~www_ww.",
+      ],
+    )
+    :halfpipe => Farm(
+      [3, 3],
+      [
+        "wwwww_ww*ww",
+        "S.w.w_wwwww",
+      ],
+    )
+    :smokehouse => Farm(
+      [4, 3],
+      [
+        "www.www~wwCww",
+        "S.wwwww~wC*ww",
+      ],
+    )
+    :kitchens => Farm(
+      [4, 2, 2],
+      [
+        "wwwwwww_wCw~.w.",
+        "w..wwww_.Cw~www",
+        "S..ww.._wCw~.*w",
+      ],
+    )
+    :rivals => Farm(
+      [3, 4, 3],
+      [
+        ".wRww_w.wwwww~w.www",
+        "Sww.._Rw.www.~ww*.w",
+      ],
+    )
+    :island => Farm(
+      [3, 4, 3],
+      [
+        "....w~.w.wwww~.wwww",
+        "w...w~...w...~wwC.w",
+        "www.R~ww.Sw..~wR*.w",
+      ],
+    )
+    :final => Farm(
+      [2, 5, 3, 2],
+      [
+        "w.w_....wwww.~..www~.w.",
+        "www_..wSwC..w~..w..~w*.",
+        "ww._....ww...~..Cw.~R..",
+      ],
+    )
+  }
+}
+
+// The build works these out, so it stops at a farm that can't be grazed clean.
+const openings: List<Attempt> = Round.all.map(open)
+
+fn open(round: Round) -> Attempt {
+  attempt.begin(survey(round)) else panic("every farm has to have a way to be grazed clean")
+}
+
+pub fn Round.new_attempt(self) -> Attempt { openings[Int(self)] }
+
+// The fewest moves in which the farm can be grazed clean.
+pub fn Round.perfect_score(self) -> Int { openings[Int(self)].best_route.size }
+
+pub fn Round.next(self) -> Round? { Round.all.get(Int(self) + 1) }
