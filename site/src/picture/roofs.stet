@@ -1,0 +1,98 @@
+// The squares of the roofs, and what stands on them.
+import ../rules/farm { Farm, Square }
+import ../rules/moves { Position }
+import ./layout
+import ./sheep { SleepingRam }
+
+type Surface = grass | mud | dry | path | water
+
+fn surface_of(farm: Farm, position: Position, square: Square) -> Surface {
+  row = farm.row(square.row)
+  if position.has_grass(farm, square) { return :grass }
+  if farm.obstacle(square) == :stream { return :water }
+  if row.height == 0 { :path } else if row.downhill == 0 { :dry } else { :mud }
+}
+
+pub view Roofs(farm: Farm, position: Position) {
+  <g class="squares">
+    for lane in 0..farm.lanes.size {
+      for row in 0..farm.rows.size {
+        square = Square { row, lane }
+        <Patch farm={farm} square={square} surface={surface_of(farm, position, square)}/>
+      }
+    }
+  </g>
+  <Obstacles farm={farm}/>
+  if position.has_grass(farm, farm.buttercup) {
+    <g transform="translate({layout.center(farm, farm.buttercup).svg()})"><Buttercup/></g>
+  }
+}
+
+view Patch(farm: Farm, square: Square, surface: Surface) {
+  live downhill = farm.row(square.row).downhill
+
+  <g class="square {surface.name}" class.shaded={@downhill > 0} class.level={@downhill == 0}>
+    <path class="ground" d={layout.outline(farm, square)}/>
+    <g transform="translate({layout.center(farm, square).svg()}) skewY({@downhill * 39})">
+      match surface {
+        :grass => for (x, y) in [(-14, 14), (13, 15), (0, 3), (-9, -10), (18, -8)] key x {
+          <path class="blades" d="M {x} {y} q -1 -5 -5 -8 m 5 8 v -11 m 0 11 q 1 -5 5 -8"/>
+        }
+        :mud => <path
+          class="shine"
+          d="M -12 -11 h 22 m 5 0 h 3 M -18 1 h 4 m 5 0 h 25 M -19 13 h 20"
+        />
+        :dry => <path
+          class="stubble"
+          d="M -13 15 v -3 M 9 17 v -3 M 0 3 v -3 M -8 -10 v -3 M 16 -7 v -3"
+        />
+        :path => <path
+          class="stones"
+          d="M -9 -15 h 8 m 15 1 h 4 M -15 1 h 3 m 15 0 h 10 M -17 17 h 8 m 15 -1 h 4"
+        />
+        :water => <path class="ripples" d="M -9 -24 l -12 48 M 5 -20 l -11 44 M 21 -26 l -13 50"/>
+      }
+    </g>
+  </g>
+}
+
+view Obstacles(farm: Farm) {
+  for lane in 0..farm.lanes.size {
+    for row in 0..farm.rows.size {
+      place = "translate({layout.center(farm, Square { row, lane }).svg()})"
+      match farm.obstacle(Square { row, lane }) {
+        some(:chimney) => <g transform={place}><Chimney/></g>
+        some(:rival) => <g transform="{place} rotate({farm.row(row).downhill * 20})">
+          <SleepingRam/>
+        </g>
+        else => continue
+      }
+    }
+  }
+}
+
+view Chimney() {
+  <g class="chimney">
+    <path class="side" d="M 12 16 l 7 -12 v -32 l -7 10 Z"/>
+    <rect class="stack" x="-16" y="-18" width="28" height="34"/>
+    <path
+      class="mortar"
+      d="M -16 -7 h 28 M -16 4 h 28 M -3 -18 v 11 M -8 -7 v 11 M 5 -7 v 11 M -2 4 v 12"
+    />
+    <path class="cap" d="M -18 -17 l 7 -12 h 32 l -7 12 Z"/>
+    <path class="flue" d="M -11 -20 l 4 -6 h 21 l -4 6 Z"/>
+    for puff in 0..3 {
+      <circle class="smoke" cx="2" cy="-30" r="6" style.animation-delay="{-puff}s"/>
+    }
+  </g>
+}
+
+pub view Buttercup() {
+  <g class="buttercup">
+    <path class="stem" d="M 0 8 q -3 -12 0 -24 M -1 2 q 6 -2 8 -8"/>
+    for petal in 0..5 {
+      <circle class="petal" cy="-27" r="6" transform="rotate({petal * 72} 0 -20)"/>
+    }
+    <circle class="heart" cy="-20" r="3.6"/>
+  </g>
+}
