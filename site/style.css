@@ -11,7 +11,6 @@
 }
 
 body { background: var(--navy) }
-main { display: grid; height: 100dvh }
 
 @media (prefers-reduced-motion: reduce) {
   * { animation: none !important; transition: none !important }

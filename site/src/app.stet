@@ -1,6 +1,15 @@
 // Sheep on the Gables: a ewe grazes her own ski run, live on television.
+import ./controls { Controls }
 import ./screen { Screen }
 
 view Page() {
-  <main><Screen round={:brook}/></main>
+  <main class="dark" on.keydown={controls.press(event)}>
+    <header>
+      <h1>"Sheep " <small>"on the"</small> " Gables"</h1>
+    </header>
+    <Screen/>
+    <div class="desk">
+      <Controls/>
+    </div>
+  </main>
 }

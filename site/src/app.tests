@@ -1,5 +1,5 @@
-import test_tabs { css, open_tab }
-import ./viewer { drawn_map }
+import test_tabs { css, open_tab, wait }
+import ./viewer { drawn_map, ewe_place, play, rush, score }
 
 with test_tabs
 
@@ -7,4 +7,46 @@ test "the first farm is drawn as its map has it" {
   tab = open_tab("/")
   expect drawn_map(tab) == "..www~www_ww." + ".wwww~www_ww."
   expect tab.count(css(".scene .buttercup")) == 1
+}
+
+test "keys and buttons both move her, and each mouthful leaves bare earth" {
+  tab = open_tab("/")
+  tab.click("Step right")
+  play(tab, "ru")
+  expect drawn_map(tab) == "...ww~www_ww." + "...ww~www_ww."
+  expect score(tab) == ["3/17", "3", "17"]
+
+  // Row 2 is at 2 × 58, and the back lane is 1.5 lanes deep. A ridge of 3 is rounded to 2.75.
+  expect ewe_place(tab) == "translate(138.5 -216.0)"
+}
+
+test "a slide spares the grass that it passes, and eats only once it lands" {
+  tab = open_tab("/")
+  rush(tab, "rrrrl")
+  wait(600ms)
+  expect tab.count(css(".ewe .sliding")) == 1
+  expect drawn_map(tab).ends_with(".....~www_ww.")
+  wait(1s)
+  expect drawn_map(tab).ends_with(".....~w.w_ww.")
+  expect ewe_place(tab) == "translate(413.5 -112.0)"
+}
+
+test "a refused step and a held key cost no moves" {
+  tab = open_tab("/")
+  play(tab, "ld")
+  tab.key_down("right")
+  tab.key_repeat("right")
+  wait(1s)
+  expect score(tab) == ["1/17", "1", "17"]
+}
+
+test "starting over in the middle of a slide puts everything back" {
+  tab = open_tab("/")
+  (map, place) = (drawn_map(tab), ewe_place(tab))
+  rush(tab, "rrrrl")
+  wait(500ms)
+  tab.click("Start over")
+  wait(2s)
+  expect drawn_map(tab) == map and ewe_place(tab) == place
+  expect score(tab) == ["0/17", "0", "17"]
 }

@@ -1,35 +1,45 @@
 // The television picture.
+import ./game
+import ./graphics { Scoreboard }
 import ./picture/gables { Gables, Hay }
 import ./picture/landscape { Backdrop, Crowd }
 import ./picture/layout
 import ./picture/roofs { Roofs }
 import ./picture/sheep { Ewe }
-import ./rules/season { Round }
 
-pub view Screen(round: Round) {
-  live attempt = round.new_attempt()
-  live frame = layout.wide_shot(@attempt.farm)
-
-  <div class="screen {round.weather.name}">
-    <Backdrop weather={round.weather}/>
-    <svg
-      class="scene"
-      viewBox="{@frame.x} {@frame.y} {@frame.width} {@frame.height}"
-      preserveAspectRatio="xMidYMax meet"
-      role="img"
-      aria-label="The roofs of {round.place}"
-    >
-      <Hay farm={@attempt.farm} row={-1}/>
-      <Roofs farm={@attempt.farm} position={@attempt.opening}/>
-      <Gables farm={@attempt.farm}/>
-      <Hay farm={@attempt.farm} row={@attempt.farm.rows.size}/>
-      <Crowd frame={@frame} is_cheering={false}/>
-      <g
-        class="ewe"
-        transform="translate({layout.center(@attempt.farm, @attempt.farm.start).svg()})"
-      >
-        <Ewe stance={:standing}/>
-      </g>
-    </svg>
+pub view Screen() {
+  <div class="screen {game.round.weather.name}">
+    <Backdrop weather={game.round.weather}/>
+    <Scene/>
+    <Scoreboard/>
   </div>
+}
+
+view Scene() {
+  live frame = layout.wide_shot(game.farm)
+  live square = game.attempt.position().square
+
+  <svg
+    class="scene"
+    viewBox="{@frame.x} {@frame.y} {@frame.width} {@frame.height}"
+    preserveAspectRatio="xMidYMax meet"
+    role="img"
+    aria-label="Sóley is on square {@square.row + 1} of lane {@square.lane + 1}"
+  >
+    <Hay farm={game.farm} row={-1}/>
+    <Roofs farm={game.farm} position={game.shown_position}/>
+    <Gables farm={game.farm}/>
+    <Hay farm={game.farm} row={game.farm.rows.size}/>
+    <Crowd frame={@frame} is_cheering={game.shown_position.is_clean()}/>
+    <Competitor/>
+  </svg>
+}
+
+// Her feet are a little below the middle of her square, so that her body is over it.
+view Competitor() {
+  <g class="ewe" transform="translate({game.pose.at.svg()})">
+    <g transform="rotate({game.pose.tilt.to_fixed(1)}) scale({game.pose.facing} 1) translate(0 15)">
+      <Ewe stance={game.pose.stance}/>
+    </g>
+  </g>
 }

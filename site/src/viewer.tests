@@ -1,5 +1,5 @@
 // Helpers that read the page as a viewer would.
-import test_tabs { BrowserTab, css }
+import test_tabs { BrowserTab, css, wait }
 
 // The squares as they're drawn, in the marks of a farm's map, lane after lane.
 pub fn drawn_map(tab: BrowserTab) -> Text {
@@ -14,3 +14,26 @@ pub fn drawn_map(tab: BrowserTab) -> Text {
 
   map
 }
+
+// Presses an arrow key for each of the letters l, r, u and d, with no pause between them.
+pub fn rush(tab: BrowserTab, letters: Str) {
+  for letter in letters.bytes {
+    tab.press(match letter {
+      'l' => "left"
+      'r' => "right"
+      'u' => "up"
+      else => "down"
+    })
+  }
+}
+
+// Makes the moves, and waits for the last one to end.
+pub fn play(tab: BrowserTab, letters: Str) {
+  rush(tab, letters)
+  wait(1900ms)
+}
+
+// The mouthfuls, the moves and the perfect score.
+pub fn score(tab: BrowserTab) -> List<Text> { tab.texts(css(".scoreboard dd")) }
+
+pub fn ewe_place(tab: BrowserTab) -> Text? { tab.attribute(css(".ewe"), "transform") }

@@ -1,6 +1,5 @@
 // A sheep, who stands on the origin and faces right.
-
-pub type Stance = standing | walking | chewing | sliding | upended | cheering
+import ./motion { Stance }
 
 const curls = [
   (-17, -23, 9), (-11, -31, 9), (0, -33, 10), (10, -30, 9), (13, -20, 9), (2, -17, 9),

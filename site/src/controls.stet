@@ -1,0 +1,50 @@
+// The keys and the buttons.
+import icons { Icon }
+import widgets/shortcuts { Command }
+import ./game
+import ./rules/moves { Direction }
+
+pub type Order = go(Direction) | restart
+
+pub const commands: List<Command<Order>> = [
+  Command { id: :go(:left), label: "Step left", keys: "left" },
+  Command { id: :go(:right), label: "Step right", keys: "right" },
+  Command { id: :go(:up), label: "Step to the lane behind", keys: "up" },
+  Command { id: :go(:down), label: "Step to the lane in front", keys: "down" },
+  Command { id: :restart, label: "Start over", keys: "r" },
+]
+
+var listener = shortcuts.Listener()
+
+pub fn press(event: KeyEvent) {
+  order = @listener.press(event, commands) else return
+
+  // Every bite matters, so a key that's held down takes only one.
+  if event.repeat { return }
+  match order {
+    :go(direction) => game.go(direction)
+    :restart => game.start(game.round)
+  }
+}
+
+pub view Controls() {
+  <div class="controls">
+    <div class="actions">
+      <button disabled={game.attempt.turns.is_empty()} on.click={game.start(game.round)}>
+        <Icon name={icons.rotate_ccw}/>"Start over"
+      </button>
+    </div>
+    <div class="pad">
+      <Arrow direction={:up}><Icon name={icons.arrow_up}/></Arrow>
+      <Arrow direction={:left}><Icon name={icons.arrow_left}/></Arrow>
+      <Arrow direction={:down}><Icon name={icons.arrow_down}/></Arrow>
+      <Arrow direction={:right}><Icon name={icons.arrow_right}/></Arrow>
+    </div>
+  </div>
+}
+
+view Arrow(direction: Direction, children: view()) {
+  <button class="{direction.name}" aria-label="Step {direction.name}" on.click={game.go(direction)}>
+    children()
+  </button>
+}

@@ -1,0 +1,96 @@
+// Where the ewe is at each moment of a move. Everything is a function of how far the move has got,
+// from 0 to 1, so it can be run forward, backward or slowly.
+import math { pi }
+import ../rules/farm { Farm, Square }
+import ../rules/moves { Move }
+import ./layout { Point }
+
+pub type Stance = standing | walking | chewing | sliding | upended | cheering
+
+// `tilt` is in degrees, and `facing` is 1 for right or -1 for left.
+pub data Pose { at: Point, tilt: F64, facing: Int, stance: Stance }
+
+// A move is a step, then any sliding, and then any chewing.
+const step_ms = 170.0
+const chew_ms = 150.0
+const chimney_top = 20.0
+
+fn sliding_ms(move: Move) -> F64 {
+  if move.travel == :walk { return 0.0 }
+  300.0 + 150.0 * F64((move.to.square.row - move.entry.row).abs())
+}
+
+pub fn duration_ms(move: Move) -> F64 {
+  step_ms + sliding_ms(move) + if move.is_mouthful() { chew_ms } else { 0.0 }
+}
+
+pub fn has_arrived(move: Move, progress: F64) -> Bool {
+  progress * duration_ms(move) >= step_ms + sliding_ms(move)
+}
+
+pub fn pose_at(farm: Farm, move: Move, progress: F64) -> Pose {
+  elapsed = progress * duration_ms(move)
+  if elapsed < step_ms { return stepping(farm, move, elapsed / step_ms) }
+  if not has_arrived(move, progress) {
+    // She speeds up all the way down, and slows all the way up.
+    return sliding(farm, move, (1.0 - (pi * (elapsed - step_ms) / sliding_ms(move)).cos()) / 2.0)
+  }
+
+  pose = pose_after(farm, move)
+  if move.is_mouthful() { Pose { ..pose, stance: :chewing } } else { pose }
+}
+
+pub fn pose_after(farm: Farm, move: Move) -> Pose {
+  pose = resting(farm, move.to.square, final_facing(farm, move))
+  if move.to.is_clean() { Pose { ..pose, stance: :cheering } } else { pose }
+}
+
+pub fn resting(farm: Farm, square: Square, facing: Int) -> Pose {
+  at = layout.center(farm, square).moved(0.0, -perch(farm, square))
+  if farm.is_blocked(square) { return Pose { at, tilt: 0.0, facing, stance: :upended } }
+  Pose { at, tilt: standing_tilt(farm, F64(square.row)), facing, stance: :standing }
+}
+
+fn stepping(farm: Farm, move: Move, part: F64) -> Pose {
+  row = between(move.from.square.row, move.entry.row, part)
+  lane = between(move.from.square.lane, move.entry.lane, part)
+  Pose {
+    at: layout.on_surface(farm, row, lane).moved(0.0, -8.0 * (pi * part).sin()),
+    tilt: standing_tilt(farm, row),
+    facing: if move.direction.rows == 0 { final_facing(farm, move) } else { move.direction.rows },
+    stance: :walking,
+  }
+}
+
+// Her pose once she has covered this part of the distance. A slide's valley is halfway along it.
+pub fn sliding(farm: Farm, move: Move, part: F64) -> Pose {
+  row = between(move.entry.row, move.to.square.row, part)
+  climbed = max(2.0 * part - 1.0, 0.0)
+  air = if move.travel is :slide(drop) { 6.0 + 14.0 * F64(drop) } else { 0.0 }
+  lift = air * (pi * climbed).sin() + perch(farm, move.to.square) * climbed
+  Pose {
+    at: layout.on_surface(farm, row, F64(move.entry.lane)).moved(0.0, -lift),
+    tilt: slope_angle(farm, row),
+    facing: final_facing(farm, move),
+    stance: :sliding,
+  }
+}
+
+// After a change of lane she looks down the slope, if there is one.
+fn final_facing(farm: Farm, move: Move) -> Int {
+  if move.travel == :walk and move.direction.rows != 0 { return move.direction.rows }
+  if farm.row(move.entry.row).downhill < 0 { -1 } else { 1 }
+}
+
+fn perch(farm: Farm, square: Square) -> F64 {
+  if farm.obstacle(square) is some(:chimney | :rival) { chimney_top } else { 0.0 }
+}
+
+fn slope_angle(farm: Farm, row: F64) -> F64 {
+  40.0 * (layout.surface_height(farm, row - 0.5) - layout.surface_height(farm, row + 0.5))
+}
+
+// On her feet, she stays more upright than the slope.
+fn standing_tilt(farm: Farm, row: F64) -> F64 { 0.55 * slope_angle(farm, row) }
+
+fn between(from: Int, to: Int, part: F64) -> F64 { F64(from) + F64(to - from) * part }
