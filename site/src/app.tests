@@ -50,3 +50,21 @@ test "starting over in the middle of a slide puts everything back" {
   expect drawn_map(tab) == map and ewe_place(tab) == place
   expect score(tab) == ["0/17", "0", "17"]
 }
+
+test "a click on a marked square steps there" {
+  tab = open_tab("/")
+  expect tab.count(css(".choice")) == 2
+  tab.click(css(".choice.right"))
+  tab.click(css(".choice.right"))
+  wait(1s)
+  expect score(tab) == ["2/17", "2", "17"]
+}
+
+test "the ring of a forecast is where she then lands" {
+  tab = open_tab("/")
+  play(tab, "rrrr")
+  ring = css(".forecast circle")
+  expect tab.attribute(ring, "cx") == "413.5" and tab.attribute(ring, "cy") == "-112"
+  play(tab, "l")
+  expect ewe_place(tab) == "translate(413.5 -112.0)"
+}

@@ -1,6 +1,7 @@
 // The television picture.
 import ./game
 import ./graphics { Scoreboard }
+import ./picture/choices { Choices }
 import ./picture/gables { Gables, Hay }
 import ./picture/landscape { Backdrop, Crowd }
 import ./picture/layout
@@ -32,6 +33,14 @@ view Scene() {
     <Hay farm={game.farm} row={game.farm.rows.size}/>
     <Crowd frame={@frame} is_cheering={game.shown_position.is_clean()}/>
     <Competitor/>
+    if not game.attempt.is_won() {
+      <Choices
+        farm={game.farm}
+        position={game.attempt.position()}
+        is_faded={game.filmed is not none}
+        on.choose={game.go(value)}
+      />
+    }
   </svg>
 }
 

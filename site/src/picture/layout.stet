@@ -63,3 +63,5 @@ pub fn wide_shot(farm: Farm) -> Frame {
   width = (F64(farm.rows.size) + 3.0) * row_width + F64(farm.lanes.size) * lane_lean
   Frame { x: -2.0 * row_width, y: top, width, height: ground_y + 78.0 - top }
 }
+
+pub fn line_through(points: [Point]) -> Text { "M " + points.map(point => point.svg()).join(" L ") }

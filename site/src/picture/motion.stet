@@ -94,3 +94,8 @@ fn slope_angle(farm: Farm, row: F64) -> F64 {
 fn standing_tilt(farm: Farm, row: F64) -> F64 { 0.55 * slope_angle(farm, row) }
 
 fn between(from: Int, to: Int, part: F64) -> F64 { F64(from) + F64(to - from) * part }
+
+// Evenly spaced points along a slide or a skid, from where it starts to where it ends.
+pub fn track(farm: Farm, move: Move) -> List<Point> {
+  List.filled_by(25, i => sliding(farm, move, F64(i) / 24.0).at)
+}
