@@ -68,3 +68,14 @@ test "the ring of a forecast is where she then lands" {
   play(tab, "l")
   expect ewe_place(tab) == "translate(413.5 -112.0)"
 }
+
+test "a big slide gets a speed and scribbles until the next move, and a small one gets neither" {
+  tab = open_tab("/")
+  play(tab, "rrrrl")
+  expect tab.texts(css(".speed-gun b")) == ["22.6"]
+  expect tab.texts(css(".scribbles text")) == ["2 down", "2 up!"]
+  expect (tab.attribute(css(".scribbles .shaft"), "d") else "").starts_with("M 182.5 -124.0 ")
+  play(tab, "lud")
+  expect tab.name_of(css(".scene")) == "Sóley is on square 5 of lane 2"
+  expect tab.count(css(".speed-gun")) == 0 and tab.count(css(".scribbles")) == 0
+}

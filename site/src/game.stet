@@ -3,6 +3,7 @@
 // A move counts as soon as it's made, and its film follows. So any film can be cut short by the
 // next key, and nothing is lost but the view.
 import ./picture/motion
+import ./rules/feats
 import ./rules/moves { Direction, Move }
 import ./rules/season { Round }
 
@@ -21,6 +22,12 @@ pub live farm = @round.new_attempt().farm
 pub live filmed: Move? = match @shot {
   :moving(move) => move
   :waiting => none
+}
+
+// The big slide that has just ended, which gets scribbled on.
+pub live analyzed: Move? = match (@shot, @attempt.turns.last()) {
+  (:waiting, some(turn)) if feats.is_big_slide(turn.move) => turn.move
+  else => none
 }
 
 // This trails the attempt's own position, so that a tuft stays until she gets to it.

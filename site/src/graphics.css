@@ -15,3 +15,23 @@ dl div { display: flex; align-items: baseline; gap: 0.4rem }
 dt { color: var(--pale); font-size: 0.68rem; letter-spacing: 0.06em; text-transform: uppercase }
 dd { margin: 0; font-size: 1.25rem; font-weight: 800; font-variant-numeric: tabular-nums }
 .meter { height: 4px; background: #8fcb4a; transition: width 0.3s }
+
+.speed-gun {
+  position: absolute;
+  top: 0.9rem;
+  right: 1rem;
+  margin: 0;
+  padding: 0.3rem 0.9rem;
+  border-radius: 4px;
+  background: var(--gold);
+  color: var(--navy);
+  font-style: italic;
+  font-weight: 700;
+  box-shadow: 0 2px 10px rgb(0 0 0 / 0.3);
+  animation: fly-in 0.25s ease-out;
+  pointer-events: none;
+}
+.speed-gun small { display: block; color: inherit; font-size: 0.68rem; text-transform: uppercase }
+.speed-gun b { font-size: 2.3rem; font-weight: 900; line-height: 1 }
+
+@keyframes fly-in { from { transform: translateX(130%) } }

@@ -1,5 +1,6 @@
 // The captions that television lays over the picture.
 import ./game
+import ./rules/feats
 
 pub view Scoreboard() {
   live eaten = game.farm.tuft_count - game.shown_position.tufts_left()
@@ -13,4 +14,16 @@ pub view Scoreboard() {
     </dl>
     <div class="meter" style.width="{100 * @eaten / game.farm.tuft_count}%"></div>
   </div>
+}
+
+pub view SpeedGun() {
+  move = (game.analyzed else game.filmed) else return
+
+  if feats.is_big_slide(move) {
+    <p class="speed-gun">
+      <small>"Valley speed"</small>
+      <b>{feats.top_speed(feats.drop_of(move)).to_fixed(1)}</b>
+      " km/h"
+    </p>
+  }
 }

@@ -1,18 +1,20 @@
 // The television picture.
 import ./game
-import ./graphics { Scoreboard }
+import ./graphics { Scoreboard, SpeedGun }
 import ./picture/choices { Choices }
 import ./picture/gables { Gables, Hay }
 import ./picture/landscape { Backdrop, Crowd }
 import ./picture/layout
 import ./picture/roofs { Roofs }
 import ./picture/sheep { Ewe }
+import ./picture/telestrator { Scribbles }
 
 pub view Screen() {
   <div class="screen {game.round.weather.name}">
     <Backdrop weather={game.round.weather}/>
     <Scene/>
     <Scoreboard/>
+    <SpeedGun/>
   </div>
 }
 
@@ -32,6 +34,7 @@ view Scene() {
     <Gables farm={game.farm}/>
     <Hay farm={game.farm} row={game.farm.rows.size}/>
     <Crowd frame={@frame} is_cheering={game.shown_position.is_clean()}/>
+    if game.analyzed is some(move) { <Scribbles farm={game.farm} move={move}/> }
     <Competitor/>
     if not game.attempt.is_won() {
       <Choices

@@ -19,6 +19,7 @@
 .sliding .fore { transform: rotate(-62deg) scaleY(1.3) }
 .sliding .head { transform: rotate(-24deg) }
 .sliding .eye, .upended .eye { stroke: white; stroke-width: 2 }
+.clod { fill: #3d2718; animation: spatter 0.33s ease-out infinite }
 .upended { transform: translateY(-38px) scaleY(-1) }
 .upended .legs path { animation: stride 0.25s linear infinite alternate }
 .cheering { animation: hop 0.32s ease-out infinite alternate }
@@ -32,3 +33,4 @@
 @keyframes stride { from { transform: rotate(-22deg) } to { transform: rotate(22deg) } }
 @keyframes hop { to { transform: translateY(-16px) rotate(-8deg) } }
 @keyframes snore { to { transform: translate(7px, -14px); opacity: 0 } }
+@keyframes spatter { to { transform: translate(-42px, -16px); opacity: 0.2 } }

@@ -8,6 +8,17 @@ const curls = [
 
 pub view Ewe(stance: Stance) {
   <g class="sheep {stance.name}">
+    if stance == :sliding {
+      for clod in 0..6 {
+        <circle
+          class="clod"
+          cx={-20 - clod * 3}
+          cy={-(clod * 7 % 11)}
+          r={2 + clod % 3}
+          style.animation-delay="{-clod * 55}ms"
+        />
+      }
+    }
     <g class="legs">
       <path class="hind" d="M -13 -12 v 12 M -7 -12 v 11"/>
       <path class="fore" d="M 7 -12 v 11 M 13 -12 v 12"/>
