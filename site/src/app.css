@@ -1,4 +1,4 @@
-main { display: grid; grid-template: auto minmax(19rem, 1fr) auto / minmax(0, 1fr); min-height: 100dvh }
+main { display: grid; grid-template: auto minmax(19rem, 1fr) auto / minmax(0, 1fr); min-height: 100dvh; background: var(--navy) }
 header { display: flex; align-items: center; justify-content: space-between; padding: 0.4rem 1rem }
 h1 { margin: 0; font-size: 1.3rem; font-style: italic; font-weight: 900; text-transform: uppercase; white-space: nowrap }
 h1 small { color: var(--gold); font: italic 0.85em Georgia, serif; text-transform: none }

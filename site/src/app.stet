@@ -1,4 +1,5 @@
 // Sheep on the Gables: a ewe grazes her own ski run, live on television.
+import ./booth { Booth }
 import ./controls { Controls }
 import ./screen { Screen }
 
@@ -9,6 +10,7 @@ view Page() {
     </header>
     <Screen/>
     <div class="desk">
+      <Booth/>
       <Controls/>
     </div>
   </main>

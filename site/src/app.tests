@@ -1,5 +1,5 @@
 import test_tabs { css, open_tab, wait }
-import ./viewer { drawn_map, ewe_place, play, rush, score }
+import ./viewer { drawn_map, ewe_place, heard, play, rush, score }
 
 with test_tabs
 
@@ -78,4 +78,33 @@ test "a big slide gets a speed and scribbles until the next move, and a small on
   play(tab, "lud")
   expect tab.name_of(css(".scene")) == "Sóley is on square 5 of lane 2"
   expect tab.count(css(".speed-gun")) == 0 and tab.count(css(".scribbles")) == 0
+}
+
+test "the commentators weigh a bite, and hold their breath until a slide has ended" {
+  tab = open_tab("/")
+  expect heard(tab).starts_with("Good morning.")
+  play(tab, "r")
+  expect heard(tab) == "A thoughtful mouthful. 49 grams. / And look what it leaves. Slick as a cod."
+  rush(tab, "rrrl")
+  expect heard(tab) == "She's away… / …"
+  wait(2s)
+  expect heard(tab).starts_with("2 rows down, 2 rows up, and 22.6 through the valley.")
+}
+
+test "they explain a refused step, and then get back to the grazing" {
+  tab = open_tab("/")
+  play(tab, "rrrr")
+  play(tab, "r")
+  expect heard(tab).starts_with("She won't put a hoof in that stream.")
+  play(tab, "u")
+  expect heard(tab).contains("grams")
+}
+
+test "they say that her chances are gone at the move that ends them, and not before" {
+  tab = open_tab("/")
+  always(() => not heard(tab).contains("chances"), () => play(tab, "rr"))
+  play(tab, "l")
+  expect heard(tab).contains("With that, her chances are gone.")
+  play(tab, "r")
+  expect heard(tab).contains("Her chances are gone, but she carries on.")
 }

@@ -3,11 +3,12 @@
 // A move counts as soon as it's made, and its film follows. So any film can be cut short by the
 // next key, and nothing is lost but the view.
 import ./picture/motion
+import ./rules/farm { Obstacle }
 import ./rules/feats
 import ./rules/moves { Direction, Move }
 import ./rules/season { Round }
 
-pub type Shot = waiting | moving(Move)
+pub type Shot = waiting | moving(Move) | refusing(Obstacle)
 
 pub var round = Round.brook
 pub var attempt = @round.new_attempt()
@@ -17,11 +18,12 @@ pub var shot = Shot.waiting
 var progress = 0.0
 
 pub live farm = @round.new_attempt().farm
+pub live is_in_contention = not @attempt.is_won() and not @attempt.is_lost()
 
 // The move that the picture is in the middle of.
 pub live filmed: Move? = match @shot {
   :moving(move) => move
-  :waiting => none
+  :waiting | :refusing(_) => none
 }
 
 // The big slide that has just ended, which gets scribbled on.
@@ -50,7 +52,12 @@ pub fn start(next_round: Round) {
 }
 
 pub fn go(direction: Direction) {
-  if @attempt.play(direction) is some(move) { show_move(move) }
+  if @attempt.play(direction) is some(move) {
+    show_move(move)
+  } else if @filmed is none and @is_in_contention {
+    ahead = moves.neighbor(@attempt.position().square, direction)
+    if @farm.obstacle(ahead) is some(obstacle) { @shot = :refusing(obstacle) }
+  }
 }
 
 action show_move(move: Move) {

@@ -37,3 +37,6 @@ pub fn play(tab: BrowserTab, letters: Str) {
 pub fn score(tab: BrowserTab) -> List<Text> { tab.texts(css(".scoreboard dd")) }
 
 pub fn ewe_place(tab: BrowserTab) -> Text? { tab.attribute(css(".ewe"), "transform") }
+
+// What the two commentators are saying.
+pub fn heard(tab: BrowserTab) -> Text { tab.texts(css(".booth .words")).join(" / ") }

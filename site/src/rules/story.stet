@@ -1,0 +1,65 @@
+// Chooses what the commentators talk about. Their words are in script.stet.
+import ./attempt { Attempt }
+import ./farm { Farm, Obstacle }
+import ./feats
+import ./moves { Direction, Move, Position }
+import ./search { wins }
+
+pub type Topic = welcome | play(Play) | clean | chances_gone(Defeat)
+pub type Defeat = stuck(Obstacle) | just_now | earlier
+
+pub type Play =
+  | bite
+  | ridge_bite
+  | opens_run
+  | one_left
+  | stroll
+  | caught
+  | skid
+  | small_slide
+  | big_slide
+  | clears_chimney
+  | clears_rival
+  | buttercup
+
+pub fn topic(attempt: Attempt) -> Topic {
+  // They say that her chances are gone when no route of any length finishes, and only then.
+  claim (result is :chances_gone(_))
+    == every route: List<Direction> { not wins(attempt.farm, attempt.position(), route) }
+
+  // Nobody is congratulated while there's grass left, and nobody who finishes is ignored.
+  claim (result == :clean) == (attempt.position().tufts == 0)
+
+  if attempt.is_lost() { return :chances_gone(defeat(attempt)) }
+  if attempt.is_won() { return :clean }
+  turn = attempt.turns.last() else return :welcome
+  :play(describe(attempt.farm, turn.move))
+}
+
+fn defeat(attempt: Attempt) -> Defeat {
+  if attempt.farm.obstacle(attempt.position().square) is some(obstacle) { return :stuck(obstacle) }
+  if attempt.moves_before_mistake() == attempt.turns.size - 1 { :just_now } else { :earlier }
+}
+
+// The most remarkable thing about a move.
+pub fn describe(farm: Farm, move: Move) -> Play {
+  if feats.clears(farm, move, :chimney) { return :clears_chimney }
+  if feats.takes_buttercup(farm, move) { return :buttercup }
+  if feats.clears(farm, move, :rival) { return :clears_rival }
+  match move.travel {
+    :slide(_) => if feats.is_big_slide(move) { :big_slide } else { :small_slide }
+    :skid => if move.is_mouthful() { :caught } else { :skid }
+    :walk => describe_walk(farm, move)
+  }
+}
+
+fn describe_walk(farm: Farm, move: Move) -> Play {
+  if not move.is_mouthful() { return :stroll }
+  if move.to.tufts_left() == 1 { return :one_left }
+  if has_big_run(farm, move.to) and not has_big_run(farm, move.from) { return :opens_run }
+  if farm.row(move.entry.row).downhill == 0 { :ridge_bite } else { :bite }
+}
+
+fn has_big_run(farm: Farm, position: Position) -> Bool {
+  Direction.all.filter_map(way => moves.step(farm, position, way)).any(feats.is_big_slide)
+}

@@ -1,0 +1,29 @@
+fn topics(roofs: [farm.Height], lane: Str, directions: [Direction]) -> List<Topic> {
+  var run = attempt.begin(Farm(roofs, [lane])) else panic("this farm can be grazed clean")
+  var found: List<Topic> = [topic(run)]
+  for direction in directions {
+    _ = run.play(direction)
+    found.push(topic(run))
+  }
+
+  found
+}
+
+test "the story of a win" {
+  route: List<Direction> = [:right, :right, :right, :right, :left, :right, :left, :left]
+  expect topics([3, 2], "Swwww~w*w", route) == [
+    :welcome, :play(:bite), :play(:ridge_bite), :play(:bite), :play(:opens_run),
+    :play(:buttercup), :play(:one_left), :play(:stroll), :clean,
+  ]
+}
+
+test "the story of a loss" {
+  expect topics([3, 2], "Swwww~w*w", [:right, :left, :right])[2..]
+    == [:chances_gone(:just_now), :chances_gone(:earlier)]
+}
+
+test "obstacles are named when she clears them, and when she doesn't" {
+  expect topics([4, 3], "....S..~.C*w.", [:left, :right]).last() == :play(:clears_chimney)
+  expect topics([4, 3], "...S...~.R.*.", [:right]).last() == :play(:clears_rival)
+  expect topics([4, 3], "....S..~.C*..", [:right]).last() == :chances_gone(:stuck(:chimney))
+}

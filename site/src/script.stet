@@ -1,0 +1,178 @@
+// Everything that the commentators say. Ásgeir calls the action, and Þórdís has seen it all before.
+//
+// Only the lines in `lament` may say that she can't finish.
+import ./rules/attempt { Attempt }
+import ./rules/farm { Obstacle }
+import ./rules/feats
+import ./rules/moves { Move }
+import ./rules/season { Round }
+import ./rules/story { Defeat, Play }
+
+// His line, and then hers.
+pub type Exchange = (Text, Text)
+
+pub fn commentary(round: Round, attempt: Attempt) -> Exchange {
+  // Each farm starts at a different place in the lists, so that the jokes last.
+  cue = attempt.turns.size + 13 * Int(round)
+  match story.topic(attempt) {
+    :welcome => welcome(round)
+    :play(play) => call(play, attempt.turns[attempt.turns.size - 1].move, cue)
+    :clean => ("Clean. The roof is clean. I may have to raise my voice.", "Don't, Ásgeir.")
+    :chances_gone(defeat) => lament(defeat, cue)
+  }
+}
+
+table welcome(round: Round) -> Exchange {
+  :brook      => ("Good morning. This is Sóley, and she means to eat every green square.", "Arrow keys, or tap a square beside her. And she can't swim.")
+  :halfpipe   => ("Twin roofs. If she steps uphill onto bare earth, she slides from up there.", "So she can gain a row on every pass. We call it the half-pipe.")
+  :smokehouse => ("A chimney, two rows up the far side. They're smoking lamb in there.", "Nobody tell her. Fall two and she's in it. Fall three and she's over.")
+  :kitchens   => ("Light drizzle, and a whole ridge of chimneys. There's no way round.", "Then it's over the top. And she should finish this side first.")
+  :rivals     => ("Two former champions are still on the course, asleep since the autumn.", "She may go over a ram. She may not land on one.")
+  :island     => ("She starts between two streams, with grass on both sides.", "Wherever she goes first, she'll need to eat herself a way back.")
+  :final      => ("The Final. Under the northern lights, the tallest turf roof in Iceland.", "A four-row drop, Ásgeir. I've put my knitting down.")
+}
+
+fn call(play: Play, move: Move, cue: Int) -> Exchange {
+  drop = feats.drop_of(move)
+  speed = feats.top_speed(drop).to_fixed(1)
+  grams = 31 + (7 * move.to.square.row + 11 * move.to.square.lane).floor_mod(23)
+  match play {
+    :bite => ("{pick(bites, cue)} {grams} grams.", pick(verdicts, cue))
+    :ridge_bite =>
+      ("Off the ridge, {grams} grams. Level footing up there.", pick(ridge_verdicts, cue))
+    :opens_run => (
+      "{grams} grams, and that opens a run. One step onto bare slope and she's away.",
+      pick(run_verdicts, cue),
+    )
+    :one_left => ("{grams} grams. One mouthful left.", "I can't watch. Tell me if she chews.")
+    :stroll => ("She walks. She does not eat.", pick(stroll_verdicts, cue))
+    :caught => (
+      "She slips, and the grass catches her. She eats it. {grams} grams.",
+      "No gratitude at this level.",
+    )
+    :skid => ("A slither, and a bump.", pick(skid_verdicts, cue))
+    :small_slide => ("One down, one up. Just a little one.", pick(small_verdicts, cue))
+    :big_slide =>
+      ("{drop} rows down, {drop} rows up, and {speed} through the valley.", pick(big_verdicts, cue))
+    :clears_chimney =>
+      ("Over the chimney. Oh, that is magnificent.", "Lightly smoked, and still in the contest.")
+    :clears_rival => ("Clean over the ram, and he never stirred.", "He'll read about it tomorrow.")
+    :buttercup => ("The buttercup. She has the buttercup.", pick(buttercup_verdicts, cue))
+  }
+}
+
+fn lament(defeat: Defeat, cue: Int) -> Exchange {
+  match defeat {
+    :just_now => (
+      "Oh. Oh, no. With that, her chances are gone.",
+      "I've been through every route. It has to go to review.",
+    )
+    :earlier => ("Her chances are gone, but she carries on.", pick(consolations, cue))
+    :stuck(:chimney) => ("She's in the chimney. Her chances are gone.", "So is the family's lunch.")
+    :stuck(:rival) => (
+      "She has landed on a former champion. Her chances are gone.",
+      "He's still asleep. What a professional.",
+    )
+    :stuck(:stream) => ("She's in the stream. Her chances are gone.", "And that's hand wash only.")
+    :stuck(:hay) =>
+      ("Right off the farm and into the hay. Her chances are gone.", "Marvelous distance, though.")
+  }
+}
+
+pub fn held_breath(cue: Int) -> Exchange {
+  (pick(["There she goes…", "She's away…", "Oh, hello…", "The hooves have gone…"], cue), "…")
+}
+
+pub table refusal(obstacle: Obstacle) -> Exchange {
+  :hay     => ("She looks over the edge.", "There's nothing for her down there but grass.")
+  :stream  => ("She won't put a hoof in that stream.", "She'd skim it, if she slid down a bare slope.")
+  :chimney => ("She considers the chimney. It's warm.", "Round it or over it. Never through.")
+  :rival   => ("She nudges the ram. Nothing.", "He won three titles like that.")
+}
+
+fn pick(lines: [Str], cue: Int) -> Text { lines[cue % lines.size] }
+
+const bites = [
+  "She takes it cleanly.",
+  "A thoughtful mouthful.",
+  "Head down, and it's gone.",
+  "Roots and all.",
+  "In from the left side of the mouth.",
+  "A short backswing, and through.",
+  "Some clover in that one.",
+  "You could hear that from here.",
+  "No hesitation at all.",
+  "She sniffs. She commits.",
+  "Straight from the textbook.",
+]
+
+const verdicts = [
+  "She's chewing clockwise today.",
+  "And look what it leaves. Slick as a cod.",
+  "Her mother would have left that one.",
+  "You can't coach that.",
+  "The first stomach will be pleased.",
+  "We saw the same bite in 1987. Different sheep.",
+  "She's thinking of nothing, Ásgeir. It's her great strength.",
+  "That was somebody's insulation.",
+  "Lovely still ears.",
+  "I'd have said a gram more.",
+  "The Faroese judge is writing something down.",
+  "She wintered at altitude. On the shed.",
+  "People forget that she has no upper front teeth.",
+  "It's a game of four stomachs.",
+  "Notes of moss, and a long finish.",
+  "The farmer has come to the window.",
+  "She's taking it one roof at a time.",
+  "Quieter, Ásgeir. She can hear you.",
+  "That's why she's seeded first.",
+]
+
+const ridge_verdicts = [
+  "A ridge is never slippery, even bare.",
+  "Wind-dried. Quite a delicacy.",
+  "You can see Greenland from there. She isn't looking.",
+  "The man who laid that turf is in tears.",
+  "A summit, and no oxygen.",
+]
+
+const run_verdicts = [
+  "The dotted line shows where she'd land.",
+  "She has eaten her own piste.",
+  "The question is whether it's too soon.",
+]
+
+const stroll_verdicts = ["Mind games.", "The crowd respects it.", "Digestion is part of the sport."]
+
+const skid_verdicts = [
+  "No valley, no distance.",
+  "She'll say that she meant it.",
+  "No marks for style.",
+]
+
+const small_verdicts = [
+  "A commuter's slide.",
+  "Tidy.",
+  "It isn't always about the speed gun.",
+  "Barely a ripple in the wool.",
+]
+
+const big_verdicts = [
+  "Like a cloud thrown down a staircase.",
+  "Her expression never changed.",
+  "I've spilled my coffee.",
+  "Newton would have wept.",
+  "And she was still chewing.",
+]
+
+const buttercup_verdicts = [
+  "Mildly poisonous, of course. But what a moment.",
+  "She's named after it, you know.",
+  "Eleven months it grew there.",
+]
+
+const consolations = [
+  "It's just lunch now.",
+  "Somebody should tell her.",
+  "The review booth is open.",
+]
