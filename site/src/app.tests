@@ -1,5 +1,5 @@
 import test_tabs { css, open_tab, wait }
-import ./viewer { drawn_map, ewe_place, heard, play, rush, score }
+import ./viewer { banner, drawn_map, ewe_place, ewe_x, heard, play, rush, score }
 
 with test_tabs
 
@@ -107,4 +107,45 @@ test "they say that her chances are gone at the move that ends them, and not bef
   expect heard(tab).contains("With that, her chances are gone.")
   play(tab, "r")
   expect heard(tab).contains("Her chances are gone, but she carries on.")
+}
+
+test "a video review runs her backward along the slide, and gives the grass back" {
+  tab = open_tab("/")
+  play(tab, "rrrr")
+  (map, place) = (drawn_map(tab), ewe_place(tab))
+  play(tab, "l")
+  tab.click("Undo: video review")
+  expect banner(tab) == ["Video review", "Silence, please"] and ewe_x(tab) == 413.5
+
+  // The slide began at 181.5, and the valley is at 297.5.
+  wait(1300ms)
+  expect 297.5 < ewe_x(tab) < 413.5
+  wait(600ms)
+  expect 181.5 < ewe_x(tab) < 297.5
+  wait(1s)
+  expect banner(tab) == ["Decision", "No slide"]
+  expect drawn_map(tab) == map and ewe_place(tab) == place and score(tab) == ["4/17", "4", "17"]
+}
+
+test "moves and reviews that cut each other short all count" {
+  tab = open_tab("/")
+  tab.press("z")
+  rush(tab, "rrrrl")
+  for _ in 0..3 { tab.press("z") }
+  play(tab, "u")
+  wait(3s)
+  expect drawn_map(tab) == "...ww~www_ww." + "...ww~www_ww."
+  expect score(tab) == ["3/17", "3", "17"] and banner(tab).is_empty()
+}
+
+test "a review that doesn't reach the mistake gives no false hope, and one that does restores it" {
+  tab = open_tab("/")
+  play(tab, "rrlrr")
+  tab.press("z")
+  wait(3s)
+  expect heard(tab).contains("chances are gone") and banner(tab).has("Chances gone")
+  tab.click("Review back to the mistake")
+  wait(3s)
+  expect banner(tab) == ["Decision", "2 moves struck out"]
+  expect heard(tab).contains("she can still eat the lot") and score(tab) == ["2/17", "2", "17"]
 }

@@ -7,7 +7,9 @@ live exchange: Exchange = match game.shot {
   // They don't give away how a slide ends.
   :moving(move) if move.travel is :slide(_) => script.held_breath(game.attempt.turns.size)
   :refusing(obstacle) => script.refusal(obstacle)
-  :waiting | :moving(_) => script.commentary(game.round, game.attempt)
+  :reviewing(_) => script.under_review(game.attempt.turns.size)
+  :overturned(_) if game.is_in_contention => script.reprieve(game.attempt.turns.size)
+  :waiting | :moving(_) | :overturned(_) => script.commentary(game.round, game.attempt)
 }
 
 pub view Booth() {

@@ -4,13 +4,15 @@ import widgets/shortcuts { Command }
 import ./game
 import ./rules/moves { Direction }
 
-pub type Order = go(Direction) | restart
+pub type Order = go(Direction) | review | review_mistake | restart
 
 pub const commands: List<Command<Order>> = [
   Command { id: :go(:left), label: "Step left", keys: "left" },
   Command { id: :go(:right), label: "Step right", keys: "right" },
   Command { id: :go(:up), label: "Step to the lane behind", keys: "up" },
   Command { id: :go(:down), label: "Step to the lane in front", keys: "down" },
+  Command { id: :review, label: "Undo, by video review", keys: "z" },
+  Command { id: :review_mistake, label: "Review back to the mistake", keys: "b" },
   Command { id: :restart, label: "Start over", keys: "r" },
 ]
 
@@ -23,6 +25,8 @@ pub fn press(event: KeyEvent) {
   if event.repeat { return }
   match order {
     :go(direction) => game.go(direction)
+    :review => game.review_last_move()
+    :review_mistake => game.review_mistake()
     :restart => game.start(game.round)
   }
 }
@@ -30,6 +34,9 @@ pub fn press(event: KeyEvent) {
 pub view Controls() {
   <div class="controls">
     <div class="actions">
+      <button disabled={not game.can_review} on.click={game.review_last_move()}>
+        <Icon name={icons.rewind}/>"Undo: video review"
+      </button>
       <button disabled={game.attempt.turns.is_empty()} on.click={game.start(game.round)}>
         <Icon name={icons.rotate_ccw}/>"Start over"
       </button>

@@ -8,7 +8,15 @@ import ./rules/feats
 import ./rules/moves { Direction, Move }
 import ./rules/season { Round }
 
-pub type Shot = waiting | moving(Move) | refusing(Obstacle)
+pub type Shot =
+  | waiting
+  | moving(Move)
+  | refusing(Obstacle)
+  | reviewing(Move)
+  | overturned(List<Move>)
+
+// A review has the moves that it strikes out, the latest first.
+type Film = move(Move) | review(List<Move>)
 
 pub var round = Round.brook
 pub var attempt = @round.new_attempt()
@@ -20,15 +28,18 @@ var progress = 0.0
 pub live farm = @round.new_attempt().farm
 pub live is_in_contention = not @attempt.is_won() and not @attempt.is_lost()
 
+// A clean roof is official, and isn't open to review.
+pub live can_review = not @attempt.turns.is_empty() and not @attempt.is_won()
+
 // The move that the picture is in the middle of.
 pub live filmed: Move? = match @shot {
-  :moving(move) => move
-  :waiting | :refusing(_) => none
+  :moving(move) | :reviewing(move) => move
+  else => none
 }
 
 // The big slide that has just ended, which gets scribbled on.
-pub live analyzed: Move? = match (@shot, @attempt.turns.last()) {
-  (:waiting, some(turn)) if feats.is_big_slide(turn.move) => turn.move
+pub live analyzed: Move? = match (@shot, @attempt.last_move()) {
+  (:waiting, some(move)) if feats.is_big_slide(move) => move
   else => none
 }
 
@@ -38,42 +49,83 @@ pub live shown_position = match @filmed {
   none => @attempt.position()
 }
 
-pub live pose = match (@filmed, @attempt.turns.last()) {
+pub live pose = match (@filmed, @attempt.last_move()) {
   (some(move), _) => motion.pose_at(@farm, move, @progress)
-  (none, some(turn)) => motion.pose_after(@farm, turn.move)
+  (none, some(move)) => motion.pose_after(@farm, move)
   (none, none) => motion.resting(@farm, @farm.start, 1)
 }
 
 pub fn start(next_round: Round) {
-  show_move.stop()
   @round = next_round
   @attempt = next_round.new_attempt()
-  @shot = :waiting
+  cut_to(:waiting)
 }
 
 pub fn go(direction: Direction) {
   if @attempt.play(direction) is some(move) {
-    show_move(move)
+    show(:move(move))
   } else if @filmed is none and @is_in_contention {
     ahead = moves.neighbor(@attempt.position().square, direction)
-    if @farm.obstacle(ahead) is some(obstacle) { @shot = :refusing(obstacle) }
+    if @farm.obstacle(ahead) is some(obstacle) { cut_to(:refusing(obstacle)) }
   }
 }
 
-action show_move(move: Move) {
-  restart if running
+pub fn review_last_move() { review_back_to(@attempt.turns.size - 1) }
 
-  @shot = :moving(move)
-  await roll_film(move, 1.0)
-  @shot = :waiting
+pub fn review_mistake() {
+  if @attempt.moves_before_mistake() is some(count) { review_back_to(count) }
 }
 
-fn roll_film(move: Move, speed: F64) {
-  @progress = 0.0
+fn review_back_to(move_count: Int) {
+  if not @can_review { return }
+  var struck = List<Move>()
+  while @attempt.turns.size > move_count and @attempt.take_back() is some(move) {
+    struck.push(move)
+  }
+
+  show(:review(struck))
+}
+
+fn cut_to(still: Shot) {
+  show.stop()
+  @shot = still
+}
+
+// Every film goes through this one action, so a new one always stops the last.
+action show(film: Film) {
+  restart if running
+
+  match film {
+    :move(move) => {
+      @shot = :moving(move)
+      await roll(move, 1.0)
+      @shot = :waiting
+    }
+    :review(struck) => await run_backward(struck)
+  }
+}
+
+// A single move is run back at a solemn pace, and a long series faster.
+fn run_backward(struck: List<Move>) {
+  @shot = :reviewing(struck[0])
+  @progress = 1.0
+  await sleep(450ms)
+  for move in struck {
+    @shot = :reviewing(move)
+    await roll(move, -0.2 - 0.35 * F64(struck.size))
+  }
+
+  @shot = :overturned(struck)
+}
+
+// A negative speed runs the move backward, from its end.
+fn roll(move: Move, speed: F64) {
+  end = if speed > 0.0 { 1.0 } else { 0.0 }
+  @progress = 1.0 - end
   var last_frame = await Window.next_frame()
-  while @progress < 1.0 {
+  while @progress != end {
     now = await Window.next_frame()
-    @progress = min(@progress + (now - last_frame) * speed / motion.duration_ms(move), 1.0)
+    @progress = (@progress + (now - last_frame) * speed / motion.duration_ms(move)).clamp(0.0, 1.0)
     last_frame = now
   }
 }

@@ -35,3 +35,25 @@ dd { margin: 0; font-size: 1.25rem; font-weight: 800; font-variant-numeric: tabu
 .speed-gun b { font-size: 2.3rem; font-weight: 900; line-height: 1 }
 
 @keyframes fly-in { from { transform: translateX(130%) } }
+
+.banner {
+  position: absolute;
+  inset: auto 0 0.9rem;
+  display: flex;
+  width: fit-content;
+  margin: 0 auto;
+  overflow: hidden;
+  border-radius: 4px;
+  background: #f7f1e3;
+  color: var(--navy);
+  font-size: clamp(0.8rem, 2.4vw, 1.25rem);
+  font-weight: 700;
+  white-space: nowrap;
+  box-shadow: 0 3px 18px rgb(0 0 0 / 0.55);
+}
+.banner > * { height: auto; min-height: 0; padding: 0.55em 0.9em }
+.banner b { background: var(--gold); font-weight: 900; letter-spacing: 0.05em; text-transform: uppercase }
+.banner button { border: 0; border-radius: 0; background: none; color: inherit; font: inherit; text-decoration: underline; outline-offset: -4px }
+.banner button:hover { background: var(--gold) }
+.solemn b { background: #15151a; color: white }
+.grave b { background: var(--red); color: white }

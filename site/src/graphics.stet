@@ -1,6 +1,7 @@
 // The captions that television lays over the picture.
 import ./game
 import ./rules/feats
+import ./script
 
 pub view Scoreboard() {
   live eaten = game.farm.tuft_count - game.shown_position.tufts_left()
@@ -17,6 +18,8 @@ pub view Scoreboard() {
 }
 
 pub view SpeedGun() {
+  if game.shot is :reviewing(_) { return }
+
   move = (game.analyzed else game.filmed) else return
 
   if feats.is_big_slide(move) {
@@ -25,5 +28,23 @@ pub view SpeedGun() {
       <b>{feats.top_speed(feats.drop_of(move)).to_fixed(1)}</b>
       " km/h"
     </p>
+  }
+}
+
+// The strip along the bottom, for announcements.
+pub view Banner() {
+  match game.shot {
+    :reviewing(_) => <p class="banner solemn">
+      <b>"Video review"</b><span>"Silence, please"</span>
+    </p>
+    :moving(_) => return
+    _ if game.attempt.is_lost() => <p class="banner grave">
+      <b>"Chances gone"</b>
+      <button on.click={game.review_mistake()}>"Review back to the mistake"</button>
+    </p>
+    :overturned(struck) => <p class="banner solemn">
+      <b>"Decision"</b><span>{script.ruling(struck)}</span>
+    </p>
+    else => return
   }
 }

@@ -6,3 +6,18 @@
 .drizzle { --sky: #71818f; --horizon: #c7d0d3; --sun: transparent; --far: #8794a0; --field: #9aa07c; --window: #ffd77a }
 .evening { --sky: #6a62a8; --horizon: #ffbf8a; --sun: #ffe2a0; --far: #8a719c; --field: #b89f6c; --window: #ffd77a }
 .aurora { --sky: #070d26; --horizon: #1b4160; --sun: transparent; --far: #1f3352; --field: #35504f; --window: #ffd04d }
+
+/* A review is watched on old tape: gray and lined, with a band of noise that rolls up it. */
+.videotape {
+  position: absolute;
+  inset: 0;
+  background:
+    linear-gradient(transparent, rgb(255 255 255 / 0.3), transparent) 0 110% / 100% 9% no-repeat,
+    repeating-linear-gradient(rgb(0 0 0 / 0.18) 0 2px, transparent 2px 5px);
+  backdrop-filter: grayscale(0.85);
+  box-shadow: inset 0 0 9rem rgb(0 0 0 / 0.8);
+  animation: tracking 1.3s linear infinite;
+  pointer-events: none;
+}
+
+@keyframes tracking { to { background-position: 0 -10%, 0 0 } }

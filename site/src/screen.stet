@@ -1,6 +1,6 @@
 // The television picture.
 import ./game
-import ./graphics { Scoreboard, SpeedGun }
+import ./graphics { Banner, Scoreboard, SpeedGun }
 import ./picture/choices { Choices }
 import ./picture/gables { Gables, Hay }
 import ./picture/landscape { Backdrop, Crowd }
@@ -13,8 +13,10 @@ pub view Screen() {
   <div class="screen {game.round.weather.name}">
     <Backdrop weather={game.round.weather}/>
     <Scene/>
+    if game.shot is :reviewing(_) { <div class="videotape"></div> }
     <Scoreboard/>
     <SpeedGun/>
+    <Banner/>
   </div>
 }
 

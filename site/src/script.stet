@@ -83,6 +83,20 @@ pub fn held_breath(cue: Int) -> Exchange {
   (pick(["There she goes…", "She's away…", "Oh, hello…", "The hooves have gone…"], cue), "…")
 }
 
+pub fn under_review(cue: Int) -> Exchange {
+  ("We're going upstairs to the video referee.", pick(review_verdicts, cue))
+}
+
+pub fn reprieve(cue: Int) -> Exchange {
+  ("Overturned. And from here, she can still eat the lot.", pick(reprieve_verdicts, cue))
+}
+
+// The video referee's decision on the moves that were taken back.
+pub fn ruling(struck: [Move]) -> Text {
+  [move] = struck else return "{struck.size} moves struck out"
+  if move.travel != :walk { "No slide" } else if move.is_mouthful() { "No bite" } else { "No step" }
+}
+
 pub table refusal(obstacle: Obstacle) -> Exchange {
   :hay     => ("She looks over the edge.", "There's nothing for her down there but grass.")
   :stream  => ("She won't put a hoof in that stream.", "She'd skim it, if she slid down a bare slope.")
@@ -175,4 +189,18 @@ const consolations = [
   "It's just lunch now.",
   "Somebody should tell her.",
   "The review booth is open.",
+]
+
+const review_verdicts = [
+  "He has nine angles, and he'll use them all.",
+  "Never pleasant, watching it come back out.",
+  "Was the whole of the lip over the line?",
+  "The crowd has stopped chewing.",
+]
+
+const reprieve_verdicts = [
+  "It never happened.",
+  "Justice, of a kind.",
+  "She has already forgotten. She forgets most things.",
+  "In my day, eaten was eaten.",
 ]

@@ -40,3 +40,10 @@ pub fn ewe_place(tab: BrowserTab) -> Text? { tab.attribute(css(".ewe"), "transfo
 
 // What the two commentators are saying.
 pub fn heard(tab: BrowserTab) -> Text { tab.texts(css(".booth .words")).join(" / ") }
+
+pub fn ewe_x(tab: BrowserTab) -> F64 {
+  (x, _) = (ewe_place(tab) else "").replace("translate(", "").cut(' ')
+  x.to_float() else panic("the ewe's transform has another form")
+}
+
+pub fn banner(tab: BrowserTab) -> List<Text> { tab.texts(css(".banner > *")) }

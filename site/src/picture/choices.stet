@@ -10,7 +10,12 @@ pub view Choices(farm: Farm, position: Position, is_faded: Bool, on.choose: Dire
 
   <g class="choices" class.faded={is_faded}>
     for move in @options key move.direction {
-      <g class="choice {move.direction.name}" on.click={on.choose(move.direction)}>
+      // The arrow keys and the pad do the same for anyone who isn't pointing.
+      <g
+        class="choice {move.direction.name}"
+        role="presentation"
+        on.click={on.choose(move.direction)}
+      >
         <path class="target" d={layout.outline(farm, move.entry)}/>
         <g transform="translate({layout.center(farm, move.entry).svg()}) rotate({angle(move.direction)})">
           <circle class="disc" r="11"/>

@@ -48,6 +48,8 @@ pub fn Attempt.route(self) -> List<Direction>? {
 
 pub fn Attempt.moves(self) -> List<Move> { @turns.map(turn => turn.move) }
 
+pub fn Attempt.last_move(self) -> Move? { @turns.last()?.move }
+
 pub fn Attempt.is_won(self) -> Bool { @position().is_clean() }
 
 pub fn Attempt.is_lost(self) -> Bool {
