@@ -25,7 +25,7 @@ pub var shot = Shot.waiting
 // How far the move that's on air has got, from 0 to 1.
 var progress = 0.0
 
-pub live farm = @round.new_attempt().farm
+pub live farm = @round.farm()
 pub live is_in_contention = not @attempt.is_won() and not @attempt.is_lost()
 
 // A clean roof is official, and isn't open to review.

@@ -71,16 +71,18 @@ fn survey(round: Round) -> Farm {
   }
 }
 
-// The build works these out, so it stops at a farm that can't be grazed clean.
-const openings: List<Attempt> = Round.all.map(open)
+const farms: List<Farm> = Round.all.map(survey)
 
-fn open(round: Round) -> Attempt {
-  attempt.begin(survey(round)) else panic("every farm has to have a way to be grazed clean")
+// The build solves every farm for this, and so stops at one that can't be grazed clean.
+const perfect_scores = Round.all.map(round => round.new_attempt().best_route.size)
+
+pub fn Round.farm(self) -> Farm { farms[Int(self)] }
+
+pub fn Round.new_attempt(self) -> Attempt {
+  attempt.begin(@farm()) else panic("every farm has to have a way to be grazed clean")
 }
 
-pub fn Round.new_attempt(self) -> Attempt { openings[Int(self)] }
-
 // The fewest moves in which the farm can be grazed clean.
-pub fn Round.perfect_score(self) -> Int { openings[Int(self)].best_route.size }
+pub fn Round.perfect_score(self) -> Int { perfect_scores[Int(self)] }
 
 pub fn Round.next(self) -> Round? { Round.all.get(Int(self) + 1) }
