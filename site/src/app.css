@@ -10,3 +10,8 @@ h1 small { color: var(--gold); font: italic 0.85em Georgia, serif; text-transfor
   padding: 0.7rem max(1rem, 50% - 40rem);
   border-top: 3px solid var(--gold);
 }
+
+@media (max-width: 699px) {
+  h1 { font-size: 1.05rem }
+  .desk { grid-template-columns: minmax(0, 1fr) }
+}

@@ -1,5 +1,5 @@
-import test_tabs { css, open_tab, wait }
-import ./viewer { banner, drawn_map, ewe_place, ewe_x, heard, play, rush, score }
+import test_tabs { becomes_true, css, open_tab, wait }
+import ./viewer { banner, brook_route, drawn_map, ewe_place, ewe_x, heard, play, rush, score }
 
 with test_tabs
 
@@ -148,4 +148,44 @@ test "a review that doesn't reach the mistake gives no false hope, and one that 
   wait(3s)
   expect banner(tab) == ["Decision", "2 moves struck out"]
   expect heard(tab).contains("she can still eat the lot") and score(tab) == ["2/17", "2", "17"]
+}
+
+test "the highlights replay the moves that stood, in order, and none that was struck out" {
+  tab = open_tab("/")
+  tab.set_frame_rate(20)
+  rush(tab, "u")
+  tab.press("z")
+  var played = List<Text?>()
+  for letter in brook_route.chars {
+    play(tab, "{letter}")
+    played.push(ewe_place(tab))
+  }
+
+  expect banner(tab).has("Grazed clean") and tab.is_disabled("Undo: video review")
+  for index, place in played {
+    // Every move of this route is a mouthful, so the score says when she has arrived.
+    expect becomes_true(5s, () => score(tab)[0] == "{index + 1}/17")
+    expect banner(tab).has("{index + 1} of 17") and ewe_place(tab) == place
+  }
+}
+
+test "starting over during the highlights stops them" {
+  tab = open_tab("/")
+  play(tab, brook_route)
+  wait(3s)
+  expect banner(tab).has("Highlights")
+  tab.press("r")
+  wait(30s)
+  expect banner(tab).is_empty() and score(tab) == ["0/17", "0", "17"]
+}
+
+test "on a phone, the page fits and the camera keeps her in view" {
+  tab = open_tab("/")
+  tab.resize(390, 800)
+  play(tab, "rrrrlrrrr")
+  ewe = tab.bounding_box(css(".ewe"))
+  expect 0.0 < ewe.x and ewe.x + ewe.width < 390.0
+  expect not tab.overflows_horizontally(css("html"))
+  tab.click("Wide shot")
+  expect tab.bounding_box(css(".scene")).width <= 390.0
 }

@@ -6,3 +6,10 @@ p { margin: 0 }
 .words { font: 1.15rem/1.25 Georgia, "Liberation Serif", serif; animation: murmur 0.25s }
 
 @keyframes murmur { from { opacity: 0.2 } }
+
+/* There's room for the longest line, so that the picture doesn't jump as they talk. */
+@media (max-width: 1000px) {
+  .remark { grid-template-columns: 2.6rem 1fr; min-height: 4.7rem }
+  .booth { gap: 0 }
+  .words { font-size: 0.95rem }
+}

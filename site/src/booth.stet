@@ -8,6 +8,7 @@ live exchange: Exchange = match game.shot {
   :moving(move) if move.travel is :slide(_) => script.held_breath(game.attempt.turns.size)
   :refusing(obstacle) => script.refusal(obstacle)
   :reviewing(_) => script.under_review(game.attempt.turns.size)
+  :replaying(number, move) => script.highlight(game.farm, number, move)
   :overturned(_) if game.is_in_contention => script.reprieve(game.attempt.turns.size)
   :waiting | :moving(_) | :overturned(_) => script.commentary(game.round, game.attempt)
 }

@@ -14,6 +14,7 @@ pub type Shot =
   | refusing(Obstacle)
   | reviewing(Move)
   | overturned(List<Move>)
+  | replaying(number: Int, move: Move)
 
 // A review has the moves that it strikes out, the latest first.
 type Film = move(Move) | review(List<Move>)
@@ -33,13 +34,14 @@ pub live can_review = not @attempt.turns.is_empty() and not @attempt.is_won()
 
 // The move that the picture is in the middle of.
 pub live filmed: Move? = match @shot {
-  :moving(move) | :reviewing(move) => move
+  :moving(move) | :reviewing(move) | :replaying(_, move) => move
   else => none
 }
 
 // The big slide that has just ended, which gets scribbled on.
 pub live analyzed: Move? = match (@shot, @attempt.last_move()) {
   (:waiting, some(move)) if feats.is_big_slide(move) => move
+  (:replaying(_, move), _) if feats.is_big_slide(move) and @progress == 1.0 => move
   else => none
 }
 
@@ -100,9 +102,24 @@ action show(film: Film) {
       @shot = :moving(move)
       await roll(move, 1.0)
       @shot = :waiting
+      if @attempt.is_won() {
+        await sleep(3s)
+        await replay()
+      }
     }
     :review(struck) => await run_backward(struck)
   }
+}
+
+// The highlights are every move that stood, with the big slides in slow motion and then held.
+fn replay() {
+  for index, move in @attempt.moves() {
+    @shot = :replaying(index + 1, move)
+    await roll(move, if feats.is_big_slide(move) { 0.5 } else { 1.2 })
+    if feats.is_big_slide(move) { await sleep(1500ms) }
+  }
+
+  @shot = :waiting
 }
 
 // A single move is run back at a solemn pace, and a long series faster.

@@ -57,3 +57,9 @@ dd { margin: 0; font-size: 1.25rem; font-weight: 800; font-variant-numeric: tabu
 .banner button:hover { background: var(--gold) }
 .solemn b { background: #15151a; color: white }
 .grave b { background: var(--red); color: white }
+
+@media (max-width: 699px) {
+  .scoreboard { right: 1rem }
+  .speed-gun { top: 5.4rem }
+  .speed-gun b { font-size: 1.5rem }
+}

@@ -37,7 +37,11 @@ pub view Banner() {
     :reviewing(_) => <p class="banner solemn">
       <b>"Video review"</b><span>"Silence, please"</span>
     </p>
+    :replaying(number, _) => <p class="banner">
+      <b>"Highlights"</b><span>"{number} of {game.attempt.turns.size}"</span>
+    </p>
     :moving(_) => return
+    _ if game.attempt.is_won() => <p class="banner"><b>"Grazed clean"</b></p>
     _ if game.attempt.is_lost() => <p class="banner grave">
       <b>"Chances gone"</b>
       <button on.click={game.review_mistake()}>"Review back to the mistake"</button>

@@ -1,5 +1,26 @@
-.screen { position: relative; overflow: hidden; min-height: 0; user-select: none }
-.scene { position: absolute; inset: 0; width: 100%; height: 100% }
+.screen { position: relative; overflow: clip; min-height: 0; user-select: none; container-type: inline-size }
+
+/* Squares stay big enough to tap. If the farm then doesn't fit, the scene pans to --focus. */
+.scene {
+  --width: max(100cqw, 0.66 * var(--frame-width));
+  position: absolute;
+  width: var(--width);
+  max-width: none;
+  height: 100%;
+  translate: clamp(100cqw - var(--width), 50cqw - var(--focus) * var(--width), 0px);
+  transform-origin: calc(var(--focus) * 100%) 60%;
+  transition: translate 0.9s, scale 0.9s, transform-origin 0.9s;
+  touch-action: manipulation;
+}
+.wide-shot .scene { --width: 100cqw }
+.lens { position: absolute; top: 5.4rem; left: 1rem; border: 0; background: var(--navy) }
+.lens[aria-pressed="true"] { background: var(--gold); color: var(--navy) }
+
+@media (min-width: 700px) {
+  .close-up { scale: 1.35 }
+  .scene { --width: 100cqw }
+  .lens { display: none }
+}
 
 .morning { --sky: #7fb8e6; --horizon: #fdeed6; --sun: #fff6d8; --far: #8fa3c0; --field: #c2bd83; --window: #a9d3ec }
 .noon { --sky: #4b9be0; --horizon: #d6eefb; --sun: #fffdf0; --far: #7b98b8; --field: #b9bd7c; --window: #a9d3ec }

@@ -8,14 +8,25 @@ import ./picture/layout
 import ./picture/roofs { Roofs }
 import ./picture/sheep { Ewe }
 import ./picture/telestrator { Scribbles }
+import ./rules/feats
 
 pub view Screen() {
-  <div class="screen {game.round.weather.name}">
+  // On a narrow screen the camera follows her, unless the viewer asks to see the whole farm.
+  var is_wide_shot = false
+
+  <div class="screen {game.round.weather.name}" class.wide-shot={@is_wide_shot}>
     <Backdrop weather={game.round.weather}/>
     <Scene/>
     if game.shot is :reviewing(_) { <div class="videotape"></div> }
     <Scoreboard/>
     <SpeedGun/>
+    <button
+      class="lens small"
+      aria-pressed={@is_wide_shot}
+      on.click={@is_wide_shot = not @is_wide_shot}
+    >
+      "Wide shot"
+    </button>
     <Banner/>
   </div>
 }
@@ -23,9 +34,13 @@ pub view Screen() {
 view Scene() {
   live frame = layout.wide_shot(game.farm)
   live square = game.attempt.position().square
+  live subject = if game.shot is :replaying(_, move) { move.to.square } else { @square }
 
   <svg
     class="scene"
+    class.close-up={game.shot is :replaying(_, move) and feats.is_big_slide(move)}
+    style.--frame-width="{@frame.width}px"
+    style.--focus={(layout.center(game.farm, @subject).x - @frame.x) / @frame.width}
     viewBox="{@frame.x} {@frame.y} {@frame.width} {@frame.height}"
     preserveAspectRatio="xMidYMax meet"
     role="img"

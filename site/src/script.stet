@@ -2,7 +2,7 @@
 //
 // Only the lines in `lament` may say that she can't finish.
 import ./rules/attempt { Attempt }
-import ./rules/farm { Obstacle }
+import ./rules/farm { Farm, Obstacle }
 import ./rules/feats
 import ./rules/moves { Move }
 import ./rules/season { Round }
@@ -89,6 +89,19 @@ pub fn under_review(cue: Int) -> Exchange {
 
 pub fn reprieve(cue: Int) -> Exchange {
   ("Overturned. And from here, she can still eat the lot.", pick(reprieve_verdicts, cue))
+}
+
+// Ordinary moves go by too fast to talk about, so they share one line.
+pub fn highlight(farm: Farm, number: Int, move: Move) -> Exchange {
+  if not feats.is_big_slide(move) {
+    return (
+      "Let's see that meal again, bite for bite.",
+      "They'll be showing this to lambs for years.",
+    )
+  }
+
+  (_, verdict) = call(story.describe(farm, move), move, number + 1)
+  ("Move {number}, in slow motion. A drop of {feats.drop_of(move)}. Watch the ears.", verdict)
 }
 
 // The video referee's decision on the moves that were taken back.

@@ -47,3 +47,6 @@ pub fn ewe_x(tab: BrowserTab) -> F64 {
 }
 
 pub fn banner(tab: BrowserTab) -> List<Text> { tab.texts(css(".banner > *")) }
+
+// A perfect route for the first farm.
+pub const brook_route = "rrrrullrldrrudrul"
