@@ -12,6 +12,25 @@
 
 body { background: var(--navy) }
 
+dialog {
+  --primary: var(--gold);
+  --primary-foreground: var(--navy);
+  --background: var(--navy);
+  --card: var(--navy);
+  --muted: var(--panel);
+  --border: #31507c;
+  width: min(38rem, 100vw - 1.5rem);
+  border-top: 4px solid var(--gold);
+  background: var(--navy);
+}
+dialog h2 { font-size: 1.6rem; font-style: italic; font-weight: 900; text-transform: uppercase }
+
+/* A grid of numbers, each with its name below it. */
+.figures { display: grid; grid-template-columns: repeat(3, minmax(0, 1fr)); gap: 0.5rem }
+.figures div { display: flex; flex-direction: column-reverse; justify-content: start; padding: 0.5rem 0.7rem; border-radius: 4px; background: var(--panel) }
+.figures dt { color: var(--pale); font-size: 0.78rem; line-height: 1.25 }
+.figures dd { margin: 0; font-size: 1.4rem; font-weight: 800 }
+
 @media (prefers-reduced-motion: reduce) {
   * { animation: none !important; transition: none !important }
 }

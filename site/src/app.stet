@@ -1,6 +1,8 @@
 // Sheep on the Gables: a ewe grazes her own ski run, live on television.
 import ./booth { Booth }
 import ./controls { Controls }
+import ./game
+import ./result { ResultCard }
 import ./screen { Screen }
 
 view Page() {
@@ -13,5 +15,6 @@ view Page() {
       <Booth/>
       <Controls/>
     </div>
+    if game.shot == :result { <ResultCard/> }
   </main>
 }

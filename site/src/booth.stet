@@ -10,7 +10,7 @@ live exchange: Exchange = match game.shot {
   :reviewing(_) => script.under_review(game.attempt.turns.size)
   :replaying(number, move) => script.highlight(game.farm, number, move)
   :overturned(_) if game.is_in_contention => script.reprieve(game.attempt.turns.size)
-  :waiting | :moving(_) | :overturned(_) => script.commentary(game.round, game.attempt)
+  :waiting | :moving(_) | :overturned(_) | :result => script.commentary(game.round, game.attempt)
 }
 
 pub view Booth() {

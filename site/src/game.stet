@@ -15,9 +15,10 @@ pub type Shot =
   | reviewing(Move)
   | overturned(List<Move>)
   | replaying(number: Int, move: Move)
+  | result
 
 // A review has the moves that it strikes out, the latest first.
-type Film = move(Move) | review(List<Move>)
+type Film = move(Move) | review(List<Move>) | highlights
 
 pub var round = Round.brook
 pub var attempt = @round.new_attempt()
@@ -88,6 +89,12 @@ fn review_back_to(move_count: Int) {
   show(:review(struck))
 }
 
+pub fn watch_highlights() { show(:highlights) }
+
+pub fn open_result() { cut_to(:result) }
+
+pub fn close_result() { cut_to(:waiting) }
+
 fn cut_to(still: Shot) {
   show.stop()
   @shot = still
@@ -108,6 +115,7 @@ action show(film: Film) {
       }
     }
     :review(struck) => await run_backward(struck)
+    :highlights => await replay()
   }
 }
 
@@ -119,7 +127,7 @@ fn replay() {
     if feats.is_big_slide(move) { await sleep(1500ms) }
   }
 
-  @shot = :waiting
+  @shot = :result
 }
 
 // A single move is run back at a solemn pace, and a long series faster.

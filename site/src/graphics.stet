@@ -39,9 +39,12 @@ pub view Banner() {
     </p>
     :replaying(number, _) => <p class="banner">
       <b>"Highlights"</b><span>"{number} of {game.attempt.turns.size}"</span>
+      <button autofocus on.click={game.open_result()}>"Skip"</button>
     </p>
     :moving(_) => return
-    _ if game.attempt.is_won() => <p class="banner"><b>"Grazed clean"</b></p>
+    _ if game.attempt.is_won() => <p class="banner">
+      <b>"Grazed clean"</b><button autofocus on.click={game.open_result()}>"See the result"</button>
+    </p>
     _ if game.attempt.is_lost() => <p class="banner grave">
       <b>"Chances gone"</b>
       <button on.click={game.review_mistake()}>"Review back to the mistake"</button>

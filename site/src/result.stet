@@ -1,0 +1,58 @@
+// The official result, which follows the highlights.
+import extra/data_table
+import widgets/dialog
+import ./game
+import ./picture/medal { Medal }
+import ./rules/feats
+import ./rules/standings
+
+pub view ResultCard() {
+  live prize = standings.prize(game.attempt.turns.size, game.round.perfect_score())
+
+  <dialog.Dialog class="result" aria-label="Official result" on.close={game.close_result()}>
+    <header>
+      <Medal prize={@prize}/>
+      <div>
+        <p>"{game.round.stage}: {game.round.place} is grazed clean"</p>
+        <h2>"{@prize.label} for Sóley"</h2>
+      </div>
+    </header>
+    <Standings/>
+    <Figures/>
+    if game.round.next() is none {
+      <p>
+        "That's all from the championship. Sóley has been asked for a comment, and has eaten the microphone."
+      </p>
+    }
+    <footer>
+      <button on.click={game.watch_highlights()}>"Watch again"</button>
+      <button on.click={game.start(game.round)}>"Graze again"</button>
+      if game.round.next() is some(next) {
+        <button class="primary" autofocus on.click={game.start(next)}>"Next farm"</button>
+      }
+    </footer>
+  </dialog.Dialog>
+}
+
+view Standings() {
+  live rows = standings.standings(game.attempt.turns.size, game.round.perfect_score())
+  live columns = [
+    data_table.column("place", "Place", sortable: false),
+    data_table.column("sheep", "Sheep", sortable: false),
+    data_table.column("note", "Notes", sortable: false),
+    data_table.column("moves", "Moves", sortable: false, numeric: true),
+  ]
+  live table = data_table.table(@rows, row => row.sheep, @columns)
+
+  <data_table.Table table={@table} label="Standings" cards={false}/>
+}
+
+view Figures() {
+  live drops = game.attempt.moves().map(feats.drop_of)
+
+  <dl class="figures">
+    <div><dt>"Slides"</dt><dd>"{@drops.count(drop => drop > 0)}"</dd></div>
+    <div><dt>"Rows fallen"</dt><dd>"{@drops.sum()}"</dd></div>
+    <div><dt>"Top km/h"</dt><dd>{feats.top_speed(@drops.max() else 0).to_fixed(1)}</dd></div>
+  </dl>
+}

@@ -1,0 +1,42 @@
+// The rival sheep, who have had their turns already, and where a score places among them.
+import fields
+
+// Each rival always takes the same number of moves more than a perfect round.
+table Rival | sheep: Str | note: Str                    | extra_moves: Int {
+  mora      | "Móra"     | "Reigning champion"          | 2
+  golsa     | "Golsa"    | "Afraid of heights"          | 8
+  surtla    | "Surtla"   | "Stopped to stare at a wall" | 20
+}
+
+pub data Standing { place: Int, sheep: Text, note: Text, moves: Int }
+pub Standing is fields.Fields
+
+pub table Prize | label: Str {
+  gold          | "Gold"
+  silver        | "Silver"
+  bronze        | "Bronze"
+  rosette       | "A rosette"
+}
+
+// A tie goes to Sóley, on artistic merit.
+pub fn prize(moves: Int, perfect: Int) -> Prize {
+  Prize.all[Rival.all.count(rival => perfect + rival.extra_moves < moves)]
+}
+
+pub fn standings(moves: Int, perfect: Int) -> List<Standing> {
+  note = if moves == perfect { "A perfect round" } else { "{moves - perfect} over perfect" }
+  var rows: List<Standing> = [Standing { place: 0, sheep: "Sóley", note, moves }]
+  for rival in Rival.all {
+    rows.push(Standing {
+      place: 0,
+      sheep: rival.sheep,
+      note: rival.note,
+      moves: perfect + rival.extra_moves,
+    })
+  }
+
+  // The sort is stable, so she stays ahead of a rival with the same score.
+  rows.sort_by(row => row.moves)
+  for index in 0..rows.size { rows[index].place = index + 1 }
+  rows
+}
