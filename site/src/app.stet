@@ -2,6 +2,7 @@
 import ./booth { Booth }
 import ./controls { Controls }
 import ./game
+import ./menu { Menu }
 import ./result { ResultCard }
 import ./screen { Screen }
 
@@ -9,6 +10,7 @@ view Page() {
   <main class="dark" on.keydown={controls.press(event)}>
     <header>
       <h1>"Sheep " <small>"on the"</small> " Gables"</h1>
+      <Menu/>
     </header>
     <Screen/>
     <div class="desk">

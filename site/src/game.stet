@@ -3,6 +3,7 @@
 // A move counts as soon as it's made, and its film follows. So any film can be cut short by the
 // next key, and nothing is lost but the view.
 import ./picture/motion
+import ./records
 import ./rules/farm { Obstacle }
 import ./rules/feats
 import ./rules/moves { Direction, Move }
@@ -20,7 +21,7 @@ pub type Shot =
 // A review has the moves that it strikes out, the latest first.
 type Film = move(Move) | review(List<Move>) | highlights
 
-pub var round = Round.brook
+pub var round = records.lifetime.next_fixture()
 pub var attempt = @round.new_attempt()
 pub var shot = Shot.waiting
 
@@ -66,6 +67,7 @@ pub fn start(next_round: Round) {
 
 pub fn go(direction: Direction) {
   if @attempt.play(direction) is some(move) {
+    records.note_move(@round, move, @attempt.turns.size)
     show(:move(move))
   } else if @filmed is none and @is_in_contention {
     ahead = moves.neighbor(@attempt.position().square, direction)
@@ -86,6 +88,7 @@ fn review_back_to(move_count: Int) {
     struck.push(move)
   }
 
+  records.note_review()
   show(:review(struck))
 }
 

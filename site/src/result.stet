@@ -2,6 +2,7 @@
 import extra/data_table
 import widgets/dialog
 import ./game
+import ./menu
 import ./picture/medal { Medal }
 import ./rules/feats
 import ./rules/standings
@@ -29,9 +30,16 @@ pub view ResultCard() {
       <button on.click={game.start(game.round)}>"Graze again"</button>
       if game.round.next() is some(next) {
         <button class="primary" autofocus on.click={game.start(next)}>"Next farm"</button>
+      } else {
+        <button class="primary" autofocus on.click={show_medals()}>"Her medals"</button>
       }
     </footer>
   </dialog.Dialog>
+}
+
+fn show_medals() {
+  game.close_result()
+  menu.open_season()
 }
 
 view Standings() {

@@ -2,7 +2,7 @@
 import ./game
 import ./graphics { Banner, Scoreboard, SpeedGun }
 import ./picture/choices { Choices }
-import ./picture/gables { Gables, Hay }
+import ./picture/gables { Gables, Hay, Patterns }
 import ./picture/landscape { Backdrop, Crowd }
 import ./picture/layout
 import ./picture/roofs { Roofs }
@@ -46,6 +46,7 @@ view Scene() {
     role="img"
     aria-label="Sóley is on square {@square.row + 1} of lane {@square.lane + 1}"
   >
+    <Patterns/>
     <Hay farm={game.farm} row={-1}/>
     <Roofs farm={game.farm} position={game.shown_position}/>
     <Gables farm={game.farm}/>

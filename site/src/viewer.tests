@@ -50,3 +50,8 @@ pub fn banner(tab: BrowserTab) -> List<Text> { tab.texts(css(".banner > *")) }
 
 // A perfect route for the first farm.
 pub const brook_route = "rrrrullrldrrudrul"
+
+pub fn visit_farm(tab: BrowserTab, name: Str) {
+  tab.click("Farms")
+  tab.click(css(".fixture.{name}"))
+}

@@ -4,9 +4,8 @@ import ./layout { eaves_height, ground_y, lane_depth, lane_lean, row_rise, row_w
 
 const eaves_y = -eaves_height * row_rise
 
-pub view Gables(farm: Farm) {
-  live ridges = List.filled_by(farm.rows.size, row => row).filter(row => is_ridge(farm, row))
-
+// Every farm on the page shares these, so they're drawn once.
+pub view Patterns() {
   <defs>
     <pattern id="herringbone" width="14" height="22" patternUnits="userSpaceOnUse">
       <rect class="peat" width="14" height="22"/>
@@ -16,6 +15,11 @@ pub view Gables(farm: Farm) {
       <path class="seam" d="M 1 0 v 10"/>
     </pattern>
   </defs>
+}
+
+pub view Gables(farm: Farm) {
+  live ridges = List.filled_by(farm.rows.size, row => row).filter(row => is_ridge(farm, row))
+
   <path class="wall" fill="url(#herringbone)" d={wall(farm)}/>
   for i, row in @ridges key i {
     <g class="paint-{i % 3}" transform="translate({F64(row) * row_width} 0)">

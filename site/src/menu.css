@@ -1,0 +1,14 @@
+nav { display: flex }
+header { display: flex; align-items: center; justify-content: space-between }
+.fixtures { display: grid; gap: 4px }
+.fixture { display: flex; align-items: center; gap: 0.7rem; padding: 0 0.8rem 0 0.3rem; border-radius: 4px; background: var(--panel); text-align: left }
+.fixture:hover { background: #22406b }
+.fixture[aria-current="true"] { box-shadow: inset 0 0 0 2px var(--gold) }
+.fixture span { display: grid; flex: 1 }
+.fixture small { color: var(--pale) }
+.thumbnail { flex: none; width: min(9.5rem, 24vw); height: 4rem }
+
+@media (max-width: 699px) {
+  nav span { display: none }
+  nav button { padding-inline: 0.55rem }
+}

@@ -1,0 +1,92 @@
+// The buttons in the top bar, and the dialogs that they open.
+import icons { Icon }
+import widgets/dialog
+import ./game
+import ./picture/gables { Gables }
+import ./picture/layout
+import ./picture/medal { Medal }
+import ./picture/roofs { Roofs }
+import ./records
+import ./rules/moves
+import ./rules/season { Round }
+
+type Panel = farms | career
+
+var open: Panel? = none
+
+pub view Menu() {
+  <nav>
+    <button class="ghost" aria-label="Farms" on.click={@open = :farms}>
+      <Icon name={icons.map}/><span>"Farms"</span>
+    </button>
+    <button class="ghost" aria-label="Career" on.click={@open = :career}>
+      <Icon name={icons.trophy}/><span>"Career"</span>
+    </button>
+  </nav>
+  match @open {
+    some(:farms) => <Card title="The season"><Fixtures/></Card>
+    some(:career) => <Card title="Sóley's career"><Statistics/></Card>
+    none => return
+  }
+}
+
+pub fn open_season() { @open = :farms }
+
+view Card(title: Str, children: view()) {
+  <dialog.Dialog aria-label={title} on.close={@open = none}>
+    <header>
+      <h2>{title}</h2>
+      <button class="ghost icon" aria-label="Close" on.click={@open = none}>
+        <Icon name={icons.x}/>
+      </button>
+    </header>
+    children()
+  </dialog.Dialog>
+}
+
+view Fixtures() {
+  fn choose(round: Round) {
+    @open = none
+    game.start(round)
+  }
+
+  <div class="fixtures">
+    for round in Round.all {
+      <button
+        class="plain fixture {round.name}"
+        aria-current={round == game.round}
+        on.click={choose(round)}
+      >
+        <Thumbnail round={round}/>
+        <span><b>"{round.stage}: {round.place}"</b><small>{round.title}</small></span>
+        if records.lifetime.best(round) is some(best) { <small class="best">"{best} moves"</small> }
+        if records.lifetime.prize(round) is some(prize) { <Medal prize={prize}/> }
+      </button>
+    }
+  </div>
+}
+
+view Thumbnail(round: Round) {
+  live farm = round.farm()
+  live frame = layout.wide_shot(@farm)
+
+  <svg
+    class="thumbnail"
+    viewBox="{@frame.x} {@frame.y} {@frame.width} {@frame.height}"
+    aria-hidden="true"
+  >
+    <Roofs farm={@farm} position={moves.opening_position(@farm)}/>
+    <Gables farm={@farm}/>
+  </svg>
+}
+
+view Statistics() {
+  <p class="muted">
+    "Ewe, aged four. 61 kg dry, and 74 kg in drizzle. Turned professional by accident, through an open gate."
+  </p>
+  <dl class="figures">
+    for (name, figure) in records.lifetime.statistics() key name {
+      <div><dt>{name}</dt><dd>{figure}</dd></div>
+    }
+  </dl>
+}

@@ -1,0 +1,64 @@
+// Her lifetime statistics. A review takes back a move, but the statisticians saw it and it stays.
+import json { Json }
+import ./farm { Farm }
+import ./feats
+import ./moves { Move }
+import ./season { Round }
+import ./standings { Prize }
+
+pub data Career {
+  // Her fewest moves at each farm that she has finished, by the round's name.
+  best_scores: Map<Text, Size> = Map(),
+  mouthfuls: Size = 0,
+  rows_fallen: Size = 0,
+  buttercups: Size = 0,
+  chimneys_cleared: Size = 0,
+  chimneys_entered: Size = 0,
+  reviews: Size = 0,
+}
+
+pub Career is Json
+
+pub fn Career.count_move(edit self, farm: Farm, move: Move) {
+  if move.is_mouthful() { @mouthfuls += 1 }
+  @rows_fallen += feats.drop_of(move)
+  if feats.takes_buttercup(farm, move) { @buttercups += 1 }
+  if feats.clears(farm, move, :chimney) { @chimneys_cleared += 1 }
+  if farm.obstacle(move.to.square) == :chimney { @chimneys_entered += 1 }
+}
+
+pub fn Career.count_finish(edit self, round: Round, moves: Size) {
+  claim @best_scores.get(round.name) == min(moves, old @best_scores.get(round.name) else moves)
+
+  // No record of hers is ever lost or made worse.
+  claim every name, before in old @best_scores {
+    @best_scores.get(name) is some(now) and now <= before
+  }
+
+  @best_scores[round.name] = min(moves, @best(round) else moves)
+}
+
+pub fn Career.best(self, round: Round) -> Size? { @best_scores.get(round.name) }
+
+pub fn Career.prize(self, round: Round) -> Prize? {
+  standings.prize(try @best(round), round.perfect_score())
+}
+
+pub fn Career.next_fixture(self) -> Round {
+  Round.all.first_where(round => @best(round) is none) else :final
+}
+
+// Each statistic's name and value.
+pub fn Career.statistics(self) -> List<(Text, Text)> {
+  [
+    ("Career mouthfuls", @mouthfuls.with_commas()),
+    ("Mouthfuls per stomach", (F64(@mouthfuls) / 4.0).to_fixed(2)),
+    ("Roof damage, in krónur", (@mouthfuls * 1850).with_commas()),
+    ("Rows fallen", @rows_fallen.with_commas()),
+    ("Buttercups", @buttercups.with_commas()),
+    ("Record against chimneys", "{@chimneys_cleared}–{@chimneys_entered}"),
+    ("Video reviews won", "{@reviews} of {@reviews}"),
+    ("Chews, all clockwise", (@mouthfuls * 61).with_commas()),
+    ("Regrets", "0"),
+  ]
+}
