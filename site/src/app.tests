@@ -277,3 +277,27 @@ test "a damaged save starts a new career" {
   tab.click("Career")
   expect tab.texts(css(".figures dd"))[0] == "1"
 }
+
+test "doing as Þórdís says finishes the farm, in as many moves as she promises" {
+  tab = open_tab("/")
+  rush(tab, "ud")
+  for moves_left in reverse 1..=17 {
+    tab.click("Hint: ask Þórdís")
+    expect heard(tab).contains("in {moves_left} more move") and tab.count(css(".scribbles")) == 1
+    way = ["left", "right", "up", "down"].first_where(word => heard(tab).contains("step {word}."))
+    tab.press(way else panic("she named no direction"))
+  }
+
+  wait(1s)
+  expect score(tab) == ["17/17", "19", "17"] and tab.is_disabled("Hint: ask Þórdís")
+}
+
+test "keys don't move her while the rules are open" {
+  tab = open_tab("/")
+  tab.click("Rules")
+  expect tab.is_visible("Eat every green square.")
+  rush(tab, "rr")
+  tab.click("Close")
+  play(tab, "r")
+  expect score(tab) == ["1/17", "1", "17"]
+}

@@ -4,7 +4,7 @@ import widgets/shortcuts { Command }
 import ./game
 import ./rules/moves { Direction }
 
-pub type Order = go(Direction) | review | review_mistake | restart
+pub type Order = go(Direction) | review | review_mistake | hint | restart
 
 pub const commands: List<Command<Order>> = [
   Command { id: :go(:left), label: "Step left", keys: "left" },
@@ -13,6 +13,7 @@ pub const commands: List<Command<Order>> = [
   Command { id: :go(:down), label: "Step to the lane in front", keys: "down" },
   Command { id: :review, label: "Undo, by video review", keys: "z" },
   Command { id: :review_mistake, label: "Review back to the mistake", keys: "b" },
+  Command { id: :hint, label: "Ask Þórdís for a hint", keys: "h" },
   Command { id: :restart, label: "Start over", keys: "r" },
 ]
 
@@ -27,6 +28,7 @@ pub fn press(event: KeyEvent) {
     :go(direction) => game.go(direction)
     :review => game.review_last_move()
     :review_mistake => game.review_mistake()
+    :hint => game.ask_for_hint()
     :restart => game.start(game.round)
   }
 }
@@ -36,6 +38,9 @@ pub view Controls() {
     <div class="actions">
       <button disabled={not game.can_review} on.click={game.review_last_move()}>
         <Icon name={icons.rewind}/>"Undo: video review"
+      </button>
+      <button disabled={not game.is_in_contention} on.click={game.ask_for_hint()}>
+        <Icon name={icons.lightbulb}/>"Hint: ask Þórdís"
       </button>
       <button disabled={game.attempt.turns.is_empty()} on.click={game.start(game.round)}>
         <Icon name={icons.rotate_ccw}/>"Start over"

@@ -13,6 +13,7 @@ pub type Shot =
   | waiting
   | moving(Move)
   | refusing(Obstacle)
+  | advising(Direction)
   | reviewing(Move)
   | overturned(List<Move>)
   | replaying(number: Int, move: Move)
@@ -73,6 +74,11 @@ pub fn go(direction: Direction) {
     ahead = moves.neighbor(@attempt.position().square, direction)
     if @farm.obstacle(ahead) is some(obstacle) { cut_to(:refusing(obstacle)) }
   }
+}
+
+pub fn ask_for_hint() {
+  route = @attempt.route() else return
+  if route.first() is some(direction) { cut_to(:advising(direction)) }
 }
 
 pub fn review_last_move() { review_back_to(@attempt.turns.size - 1) }

@@ -7,6 +7,8 @@ header { display: flex; align-items: center; justify-content: space-between }
 .fixture span { display: grid; flex: 1 }
 .fixture small { color: var(--pale) }
 .thumbnail { flex: none; width: min(9.5rem, 24vw); height: 4rem }
+.laws { display: grid; gap: 0.45rem; padding-left: 1.3rem }
+.laws b { color: var(--gold) }
 
 @media (max-width: 699px) {
   nav span { display: none }

@@ -1,6 +1,8 @@
 // The buttons in the top bar, and the dialogs that they open.
 import icons { Icon }
 import widgets/dialog
+import widgets/shortcuts
+import ./controls
 import ./game
 import ./picture/gables { Gables }
 import ./picture/layout
@@ -10,7 +12,7 @@ import ./records
 import ./rules/moves
 import ./rules/season { Round }
 
-type Panel = farms | career
+type Panel = farms | career | rules
 
 var open: Panel? = none
 
@@ -22,10 +24,14 @@ pub view Menu() {
     <button class="ghost" aria-label="Career" on.click={@open = :career}>
       <Icon name={icons.trophy}/><span>"Career"</span>
     </button>
+    <button class="ghost" aria-label="Rules" on.click={@open = :rules}>
+      <Icon name={icons.book_open}/><span>"Rules"</span>
+    </button>
   </nav>
   match @open {
     some(:farms) => <Card title="The season"><Fixtures/></Card>
     some(:career) => <Card title="Sóley's career"><Statistics/></Card>
+    some(:rules) => <Card title="Laws of the game"><Laws/></Card>
     none => return
   }
 }
@@ -89,4 +95,31 @@ view Statistics() {
       <div><dt>{name}</dt><dd>{figure}</dd></div>
     }
   </dl>
+}
+
+view Laws() {
+  <ol class="laws">
+    <li>
+      <b>"Eat every green square."</b>
+      " Each mouthful leaves slick earth. Fewer moves win better medals."
+    </li>
+    <li>
+      <b>"Step onto a bare slope and she slides"</b>
+      " down it, through the valley, and on for as many rows as she fell. The rows are numbered on the gables."
+    </li>
+    <li>
+      <b>"On the way up she sails over everything,"</b>
+      " even a low ridge. She stays where she lands, and eats what's there."
+    </li>
+    <li>
+      <b>"On the way down the run has to be bare."</b>
+      " Grass catches her, and a chimney, a ram or the hay stops her short."
+    </li>
+    <li><b>"Ridges and stone paths are level,"</b>" and never slippery."</li>
+    <li>
+      <b>"She won't walk into a stream, a chimney or a ram."</b>
+      " If a slide ends on one, or in the hay, she's stuck. A red ring warns of that."
+    </li>
+  </ol>
+  <shortcuts.Sheet commands={controls.commands}/>
 }

@@ -7,8 +7,9 @@ import ./picture/landscape { Backdrop, Crowd }
 import ./picture/layout
 import ./picture/roofs { Roofs }
 import ./picture/sheep { Ewe }
-import ./picture/telestrator { Scribbles }
+import ./picture/telestrator { Ring, Scribbles }
 import ./rules/feats
+import ./rules/moves
 
 pub view Screen() {
   // On a narrow screen the camera follows her, unless the viewer asks to see the whole farm.
@@ -54,6 +55,9 @@ view Scene() {
     <Crowd frame={@frame} is_cheering={game.shown_position.is_clean()}/>
     if game.analyzed is some(move) { <Scribbles farm={game.farm} move={move}/> }
     <Competitor/>
+    if game.shot is :advising(direction) {
+      <Ring center={layout.center(game.farm, moves.neighbor(@square, direction))}/>
+    }
     if not game.attempt.is_won() {
       <Choices
         farm={game.farm}

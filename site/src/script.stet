@@ -4,7 +4,7 @@
 import ./rules/attempt { Attempt }
 import ./rules/farm { Farm, Obstacle }
 import ./rules/feats
-import ./rules/moves { Move }
+import ./rules/moves { Direction, Move }
 import ./rules/season { Round }
 import ./rules/story { Defeat, Play }
 
@@ -81,6 +81,13 @@ fn lament(defeat: Defeat, cue: Int) -> Exchange {
 
 pub fn held_breath(cue: Int) -> Exchange {
   (pick(["There she goes…", "She's away…", "Oh, hello…", "The hooves have gone…"], cue), "…")
+}
+
+pub fn advice(direction: Direction, moves_left: Int) -> Exchange {
+  (
+    "What would you do here, Þórdís?",
+    "I'd step {direction.name}. It can be done in {moves_left.with_noun("more move", "more moves")}.",
+  )
 }
 
 pub fn under_review(cue: Int) -> Exchange {

@@ -17,11 +17,17 @@ pub view Scribbles(farm: Farm, move: Move) {
   <g class="scribbles">
     <path class="shaft" pathLength="1" d={line_through(@shaft)}/>
     <path class="barbs" pathLength="1" d={line_through(arrowhead(@shaft))}/>
-    <path class="loop" pathLength="1" d={line_through(unsteady(loop_around(@landing)))}/>
+    <path class="loop" pathLength="1" d={line_through(unsteady(loop_around(@landing, 35.0)))}/>
     <text transform="translate({@track[0].moved(0.0, -26.0).svg()}) rotate(-7)">
       "{@drop} down"
     </text>
     <text transform="translate({@landing.moved(0.0, -66.0).svg()}) rotate(5)">"{@drop} up!"</text>
+  </g>
+}
+
+pub view Ring(center: Point) {
+  <g class="scribbles">
+    <path pathLength="1" d={line_through(unsteady(loop_around(center, 20.0)))}/>
   </g>
 }
 
@@ -39,8 +45,8 @@ fn arrowhead(shaft: [Point]) -> List<Point> {
 }
 
 // The pen goes round a little more than once, and doesn't meet itself.
-fn loop_around(center: Point) -> List<Point> {
-  List.filled_by(40, i => toward(center, tau * F64(i) / 33.0, 35.0 + F64(i) / 5.0))
+fn loop_around(center: Point, radius: F64) -> List<Point> {
+  List.filled_by(40, i => toward(center, tau * F64(i) / 33.0, radius + F64(i) / 5.0))
 }
 
 fn toward(from: Point, angle: F64, distance: F64) -> Point {
