@@ -23,6 +23,8 @@ dialog {
   border-top: 4px solid var(--gold);
   background: var(--navy);
 }
+dialog.result tr { --row-background: var(--navy) }
+dialog.result :is(th, td) { background: var(--navy) }
 dialog h2 { font-size: 1.6rem; font-style: italic; font-weight: 900; text-transform: uppercase }
 
 /* A grid of numbers, each with its name below it. */

@@ -212,8 +212,8 @@ test "wasted moves cost her a place, and the result can be closed and opened aga
   play(tab, "udud" + brook_route)
   tab.click("See the result")
   expect tab.is_visible("Silver for Sóley")
-  expect tab.texts(css("td:nth-child(2)")) == ["Móra", "Sóley", "Golsa", "Surtla"]
-  expect tab.texts(css("td:nth-child(4)")) == ["19", "21", "25", "37"]
+  expect tab.texts(css("td b")) == ["Móra", "Sóley", "Golsa", "Surtla"]
+  expect tab.texts(css("td:nth-child(3)")) == ["19", "21", "25", "37"]
   tab.press("escape")
   wait(5s)
   expect not tab.is_visible("Silver for Sóley")
@@ -300,4 +300,22 @@ test "keys don't move her while the rules are open" {
   tab.click("Close")
   play(tab, "r")
   expect score(tab) == ["1/17", "1", "17"]
+}
+
+test "choosing the farm that she is on keeps her moves" {
+  tab = open_tab("/")
+  play(tab, "rr")
+  visit_farm(tab, "brook")
+  expect score(tab) == ["2/17", "2", "17"]
+}
+
+test "a forecast warns of a landing in a chimney, but not of one that clears it" {
+  tab = open_tab("/")
+  visit_farm(tab, "smokehouse")
+  play(tab, "urrdrrrr")
+  expect tab.count(css(".forecast.left.crash")) == 1
+  play(tab, "ull")
+  expect tab.count(css(".forecast.down")) == 1 and tab.count(css(".forecast.down.crash")) == 0
+  play(tab, "d")
+  expect tab.texts(css(".speed-gun b")) == ["27.6"] and tab.count(css(".scene .buttercup")) == 0
 }

@@ -53,7 +53,9 @@ view Card(title: Str, children: view()) {
 view Fixtures() {
   fn choose(round: Round) {
     @open = none
-    game.start(round)
+
+    // Choosing the farm that she's in the middle of doesn't throw that attempt away.
+    if round != game.round or game.attempt.is_won() { game.start(round) }
   }
 
   <div class="fixtures">

@@ -47,12 +47,19 @@ view Standings() {
   live columns = [
     data_table.column("place", "Place", sortable: false),
     data_table.column("sheep", "Sheep", sortable: false),
-    data_table.column("note", "Notes", sortable: false),
     data_table.column("moves", "Moves", sortable: false, numeric: true),
   ]
   live table = data_table.table(@rows, row => row.sheep, @columns)
 
-  <data_table.Table table={@table} label="Standings" cards={false}/>
+  <data_table.Table table={@table} label="Standings" cards={false}>
+    view cell(row, field) {
+      if field == "sheep" {
+        <b>{row.sheep}</b><small>{row.note}</small>
+      } else {
+        {@table.cell_text(row, field)}
+      }
+    }
+  </data_table.Table>
 }
 
 view Figures() {

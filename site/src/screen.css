@@ -8,10 +8,11 @@
   max-width: none;
   height: 100%;
   translate: clamp(100cqw - var(--width), 50cqw - var(--focus) * var(--width), 0px);
-  transform-origin: calc(var(--focus) * 100%) 60%;
+  transform-origin: calc(var(--focus) * 100%) 25%;
   transition: translate 0.9s, scale 0.9s, transform-origin 0.9s;
   touch-action: manipulation;
 }
+.ewe { pointer-events: none }
 .wide-shot .scene { --width: 100cqw }
 .lens { position: absolute; top: 5.4rem; left: 1rem; border: 0; background: var(--navy) }
 .lens[aria-pressed="true"] { background: var(--gold); color: var(--navy) }

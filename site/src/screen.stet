@@ -54,7 +54,6 @@ view Scene() {
     <Hay farm={game.farm} row={game.farm.rows.size}/>
     <Crowd frame={@frame} is_cheering={game.shown_position.is_clean()}/>
     if game.analyzed is some(move) { <Scribbles farm={game.farm} move={move}/> }
-    <Competitor/>
     if game.shot is :advising(direction) {
       <Ring center={layout.center(game.farm, moves.neighbor(@square, direction))}/>
     }
@@ -66,6 +65,7 @@ view Scene() {
         on.choose={game.go(value)}
       />
     }
+    <Competitor/>
   </svg>
 }
 

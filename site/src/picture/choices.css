@@ -6,9 +6,9 @@
 .chevron { fill: none; stroke: white; stroke-width: 2.6; stroke-linecap: round; stroke-linejoin: round }
 
 .forecast { fill: none; stroke: white; stroke-width: 3; stroke-linecap: round; opacity: 0.9; pointer-events: none }
-.forecast path { stroke-dasharray: 0.1 8 }
-.forecast.crash { stroke: #ff4a55 }
-.forecast.crash circle { fill: rgb(255 255 255 / 0.55); stroke-width: 4 }
+.forecast path { stroke-width: 4.5; stroke-dasharray: 0.1 10 }
+.forecast.crash { stroke: #ffb0b0 }
+.forecast.crash circle { fill: rgb(255 255 255 / 0.4); stroke: #ff2635; stroke-width: 5 }
 
 @media (hover: hover) {
   .choice:hover .target { fill: rgb(255 255 255 / 0.25) }
@@ -17,5 +17,5 @@
   .left:hover ~ .forecast:not(.left),
   .right:hover ~ .forecast:not(.right),
   .up:hover ~ .forecast:not(.up),
-  .down:hover ~ .forecast:not(.down) { opacity: 0.2 }
+  .down:hover ~ .forecast:not(.down) { opacity: 0.55 }
 }

@@ -13,7 +13,6 @@ pub data Pose { at: Point, tilt: F64, facing: Int, stance: Stance }
 // A move is a step, then any sliding, and then any chewing.
 const step_ms = 170.0
 const chew_ms = 150.0
-const chimney_top = 20.0
 
 fn sliding_ms(move: Move) -> F64 {
   if move.travel == :walk { return 0.0 }
@@ -66,7 +65,7 @@ fn stepping(farm: Farm, move: Move, part: F64) -> Pose {
 pub fn sliding(farm: Farm, move: Move, part: F64) -> Pose {
   row = between(move.entry.row, move.to.square.row, part)
   climbed = max(2.0 * part - 1.0, 0.0)
-  air = if move.travel is :slide(drop) { 6.0 + 14.0 * F64(drop) } else { 0.0 }
+  air = if move.travel is :slide(drop) { 6.0 + 19.0 * F64(drop) } else { 0.0 }
   lift = air * (pi * climbed).sin() + perch(farm, move.to.square) * climbed
   Pose {
     at: layout.on_surface(farm, row, F64(move.entry.lane)).moved(0.0, -lift),
@@ -82,8 +81,13 @@ fn final_facing(farm: Farm, move: Move) -> Int {
   if farm.row(move.entry.row).downhill < 0 { -1 } else { 1 }
 }
 
+// How far above its square an obstacle holds her.
 fn perch(farm: Farm, square: Square) -> F64 {
-  if farm.obstacle(square) is some(:chimney | :rival) { chimney_top } else { 0.0 }
+  match farm.obstacle(square) {
+    some(:chimney) => 38.0
+    some(:rival) => 34.0
+    else => 0.0
+  }
 }
 
 fn slope_angle(farm: Farm, row: F64) -> F64 {
