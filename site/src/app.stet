@@ -5,11 +5,13 @@ import ./game
 import ./menu { Menu }
 import ./result { ResultCard }
 import ./screen { Screen }
+import ./ticker { Ticker }
 
 view Page() {
   <main class="dark" on.keydown={controls.press(event)}>
     <header>
       <h1>"Sheep " <small>"on the"</small> " Gables"</h1>
+      <Ticker/>
       <Menu/>
     </header>
     <Screen/>

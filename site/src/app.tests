@@ -319,3 +319,11 @@ test "a forecast warns of a landing in a chimney, but not of one that clears it"
   play(tab, "d")
   expect tab.texts(css(".speed-gun b")) == ["27.6"] and tab.count(css(".scene .buttercup")) == 0
 }
+
+test "the ticker says what's on air, and quotes her real statistics" {
+  tab = open_tab("/")
+  play(tab, "rrrru")
+  expect tab.texts(css(".ticker > *")) == ["Live", "No. 1 Sóley", "Career mouthfuls: 5"]
+  tab.press("z")
+  expect tab.texts(css(".ticker b")) == ["Review"]
+}
