@@ -1,0 +1,85 @@
+import test_tabs { becomes_true, open_tab, wait }
+import ./viewer { banner, brook_route, drawn_map, ewe_place, ewe_x, heard, play, rush, score }
+
+with test_tabs
+
+test "starting over in the middle of a slide puts everything back" {
+  tab = open_tab("/")
+  (map, place) = (drawn_map(tab), ewe_place(tab))
+  rush(tab, "rrrrl")
+  wait(500ms)
+  tab.click("Start over")
+  wait(2s)
+  expect drawn_map(tab) == map and ewe_place(tab) == place
+  expect score(tab) == ["0/17", "0", "17"]
+}
+
+test "a video review runs her backward along the slide, and gives the grass back" {
+  tab = open_tab("/")
+  play(tab, "rrrr")
+  (map, place) = (drawn_map(tab), ewe_place(tab))
+  play(tab, "l")
+  tab.click("Undo: video review")
+  expect banner(tab) == ["Video review", "Silence, please"] and ewe_x(tab) == 413.5
+
+  // The slide began at 181.5, and the valley is at 297.5.
+  wait(1300ms)
+  expect 297.5 < ewe_x(tab) < 413.5
+  wait(600ms)
+  expect 181.5 < ewe_x(tab) < 297.5
+  wait(1s)
+  expect banner(tab) == ["Decision", "No slide"]
+  expect drawn_map(tab) == map and ewe_place(tab) == place and score(tab) == ["4/17", "4", "17"]
+}
+
+test "moves and reviews that cut each other short all count" {
+  tab = open_tab("/")
+  tab.press("z")
+  rush(tab, "rrrrl")
+  for _ in 0..3 { tab.press("z") }
+  play(tab, "u")
+  wait(3s)
+  expect drawn_map(tab) == "...ww~www_ww." + "...ww~www_ww."
+  expect score(tab) == ["3/17", "3", "17"] and banner(tab).is_empty()
+}
+
+test "a review that doesn't reach the mistake gives no false hope, and one that does restores it" {
+  tab = open_tab("/")
+  play(tab, "rrlrr")
+  tab.press("z")
+  wait(3s)
+  expect heard(tab).contains("chances are gone") and banner(tab).has("Chances gone")
+  tab.click("Review back to the mistake")
+  wait(3s)
+  expect banner(tab) == ["Decision", "2 moves struck out"]
+  expect heard(tab).contains("she can still eat the lot") and score(tab) == ["2/17", "2", "17"]
+}
+
+test "the highlights replay the moves that stood, in order, and none that was struck out" {
+  tab = open_tab("/")
+  tab.set_frame_rate(20)
+  rush(tab, "u")
+  tab.press("z")
+  var played = List<Text?>()
+  for letter in brook_route.chars {
+    play(tab, "{letter}")
+    played.push(ewe_place(tab))
+  }
+
+  expect banner(tab).has("Grazed clean") and tab.is_disabled("Undo: video review")
+  for index, place in played {
+    // Every move of this route is a mouthful, so the score says when she has arrived.
+    expect becomes_true(5s, () => score(tab)[0] == "{index + 1}/17")
+    expect banner(tab).has("{index + 1} of 17") and ewe_place(tab) == place
+  }
+}
+
+test "starting over during the highlights stops them" {
+  tab = open_tab("/")
+  play(tab, brook_route)
+  wait(3s)
+  expect banner(tab).has("Highlights")
+  tab.press("r")
+  wait(30s)
+  expect banner(tab).is_empty() and score(tab) == ["0/17", "0", "17"]
+}

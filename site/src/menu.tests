@@ -1,0 +1,78 @@
+import test_tabs { css, open_tab, wait }
+import ./viewer { brook_route, heard, play, rush, score, visit_farm }
+
+with test_tabs
+
+test "every farm can be chosen and grazed clean from the keyboard" {
+  set_time_limit(120s)
+  round = Round.all[each(0..Round.all.size)]
+  tab = open_tab("/")
+  tab.set_frame_rate(5)
+  visit_farm(tab, round.name)
+  for direction in round.new_attempt().best_route { tab.press(direction.name) }
+  wait(2500ms)
+  tab.click("See the result")
+  expect tab.is_visible("A perfect round")
+  expect tab.is_visible(if round == :final { "Her medals" } else { "Next farm" })
+}
+
+test "her best score survives a reload and a worse round, and play resumes at the next farm" {
+  tab = open_tab("/")
+  rush(tab, "ud" + brook_route)
+  tab.reload()
+  expect tab.has_text(css(".scoreboard"), "Heat 2")
+  visit_farm(tab, "brook")
+  play(tab, "udud" + brook_route)
+  tab.click("Farms")
+  expect tab.texts(css(".fixture .best")) == ["19 moves"] and tab.count(css(".fixture .gold")) == 1
+}
+
+test "her career counts what she did, even what was struck out" {
+  tab = open_tab("/")
+  visit_farm(tab, "smokehouse")
+
+  // She eats the front lane down to the stream, and turns back: a drop of two, into the chimney.
+  play(tab, "urrdrrrrl")
+  expect heard(tab).starts_with("She's in the chimney.") and tab.count(css(".upended")) == 1
+  tab.press("z")
+  tab.click("Career")
+  expect tab.texts(css(".figures dd"))
+    == ["8", "2.00", "14,800", "2", "0", "0–1", "1 of 1", "488", "0"]
+}
+
+test "two tabs add to the same career" {
+  (first, second) = (open_tab("/"), open_tab("/"))
+  for _ in 0..3 {
+    first.press("right")
+    second.press("right")
+  }
+
+  first.click("Career")
+  expect first.texts(css(".figures dd"))[0] == "6"
+}
+
+test "a damaged save starts a new career" {
+  tab = open_tab("/")
+  tab.store(:local, "career", `{"mouthfuls":-4}`)
+  tab.reload()
+  play(tab, "r")
+  tab.click("Career")
+  expect tab.texts(css(".figures dd"))[0] == "1"
+}
+
+test "keys don't move her while the rules are open" {
+  tab = open_tab("/")
+  tab.click("Rules")
+  expect tab.is_visible("Eat every green square.")
+  rush(tab, "rr")
+  tab.click("Close")
+  play(tab, "r")
+  expect score(tab) == ["1/17", "1", "17"]
+}
+
+test "choosing the farm that she is on keeps her moves" {
+  tab = open_tab("/")
+  play(tab, "rr")
+  visit_farm(tab, "brook")
+  expect score(tab) == ["2/17", "2", "17"]
+}

@@ -1,0 +1,33 @@
+import test_tabs { becomes_true, css, open_tab, wait }
+import ./viewer { banner, brook_route, drawn_map, play }
+
+with test_tabs
+
+test "the highlights end in the result, which leads to the next farm" {
+  tab = open_tab("/")
+  tab.set_frame_rate(10)
+  play(tab, brook_route)
+  expect becomes_true(40s, () => tab.is_visible("Gold for Sóley"))
+
+  // She falls two rows to cross the brook, and one to cross the path.
+  expect tab.texts(css(".figures dd")) == ["2", "3", "22.6"]
+  tab.click("Next farm")
+  expect drawn_map(tab) == "wwwww_wwwww" + "..w.w_wwwww"
+}
+
+test "wasted moves cost her a place, and the result can be closed and opened again" {
+  tab = open_tab("/")
+
+  // The first four moves go to and fro along the hay.
+  play(tab, "udud" + brook_route)
+  tab.click("See the result")
+  expect tab.is_visible("Silver for Sóley")
+  expect tab.texts(css("td b")) == ["Móra", "Sóley", "Golsa", "Surtla"]
+  expect tab.texts(css("td:nth-child(3)")) == ["19", "21", "25", "37"]
+  tab.press("escape")
+  wait(5s)
+  expect not tab.is_visible("Silver for Sóley")
+  tab.click("See the result")
+  tab.click("Watch again")
+  expect banner(tab) == ["Highlights", "1 of 21", "Skip"]
+}

@@ -1,0 +1,61 @@
+import test_tabs { css, open_tab, wait }
+import ./viewer { drawn_map, ewe_place, play, score, visit_farm }
+
+with test_tabs
+
+test "the first farm is drawn as its map has it" {
+  tab = open_tab("/")
+  expect drawn_map(tab) == "..www~www_ww." + ".wwww~www_ww."
+  expect tab.count(css(".scene .buttercup")) == 1
+}
+
+test "a click on a marked square steps there" {
+  tab = open_tab("/")
+  expect tab.count(css(".choice")) == 2
+  tab.click(css(".choice.right"))
+  tab.click(css(".choice.right"))
+  wait(1s)
+  expect score(tab) == ["2/17", "2", "17"]
+}
+
+test "the ring of a forecast is where she then lands" {
+  tab = open_tab("/")
+  play(tab, "rrrr")
+  ring = css(".forecast circle")
+  expect tab.attribute(ring, "cx") == "413.5" and tab.attribute(ring, "cy") == "-112"
+  play(tab, "l")
+  expect ewe_place(tab) == "translate(413.5 -112.0)"
+}
+
+test "a big slide gets a speed and scribbles until the next move, and a small one gets neither" {
+  tab = open_tab("/")
+  play(tab, "rrrrl")
+  expect tab.texts(css(".speed-gun b")) == ["22.6"]
+  expect tab.texts(css(".scribbles text")) == ["2 down", "2 up!"]
+  expect (tab.attribute(css(".scribbles .shaft"), "d") else "").starts_with("M 182.5 -124.0 ")
+  play(tab, "lud")
+  expect tab.name_of(css(".scene")) == "Sóley is on square 5 of lane 2"
+  expect tab.count(css(".speed-gun")) == 0 and tab.count(css(".scribbles")) == 0
+}
+
+test "on a phone, the page fits and the camera keeps her in view" {
+  tab = open_tab("/")
+  tab.resize(390, 800)
+  play(tab, "rrrrlrrrr")
+  ewe = tab.bounding_box(css(".ewe"))
+  expect 0.0 < ewe.x and ewe.x + ewe.width < 390.0
+  expect not tab.overflows_horizontally(css("html"))
+  tab.click("Wide shot")
+  expect tab.bounding_box(css(".scene")).width <= 390.0
+}
+
+test "a forecast warns of a landing in a chimney, but not of one that clears it" {
+  tab = open_tab("/")
+  visit_farm(tab, "smokehouse")
+  play(tab, "urrdrrrr")
+  expect tab.count(css(".forecast.left.crash")) == 1
+  play(tab, "ull")
+  expect tab.count(css(".forecast.down")) == 1 and tab.count(css(".forecast.down.crash")) == 0
+  play(tab, "d")
+  expect tab.texts(css(".speed-gun b")) == ["27.6"] and tab.count(css(".scene .buttercup")) == 0
+}
