@@ -19,6 +19,6 @@ view Page() {
       <Booth/>
       <Controls/>
     </div>
-    if game.shot == :result { <ResultCard/> }
+    if game.shot == :result and not menu.is_open { <ResultCard/> }
   </main>
 }

@@ -1,5 +1,7 @@
 import test_tabs { css, open_tab, wait }
-import ./viewer { drawn_map, ewe_place, play, rush, score }
+import ./rules/moves { Direction }
+import ./rules/season { Round }
+import ./viewer { banner, brook_route, drawn_map, ewe_place, heard, play, rush, score, visit_farm }
 
 with test_tabs
 
@@ -41,3 +43,47 @@ test "the ticker says what's on air, and quotes her real statistics" {
   tab.press("z")
   expect tab.texts(css(".ticker b")) == ["Review"]
 }
+
+type Press = left | right | up | down | z | b | h | r
+
+// Each key is followed by a pause of up to a second, so films are cut off at every stage.
+test "however the keys are timed, the page ends up showing the true state" (
+  keys: [(Press, u8); 14],
+) {
+  set_time_limit(120s)
+  tab = open_tab("/")
+  tab.set_frame_rate(5)
+  visit_farm(tab, "smokehouse")
+  var model = Round.smokehouse.new_attempt()
+
+  // She begins just below the ridge, where there's more to go wrong.
+  rush(tab, "urrd")
+  for direction in [Direction.up, :right, :right, :down] { _ = model.play(direction) }
+  for (key, pause) in keys {
+    tab.press(key.name)
+    wait(4ms * pause)
+    if Direction.from_name(key.name) is some(direction) { _ = model.play(direction) }
+    if key == :z { _ = model.take_back() }
+    if key == :r { model = Round.smokehouse.new_attempt() }
+    while key == :b and model.is_lost() { _ = model.take_back() }
+  }
+
+  wait(5s)
+  square = model.position().square
+  expect tab.name_of(css(".scene"))
+    == "Sóley is on square {square.row + 1} of lane {square.lane + 1}"
+  expect tab.count(css(".scene .grass")) == model.position().tufts_left()
+  expect score(tab)[1] == "{model.turns.size}"
+  expect heard(tab).contains("chances are gone") == model.is_lost()
+  expect banner(tab).has("Chances gone") == model.is_lost()
+}
+
+test "the game goes on when nothing can be saved" {
+  tab = open_tab("/")
+  tab.set_storage_full(true)
+  play(tab, brook_route)
+  tab.click("See the result")
+  expect tab.is_visible("Gold for Sóley")
+}
+
+test "random clicks and reloads break nothing" { open_tab("/").run_random_steps(60) }

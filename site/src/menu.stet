@@ -15,6 +15,7 @@ import ./rules/season { Round }
 type Panel = farms | career | rules
 
 var open: Panel? = none
+pub live is_open = @open is not none
 
 pub view Menu() {
   <nav>

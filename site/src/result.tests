@@ -31,3 +31,14 @@ test "wasted moves cost her a place, and the result can be closed and opened aga
   tab.click("Watch again")
   expect banner(tab) == ["Highlights", "1 of 21", "Skip"]
 }
+
+test "the result waits for a dialog that was opened during the highlights" {
+  tab = open_tab("/")
+  tab.set_frame_rate(10)
+  play(tab, brook_route)
+  tab.click("Career")
+  wait(40s)
+  expect tab.count(css("dialog")) == 1 and not tab.is_visible("Gold for Sóley")
+  tab.click("Close")
+  expect tab.is_visible("Gold for Sóley")
+}
