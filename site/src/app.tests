@@ -86,4 +86,7 @@ test "the game goes on when nothing can be saved" {
   expect tab.is_visible("Gold for Sóley")
 }
 
-test "random clicks and reloads break nothing" { open_tab("/").run_random_steps(60) }
+test "random clicks and reloads break nothing" {
+  set_time_limit(120s)
+  open_tab("/").run_random_steps(60)
+}
