@@ -8,7 +8,7 @@
 .forecast { fill: none; stroke: white; stroke-width: 3; stroke-linecap: round; opacity: 0.9; pointer-events: none }
 .forecast path { stroke-width: 4.5; stroke-dasharray: 0.1 10 }
 .forecast.crash { stroke: #ffb0b0 }
-.forecast.crash circle { fill: rgb(255 255 255 / 0.4); stroke: #ff2635; stroke-width: 5 }
+.forecast.crash circle { fill: rgb(255 255 255 / 0.4); stroke: #ff2635; stroke-width: 5; filter: drop-shadow(0 0 2px white) drop-shadow(0 0 1px white) }
 
 @media (hover: hover) {
   .choice:hover .target { fill: rgb(255 255 255 / 0.25) }

@@ -38,6 +38,8 @@ pub fn find_route(farm: Farm, start: Position) -> List<Direction>? {
       invariant is_trail(farm, queue, arrivals) and queue[0] == start
       invariant every other: Position { seen.has(other) == queue.has(other) }
       invariant every done in 0..next { stays_within(farm, queue[done], seen) }
+
+      // Each direction that has been tried leads to a position that has been seen.
       invariant every way in 0..tried { leads_within(farm, position, Direction.all[way], seen) }
 
       move = step(farm, position, direction) else continue
