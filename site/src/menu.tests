@@ -76,3 +76,11 @@ test "choosing the farm that she is on keeps her moves" {
   visit_farm(tab, "brook")
   expect score(tab) == ["2/17", "2", "17"]
 }
+
+test "clearing the chimney to reach the buttercup goes on her record" {
+  tab = open_tab("/")
+  visit_farm(tab, "smokehouse")
+  play(tab, "urrdrrrrulld")
+  tab.click("Career")
+  expect tab.texts(css(".figures dd"))[3..6] == ["3", "1", "1–0"]
+}

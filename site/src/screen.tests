@@ -1,5 +1,5 @@
 import test_tabs { css, open_tab, wait }
-import ./viewer { drawn_map, ewe_place, play, score, visit_farm }
+import ./viewer { drawn_map, ewe_place, heard, play, score, visit_farm }
 
 with test_tabs
 
@@ -58,4 +58,26 @@ test "a forecast warns of a landing in a chimney, but not of one that clears it"
   expect tab.count(css(".forecast.down")) == 1 and tab.count(css(".forecast.down.crash")) == 0
   play(tab, "d")
   expect tab.texts(css(".speed-gun b")) == ["27.6"] and tab.count(css(".scene .buttercup")) == 0
+}
+
+test "the buttercup, the chimneys and the rows' numbers are drawn where the map has them" {
+  tab = open_tab("/")
+  visit_farm(tab, "smokehouse")
+  expect tab.count(css(`[transform="translate(587.5 -160.0)"] > .buttercup`)) == 1
+  expect tab.count(css(`[transform="translate(602.5 -216.0)"] > .chimney`)) == 1
+  expect tab.count(css(`[transform="translate(529.5 -124.0)"] > .chimney`)) == 1
+
+  // These are one, two and three rows to the left of the first ridge.
+  expect [-58, -116, -174].flat_map(x => tab.texts(css(".paint-0 .height[x=\"{x}\"]")))
+    == ["3", "2", "1"]
+}
+
+test "a hint rings the square that it names" {
+  tab = open_tab("/")
+  play(tab, "r")
+  tab.press("h")
+  expect heard(tab).contains("I'd step right.")
+
+  // The ridge is at (123.5, -160), and the pen starts 21 to the right of it.
+  expect (tab.attribute(css(".scribbles path"), "d") else "").starts_with("M 144.5 -160.0 ")
 }
