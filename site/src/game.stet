@@ -128,15 +128,24 @@ action show(film: Film) {
   }
 }
 
-// The highlights are every move that stood, with the big slides in slow motion and then held.
 fn replay() {
-  for index, move in @attempt.moves() {
-    @shot = :replaying(index + 1, move)
-    await roll(move, if feats.is_big_slide(move) { 0.5 } else { 1.2 })
-    if feats.is_big_slide(move) { await sleep(1500ms) }
+  // The highlights are her own moves, each once and in order, and they end only after the last.
+  spec record = old @attempt.turns
+  claim before replay_move(number, move) {
+    number == replay_move.calls.size + 1 and record.get(number - 1)?.move == move
   }
 
+  claim if succeeds { replay_move.calls.size == record.size }
+
+  for index, move in @attempt.moves() { await replay_move(index + 1, move) }
   @shot = :result
+}
+
+// A big slide is shown in slow motion, and then held.
+fn replay_move(number: Int, move: Move) {
+  @shot = :replaying(number, move)
+  await roll(move, if feats.is_big_slide(move) { 0.5 } else { 1.2 })
+  if feats.is_big_slide(move) { await sleep(1500ms) }
 }
 
 // A single move is run back at a solemn pace, and a long series faster.

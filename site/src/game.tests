@@ -1,4 +1,4 @@
-import test_tabs { becomes_true, open_tab, wait }
+import test_tabs { BrowserTab, becomes_true, open_tab, wait }
 import ./viewer { banner, brook_route, drawn_map, ewe_place, ewe_x, heard, play, rush, score }
 
 with test_tabs
@@ -72,6 +72,42 @@ test "the highlights replay the moves that stood, in order, and none that was st
     expect becomes_true(5s, () => score(tab)[0] == "{index + 1}/17")
     expect banner(tab).has("{index + 1} of 17") and ewe_place(tab) == place
   }
+}
+
+// Her place and the grass, in the first frame of each move of the highlights.
+fn watch_to_the_end(tab: BrowserTab) -> List<(Text?, Text)> {
+  var stills = List<(Text?, Text)>(), last_caption = ""
+  while banner(tab) is ["Highlights", caption, _] {
+    if caption != last_caption { stills.push((ewe_place(tab), drawn_map(tab))) }
+    last_caption = caption
+    wait(100ms)
+  }
+
+  stills
+}
+
+test "the highlights of a clumsy round have every wasted move, and do again when rewatched" {
+  tab = open_tab("/")
+  tab.set_frame_rate(10)
+  var stills = List<(Text?, Text)>()
+
+  // She skids twice along the hay, and later strolls over a bare ridge.
+  for letter in "udrrudrrullrldrrudrul".chars {
+    if stills.size == 4 {
+      // These lose the farm, and are struck out.
+      play(tab, "lr")
+      tab.press("b")
+      wait(3s)
+    }
+
+    stills.push((ewe_place(tab), drawn_map(tab)))
+    play(tab, "{letter}")
+  }
+
+  expect becomes_true(5s, () => banner(tab).has("1 of 21"))
+  expect watch_to_the_end(tab) == stills
+  tab.click("Watch again")
+  expect watch_to_the_end(tab) == stills and tab.is_visible("Silver for Sóley")
 }
 
 test "starting over during the highlights stops them" {

@@ -46,7 +46,11 @@ pub fn Attempt.route(self) -> List<Direction>? {
   turn.route
 }
 
-pub fn Attempt.moves(self) -> List<Move> { @turns.map(turn => turn.move) }
+pub fn Attempt.moves(self) -> List<Move> {
+  claim result.size == @turns.size and every i, move in result { move == @turns[i].move }
+
+  @turns.map(turn => turn.move)
+}
 
 pub fn Attempt.last_move(self) -> Move? { @turns.last()?.move }
 
