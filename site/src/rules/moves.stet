@@ -80,6 +80,8 @@ fn travel_from(farm: Farm, position: Position, entry: Square) -> (Travel, Square
 
 // The square that she reaches by going on for a number of rows, in the way that `entry` slopes.
 pub fn along_run(farm: Farm, entry: Square, rows: Int) -> Square {
+  claim result.lane == entry.lane and result.row == entry.row + farm.row(entry.row).downhill * rows
+
   entry.shifted(farm.row(entry.row).downhill * rows)
 }
 
@@ -102,9 +104,20 @@ pub spec fn stops_by_the_rules(farm: Farm, move: Move) -> Bool {
   carry = (move.to.square.row - valley) * slope.downhill
   move.to.square.lane == move.entry.lane and match move.travel {
     :walk => move.to.square == move.entry
-    :skid => not has_open_run(farm, move) and carry < 0
+    :skid => not has_open_run(farm, move) and carry < 0 and skids_by_the_rules(farm, move)
     :slide(drop) => has_open_run(farm, move) and drop == slope.height and carry == drop
   }
+}
+
+// A skid goes downhill over bare earth, to the first grass or to just above the first obstacle.
+spec fn skids_by_the_rules(farm: Farm, move: Move) -> Bool {
+  downhill = farm.row(move.entry.row).downhill
+  fallen = (move.to.square.row - move.entry.row) * downhill
+  0 <= fallen < farm.row(move.entry.row).height
+    and (every passed in 0..fallen { move.from.is_bare(farm, along_run(farm, move.entry, passed)) })
+    and not farm.is_blocked(move.to.square)
+    and (move.from.has_grass(farm, move.to.square)
+      or farm.is_blocked(move.to.square.shifted(downhill)))
 }
 
 spec fn has_open_run(farm: Farm, move: Move) -> Bool {

@@ -43,6 +43,13 @@ test "grass on the way down catches her, and she eats it" {
   expect outcome([4, 4], "...S..w_www*www", :right) == (:skid, 6, 1)
 }
 
+test "a skid ends at the first thing in its way" {
+  expect outcome([5, 2], "....S.w.w_w*w", :right) == (:skid, 6, 1)
+  expect outcome([5, 2], "....S..Cw_w*w", :right) == (:skid, 6, 0)
+  expect outcome([2, 5], "w*w_Cw..S....", :left) == (:skid, 5, 1)
+  expect outcome([2, 5], "w*w_w.R.S....", :left) == (:skid, 7, 0)
+}
+
 test "an obstacle on the way down stops her just above it" {
   expect outcome([4, 4], "...S..C_www*www", :right) == (:skid, 5, 0)
   expect outcome([4, 4], "...S.R._www*www", :right) == (:skid, 4, 0)
