@@ -19,15 +19,18 @@ pub type Ground = turf(Tuft) | earth | obstacle(Obstacle)
 // Ridges and valleys are level, so they have no way downhill.
 pub data Row { height: Height = 0, downhill: Heading = 0 }
 
-pub data Farm {
+pub type Farm {
   // The height of each roof's ridge, from left to right.
-  roofs: List<Height>,
-  rows: List<Row>,
-  lanes: List<List<Ground>>,
-  tuft_count: Int,
-  start: Square,
-  buttercup: Square,
+  pub readonly roofs: List<Height>,
+  pub readonly rows: List<Row>,
+  pub readonly lanes: List<List<Ground>>,
+  pub readonly tuft_count: Int,
+  pub readonly start: Square,
+  pub readonly buttercup: Square,
 }
+  // The rows have the shape of these roofs, and each lane crosses them all.
+  claim is_roofline(@rows) and has_ridges(@rows, @roofs)
+  claim every lane in @lanes { crosses(lane, @rows) }
 
 // Builds a farm from a map with a line for each lane. The maps are written in the source, so a
 // mistake in one is a panic.
@@ -35,12 +38,17 @@ pub data Farm {
 //     w grass    * the buttercup    . bare earth    S her start, on bare earth
 //     _ a path   ~ a stream         C a chimney     R a sleeping rival
 pub fn Farm.new(roofs: [Height], map: [Str]) -> Farm {
+  claim result.roofs == roofs
+
   rows = rows_of(roofs)
   var lanes = List<List<Ground>>(), tuft_count = 0
   for line in map {
+    invariant every done in lanes { crosses(done, rows) }
+
     if line.size != rows.size { panic("a lane has to cross every roof") }
     var lane = List<Ground>()
     for mark in line.bytes { lane.push(read_ground(mark, edit tuft_count)) }
+    check_valleys(lane, rows)
     lanes.push(lane)
   }
 
@@ -48,6 +56,8 @@ pub fn Farm.new(roofs: [Height], map: [Str]) -> Farm {
 }
 
 fn rows_of(roofs: [Height]) -> List<Row> {
+  claim is_roofline(result) and has_ridges(result, roofs)
+
   var rows = List<Row>()
   for ridge in roofs {
     if not rows.is_empty() { rows.push(Row {}) }
@@ -71,6 +81,17 @@ fn read_ground(mark: u8, edit tuft_count: Int) -> Ground {
     'C' => :obstacle(:chimney)
     'R' => :obstacle(:rival)
     else => panic("the map has an unknown mark")
+  }
+}
+
+fn check_valleys(lane: [Ground], rows: [Row]) {
+  proved require lane.size == rows.size and not lane.has(:obstacle(:hay))
+  claim crosses(lane, rows)
+
+  for index, ground in lane {
+    if ground != :earth and (rows[index].height == 0) != (ground == :obstacle(:stream)) {
+      panic("a valley has only a path or a stream, and a stream runs only in a valley")
+    }
   }
 }
 
@@ -99,3 +120,64 @@ pub fn Farm.is_blocked(self, square: Square) -> Bool { @ground(square) is :obsta
 
 // The square that's a number of rows to the right, in the same lane.
 pub fn Square.shifted(self, rows: Int) -> Square { Square { row: @row + rows, lane: @lane } }
+
+// The rows rise from the yard and fall back to it, with no step or false slope on the way.
+spec fn is_roofline(rows: [Row]) -> Bool {
+  every right in 0..=rows.size { fit_together(row_at(rows, right - 1), row_at(rows, right)) }
+}
+
+spec fn row_at(rows: [Row], index: Int) -> Row {
+  if 0 <= index < rows.size { rows[index] } else { Row {} }
+}
+
+// A slope has the next row down on its downhill side, and the next row up on the other. So a level
+// row is a ridge, with a fall on both sides, unless its height is 0.
+spec fn fit_together(left: Row, right: Row) -> Bool {
+  if right.height == left.height + 1 {
+    right.downhill != 1 and left.downhill == if left.height == 0 { 0 } else { -1 }
+  } else if left.height == right.height + 1 {
+    left.downhill != -1 and right.downhill == if right.height == 0 { 0 } else { 1 }
+  } else {
+    left == Row {} and right == Row {}
+  }
+}
+
+spec fn has_ridges(rows: [Row], roofs: [Height]) -> Bool {
+  ridges = rows.filter(row => row.height > 0 and row.downhill == 0)
+  ridges.map(row => row.height) == roofs.filter(ridge => ridge > 0)
+}
+
+// A valley has only a path or a stream. A roof has no stream, and there's no hay on the map.
+spec fn crosses(lane: [Ground], rows: [Row]) -> Bool {
+  lane.size == rows.size and every index, ground in lane {
+    match ground {
+      :earth => true
+      :obstacle(:stream) => rows[index].height == 0
+      :obstacle(:hay) => false
+      else => rows[index].height > 0
+    }
+  }
+}
+
+// Going downhill from a slope, each row is one lower than the last. So after as many rows as its
+// height, and no sooner, the ground is level and at the very bottom.
+pub proof fn slope_leads_down(farm: Farm, top: Int, fallen: Height) {
+  require 0 <= top < farm.rows.size
+  require farm.row(top).downhill != 0 and fallen <= farm.row(top).height
+
+  spec slope = farm.rows[top]
+  spec reached = farm.row(top + slope.downhill * fallen)
+  claim slope.height > 0 and reached.height == slope.height - fallen
+  claim reached.downhill == if fallen == slope.height { 0 } else { slope.downhill }
+
+  if fallen > 0 { slope_leads_down(farm, top, fallen - 1) }
+}
+
+// No row is higher than its distance from a valley.
+pub proof fn roofs_rise_gradually(farm: Farm, valley: Int, way: Heading, climbed: Height) {
+  require 0 <= valley < farm.rows.size and farm.row(valley).height == 0
+
+  claim farm.row(valley + way * climbed).height <= climbed
+
+  if climbed > 0 { roofs_rise_gradually(farm, valley, way, climbed - 1) }
+}

@@ -1,3 +1,6 @@
+import sim
+import tasks
+
 const sample = Farm([3, 2], ["Sw.Cw~w*R", "....._w.."])
 
 test "roofs stand shoulder to shoulder, with one valley between them" {
@@ -31,4 +34,15 @@ test "a slope's height is the number of rows from it down to a valley" (roofs: L
       expect farm.row(index + row.downhill * fallen).height == row.height - fallen
     }
   }
+}
+
+fn is_refused(roofs: [Height], map: [Str]) -> Bool {
+  sim.allow_panics(1)
+  _ = tasks.isolated(() => Farm(roofs, map)) catch _ { return true }
+  false
+}
+
+test "a map is refused if its valley has more than a path or a stream, or its roof has a stream" {
+  expect not is_refused([2, 2], ["S.._.*.", "wCR~wCR"])
+  expect is_refused([2, 2], ["S.._.*.", each("...w...", "...C...", "...R...", "..~_...")])
 }

@@ -1,5 +1,5 @@
 // How the ewe moves, eats and slides.
-import ./farm { Farm, Square }
+import ./farm { Farm, Row, Square, roofs_rise_gradually, slope_leads_down }
 
 pub table Direction | rows: Int | lanes: Int {
   left              | -1        | 0
@@ -145,5 +145,30 @@ pub proof fn same_drop_same_distance(
       (first.to.square.row - first.entry.row).abs()
         == (second.to.square.row - second.entry.row).abs()
     }
+  }
+}
+
+// The middle of a slide is a real valley: on the map, at the very bottom, with a path or a stream.
+// And however she slips, she never ends higher than she began.
+pub proof fn falls_are_real(farm: Farm, from: Position, direction: Direction, move: Move) {
+  require step(farm, from, direction) == move
+
+  claim if move.travel is :slide(drop) {
+    middle = Square { ..move.entry, row: (move.entry.row + move.to.square.row) / 2 }
+    drop > 0
+      and farm.rows.get(middle.row) == Row { height: 0, downhill: 0 }
+      and farm.ground(middle) is :earth | :obstacle(:stream)
+  }
+
+  claim farm.row(move.to.square.row).height <= farm.row(move.entry.row).height
+
+  (top, slope) = (move.entry.row, farm.row(move.entry.row))
+  if move.travel == :skid {
+    slope_leads_down(farm, top, (move.to.square.row - top) * slope.downhill)
+  }
+
+  if move.travel is :slide(_) {
+    slope_leads_down(farm, top, slope.height)
+    roofs_rise_gradually(farm, top + slope.downhill * slope.height, slope.downhill, slope.height)
   }
 }
