@@ -4,6 +4,7 @@
 // next key, and nothing is lost but the view.
 import ./picture/motion
 import ./records
+import ./rules/attempt { Attempt }
 import ./rules/farm { Obstacle }
 import ./rules/feats
 import ./rules/moves { Direction, Move }
@@ -120,24 +121,23 @@ action show(film: Film) {
       @shot = :waiting
       if @attempt.is_won() {
         await sleep(3s)
-        await replay()
+        await replay(@attempt)
       }
     }
     :review(struck) => await run_backward(struck)
-    :highlights => await replay()
+    :highlights => await replay(@attempt)
   }
 }
 
-fn replay() {
+fn replay(played: Attempt) {
   // The highlights are her own moves, each once and in order, and they end only after the last.
-  spec record = old @attempt.turns
   claim before replay_move(number, move) {
-    number == replay_move.calls.size + 1 and record.get(number - 1)?.move == move
+    number == replay_move.calls.size + 1 and played.turns.get(number - 1)?.move == move
   }
 
-  claim if succeeds { replay_move.calls.size == record.size }
+  claim if succeeds { replay_move.calls.size == played.turns.size }
 
-  for index, move in @attempt.moves() { await replay_move(index + 1, move) }
+  for index, move in played.moves() { await replay_move(index + 1, move) }
   @shot = :result
 }
 

@@ -1,5 +1,5 @@
 // One try at a farm: the moves so far, and whether she can still finish.
-import ./farm { Farm }
+import ./farm { Farm, Square }
 import ./moves { Direction, Move, Position, opening_position, step }
 import ./search { find_route, is_true_verdict, wins }
 
@@ -12,6 +12,9 @@ pub type Attempt {
   pub readonly best_route: List<Direction>,
   pub readonly turns: List<Turn> = [],
 }
+  // It begins with all of the farm's grass, and never has any other.
+  claim @opening == opening_position(@farm)
+  claim @opening.fits(@farm) and every turn in @turns { turn.move.to.fits(@farm) }
   // The farm can be grazed clean.
   claim wins(@farm, @opening, @best_route)
   // The moves are all legal, and each begins where the one before it ended.
@@ -26,6 +29,8 @@ pub type Attempt {
 
 // Returns none for a farm that can't be grazed clean.
 pub fn begin(farm: Farm) -> Attempt? {
+  claim (result is none)
+    == every route: List<Direction> { not wins(farm, opening_position(farm), route) }
   claim if result is some(attempt) { attempt.farm == farm and attempt.turns.is_empty() }
   claim if result is some(attempt) { attempt.opening == opening_position(farm) }
 
@@ -54,7 +59,12 @@ pub fn Attempt.moves(self) -> List<Move> {
 
 pub fn Attempt.last_move(self) -> Move? { @turns.last()?.move }
 
-pub fn Attempt.is_won(self) -> Bool { @position().is_clean() }
+pub fn Attempt.is_won(self) -> Bool {
+  claim result == every square: Square { not @position().has_grass(@farm, square) }
+
+  proof moves.clean_means_no_grass(@farm, @position())
+  @position().is_clean()
+}
 
 pub fn Attempt.is_lost(self) -> Bool {
   claim result == every route: List<Direction> { not wins(@farm, @position(), route) }

@@ -31,6 +31,8 @@ pub type Farm {
   // The rows have the shape of these roofs, and each lane crosses them all.
   claim is_roofline(@rows) and has_ridges(@rows, @roofs)
   claim every lane in @lanes { crosses(lane, @rows) }
+  // Each green square has a number of its own, and no number is spare.
+  claim 0 <= @tuft_count <= 32 and is_numbered(@lanes, @tuft_count)
 
 // Builds a farm from a map with a line for each lane. The maps are written in the source, so a
 // mistake in one is a panic.
@@ -38,16 +40,19 @@ pub type Farm {
 //     w grass    * the buttercup    . bare earth    S her start, on bare earth
 //     _ a path   ~ a stream         C a chimney     R a sleeping rival
 pub fn Farm.new(roofs: [Height], map: [Str]) -> Farm {
-  claim result.roofs == roofs
+  claim result.roofs == roofs and result.lanes.size == map.size
+  claim every lane, line in map { is_read_from(result.lanes[lane], line) }
+  claim is_marked(map, result.start, 'S') and is_marked(map, result.buttercup, '*')
 
   rows = rows_of(roofs)
   var lanes = List<List<Ground>>(), tuft_count = 0
-  for line in map {
+  for index, line in map {
+    invariant lanes.size == index and every done, lane in lanes { is_read_from(lane, map[done]) }
     invariant every done in lanes { crosses(done, rows) }
+    invariant 0 <= tuft_count <= 32 and is_numbered(lanes, tuft_count)
 
     if line.size != rows.size { panic("a lane has to cross every roof") }
-    var lane = List<Ground>()
-    for mark in line.bytes { lane.push(read_ground(mark, edit tuft_count)) }
+    lane = read_lane(line, edit tuft_count)
     check_valleys(lane, rows)
     lanes.push(lane)
   }
@@ -67,6 +72,16 @@ fn rows_of(roofs: [Height]) -> List<Row> {
   }
 
   rows
+}
+
+fn read_lane(line: Str, edit tuft_count: Int) -> List<Ground> {
+  proved require 0 <= tuft_count <= 32
+  claim is_read_from(result, line)
+  claim old tuft_count <= tuft_count <= 32 and has_numbers(result, old tuft_count, tuft_count)
+
+  var lane = List<Ground>()
+  for mark in line.bytes { lane.push(read_ground(mark, edit tuft_count)) }
+  lane
 }
 
 fn read_ground(mark: u8, edit tuft_count: Int) -> Ground {
@@ -159,6 +174,54 @@ spec fn crosses(lane: [Ground], rows: [Row]) -> Bool {
   }
 }
 
+// Each square is what its mark says.
+spec fn is_read_from(lane: [Ground], line: Str) -> Bool {
+  lane.size == line.size and every row, ground in lane {
+    match ground {
+      :turf(_) => line[row] is 'w' | '*'
+      :earth => line[row] is '.' | '_' | 'S'
+      :obstacle(:stream) => line[row] == '~'
+      :obstacle(:chimney) => line[row] == 'C'
+      :obstacle(:rival) => line[row] == 'R'
+      :obstacle(:hay) => false
+    }
+  }
+}
+
+spec fn is_marked(map: [Str], square: Square, mark: u8) -> Bool {
+  map.get(square.lane) is some(line) and line.bytes.get(square.row) == mark
+}
+
+// The lane's tufts have each of the numbers in `first..end` once, and no others.
+spec fn has_numbers(lane: [Ground], first: Int, end: Int) -> Bool {
+  (every row, ground in lane {
+    if ground is :turf(tuft) {
+      first <= tuft < end and every other in 0..lane.size { other == row or lane[other] != ground }
+    }
+  })
+    and every tuft: Tuft {
+      if first <= tuft < end { lane.has(:turf(tuft)) }
+    }
+}
+
+// The same, for all of the lanes together and the numbers in `0..count`.
+spec fn is_numbered(lanes: [List<Ground>], count: Int) -> Bool {
+  (every i, lane in lanes {
+    every row, ground in lane {
+      if ground is :turf(tuft) {
+        tuft < count and every j, other in lanes {
+          every k in 0..other.size { other[k] != ground or (j == i and k == row) }
+        }
+      }
+    }
+  })
+    and every tuft: Tuft {
+      if tuft < count {
+        any lane in lanes { lane.has(:turf(tuft)) }
+      }
+    }
+}
+
 // Going downhill from a slope, each row is one lower than the last. So after as many rows as its
 // height, and no sooner, the ground is level and at the very bottom.
 pub proof fn slope_leads_down(farm: Farm, top: Int, fallen: Height) {
@@ -180,4 +243,16 @@ pub proof fn roofs_rise_gradually(farm: Farm, valley: Int, way: Heading, climbed
   claim farm.row(valley + way * climbed).height <= climbed
 
   if climbed > 0 { roofs_rise_gradually(farm, valley, way, climbed - 1) }
+}
+
+// Every tuft's number belongs to some square.
+pub proof fn tuft_is_somewhere(farm: Farm, tuft: Tuft) {
+  require tuft < farm.tuft_count
+
+  claim any square: Square { farm.ground(square) == :turf(tuft) }
+
+  if farm.lanes.find_where(lane => lane.has(:turf(tuft))) is some(lane)
+      and farm.lanes[lane].find(:turf(tuft)) is some(row) {
+    prove farm.ground(Square { row, lane }) == :turf(tuft)
+  }
 }

@@ -46,3 +46,7 @@ test "a map is refused if its valley has more than a path or a stream, or its ro
   expect not is_refused([2, 2], ["S.._.*.", "wCR~wCR"])
   expect is_refused([2, 2], ["S.._.*.", each("...w...", "...C...", "...R...", "..~_...")])
 }
+
+test "a map is refused if it has more tufts than there are bits" {
+  expect is_refused([9, 9], ["Swwwwwwwwwwwwwwww_wwwwwwwwwwwwwww*w"])
+}

@@ -1,5 +1,5 @@
 // How the ewe moves, eats and slides.
-import ./farm { Farm, Row, Square, roofs_rise_gradually, slope_leads_down }
+import ./farm { Farm, Row, Square, roofs_rise_gradually, slope_leads_down, tuft_is_somewhere }
 
 pub table Direction | rows: Int | lanes: Int {
   left              | -1        | 0
@@ -18,6 +18,11 @@ pub type Travel = walk | skid | slide(drop: Int)
 pub data Move { from: Position, direction: Direction, entry: Square, travel: Travel, to: Position }
 
 pub fn opening_position(farm: Farm) -> Position {
+  claim result.square == farm.start and result.fits(farm)
+  claim every square: Square {
+    result.has_grass(farm, square) == (farm.ground(square) is :turf(_))
+  }
+
   Position { square: farm.start, tufts: u32((1 << farm.tuft_count) - 1) }
 }
 
@@ -88,6 +93,13 @@ pub fn along_run(farm: Farm, entry: Square, rows: Int) -> Square {
 fn graze(farm: Farm, position: Position, square: Square) -> Position {
   :turf(tuft) = farm.ground(square) else return Position { ..position, square }
   Position { square, tufts: position.tufts & ~(u32(1) << tuft) }
+}
+
+// No bit is set but those of this farm's tufts.
+pub spec fn Position.fits(self, farm: Farm) -> Bool {
+  every tuft in 0..32 {
+    if (@tufts >> tuft) & 1 == 1 { tuft < farm.tuft_count }
+  }
 }
 
 // She loses her footing on a bare slope, and nowhere else.
@@ -171,4 +183,27 @@ pub proof fn falls_are_real(farm: Farm, from: Position, direction: Direction, mo
     slope_leads_down(farm, top, slope.height)
     roofs_rise_gradually(farm, top + slope.downhill * slope.height, slope.downhill, slope.height)
   }
+}
+
+// A move bares the square that it stops on, and leaves every other square as it was.
+pub proof fn only_her_square_is_grazed(
+  farm: Farm,
+  from: Position,
+  direction: Direction,
+  move: Move,
+) {
+  require step(farm, from, direction) == move
+
+  claim every square: Square {
+    move.to.has_grass(farm, square) == (from.has_grass(farm, square) and square != move.to.square)
+  }
+}
+
+// Having no bits left is the same as having no green square left.
+pub proof fn clean_means_no_grass(farm: Farm, position: Position) {
+  require position.fits(farm)
+
+  claim position.is_clean() == every square: Square { not position.has_grass(farm, square) }
+
+  if position.tufts != 0 { tuft_is_somewhere(farm, position.tufts.trailing_zeros()) }
 }

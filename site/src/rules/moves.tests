@@ -9,6 +9,18 @@ fn outcome(roofs: [farm.Height], lane: Str, direction: Direction) -> (Travel, In
   (move.travel, move.to.square.row, move.from.tufts_left() - move.to.tufts_left())
 }
 
+test "a farm can use all 32 tufts, and isn't clean until the last has gone" {
+  course = Farm([9, 9], ["Swwwwwwwwwwwwwwww_wwwwwwwwwwwwwww*."])
+  var position = opening_position(course)
+  expect position.tufts_left() == 32
+  for _ in 0..33 {
+    expect not position.is_clean()
+    position = step(course, position, :right)?.to else panic("the step was refused")
+  }
+
+  expect position.is_clean() and position.square == course.buttercup
+}
+
 test "she walks onto grass and eats it" {
   expect outcome([3, 3], "Swwww_ww*ww", :right) == (:walk, 1, 1)
 }
