@@ -1,7 +1,7 @@
 // One try at a farm: the moves so far, and whether she can still finish.
 import ./farm { Farm, Square }
 import ./moves { Direction, Move, Position, opening_position, step }
-import ./search { find_route, is_true_verdict, wins }
+import ./search { find_route, is_shortest_win, is_true_verdict, wins }
 
 // `route` is a way to finish after this move, or none if there isn't one.
 pub data Turn { move: Move, route: List<Direction>? }
@@ -15,8 +15,8 @@ pub type Attempt {
   // It begins with all of the farm's grass, and never has any other.
   claim @opening == opening_position(@farm)
   claim @opening.fits(@farm) and every turn in @turns { turn.move.to.fits(@farm) }
-  // The farm can be grazed clean.
-  claim wins(@farm, @opening, @best_route)
+  // The farm can be grazed clean, and in no fewer moves than this.
+  claim is_shortest_win(@farm, @opening, @best_route)
   // The moves are all legal, and each begins where the one before it ended.
   claim every turn in @turns {
     step(@farm, turn.move.from, turn.move.direction) == turn.move

@@ -42,6 +42,7 @@ pub fn Move.is_mouthful(self) -> Bool { @to.tufts != @from.tufts }
 
 // Returns none if an obstacle is in her way, or if she has landed on one and is stuck there.
 pub fn step(farm: Farm, from: Position, direction: Direction) -> Move? {
+  claim never panics
   claim (result is none)
     == (farm.is_blocked(from.square) or farm.is_blocked(neighbor(from.square, direction)))
   claim if result is some(move) {
@@ -53,8 +54,9 @@ pub fn step(farm: Farm, from: Position, direction: Direction) -> Move? {
       and eats_only_where_it_stops(farm, move)
   }
 
+  if farm.is_blocked(from.square) { return none }
   entry = neighbor(from.square, direction)
-  if farm.is_blocked(from.square) or farm.is_blocked(entry) { return none }
+  if farm.is_blocked(entry) { return none }
   (travel, stop) = travel_from(farm, from, entry)
   Move { from, direction, entry, travel, to: graze(farm, from, stop) }
 }

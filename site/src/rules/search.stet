@@ -2,16 +2,25 @@
 import ./farm { Farm }
 import ./moves { Direction, Position, step }
 
+part proofs/search
+
 // Whether following the route from this position leaves no grass.
 pub spec fn wins(farm: Farm, position: Position, route: [Direction]) -> Bool {
   direction = route.first() else return position.tufts == 0
   step(farm, position, direction) is some(move) and wins(farm, move.to, route[1..])
 }
 
-// A true verdict is either a route that wins, or none when no route of any length does.
+// Whether the route wins, and none with fewer moves does.
+pub spec fn is_shortest_win(farm: Farm, position: Position, route: [Direction]) -> Bool {
+  wins(farm, position, route) and every other: List<Direction> {
+    if wins(farm, position, other) { route.size <= other.size }
+  }
+}
+
+// A true verdict is either a shortest route that wins, or none when no route of any length does.
 pub spec fn is_true_verdict(farm: Farm, position: Position, verdict: List<Direction>?) -> Bool {
   match verdict {
-    some(route) => wins(farm, position, route)
+    some(route) => is_shortest_win(farm, position, route)
     none => every route: List<Direction> { not wins(farm, position, route) }
   }
 }
@@ -26,47 +35,74 @@ pub fn find_route(farm: Farm, start: Position) -> List<Direction>? {
   var seen = Set<Position>(), queue: List<Position> = [start]
   seen.add(start)
   var arrivals = List<Arrival>(), next = 0
+  spec var depths = SpecMap<Position, Int>().with_entry(start, 0)
   while next < queue.size {
     invariant 0 <= next <= queue.size and is_trail(farm, queue, arrivals) and queue[0] == start
     invariant every other: Position { seen.has(other) == queue.has(other) }
-    invariant every done in 0..next { stays_within(farm, queue[done], seen) }
+    invariant are_depths(queue, arrivals, depths) and is_in_order(queue, depths, next)
+    invariant every done in 0..next { stays_within(farm, queue[done], depths) }
 
     position = copy queue[next]
-    if position.is_clean() { return route_to(farm, queue, arrivals, next) }
+    if position.is_clean() {
+      prove every route: List<Direction> {
+        if wins(farm, start, route) { depth(depths, position) <= route.size }
+      } by {
+        no_shortcut(farm, depths, depth(depths, position), start, route)
+      }
+
+      return route_to(farm, queue, arrivals, proof_only(depths), next)
+    }
+
     for tried, direction in Direction.all {
       invariant next < queue.size and queue[next] == position
       invariant is_trail(farm, queue, arrivals) and queue[0] == start
       invariant every other: Position { seen.has(other) == queue.has(other) }
-      invariant every done in 0..next { stays_within(farm, queue[done], seen) }
+      invariant are_depths(queue, arrivals, depths) and is_in_order(queue, depths, next)
+      invariant every done in 0..next { stays_within(farm, queue[done], depths) }
 
       // Each direction that has been tried leads to a position that has been seen.
-      invariant every way in 0..tried { leads_within(farm, position, Direction.all[way], seen) }
+      invariant every way: Direction {
+        if Int(way) < tried { leads_within(farm, position, way, depths) }
+      }
 
       move = step(farm, position, direction) else continue
       if seen.add(move.to) {
+        arrival = Arrival { from: next, direction }
+        proof queuing_keeps_order(queue, arrivals, depths, arrival, move.to)
+        proof queuing_keeps_steps(farm, depths, move.to, depth(depths, position) + 1)
         queue.push(move.to)
-        arrivals.push(Arrival { from: next, direction })
+        arrivals.push(arrival)
+        spec depths = depths.with_entry(move.to, depth(depths, position) + 1)
       }
     }
 
     next += 1
   }
 
+  // With nothing left to try, a winning route would have to be longer than itself.
   prove every route: List<Direction> { not wins(farm, start, route) } by {
-    no_way_out(farm, seen, start, route)
+    no_shortcut(farm, depths, route.size + 1, start, route)
   }
 
   none
 }
 
 // Follows the arrivals back from a clean position to the first one.
-fn route_to(farm: Farm, queue: [Position], arrivals: [Arrival], end: Size) -> List<Direction> {
+fn route_to(
+  farm: Farm,
+  queue: [Position],
+  arrivals: [Arrival],
+  depths: ProofOnly<Depths>,
+  end: Size,
+) -> List<Direction> {
   proved require is_trail(farm, queue, arrivals) and end < queue.size and queue[end].is_clean()
-  claim wins(farm, queue[0], result)
+  proved require are_depths(queue, arrivals, depths)
+  claim wins(farm, queue[0], result) and result.size == depth(depths, queue[end])
 
   var route = List<Direction>(), at = end
   while at > 0 {
     invariant at < queue.size and wins(farm, queue[at], route)
+    invariant depth(depths, queue[at]) + route.size == depth(depths, queue[end])
 
     arrival = arrivals[at - 1]
     route.insert(0, arrival.direction)
@@ -74,36 +110,4 @@ fn route_to(farm: Farm, queue: [Position], arrivals: [Arrival], end: Size) -> Li
   }
 
   route
-}
-
-// Every position in the queue, apart from the first, has an arrival that really leads to it.
-spec fn is_trail(farm: Farm, queue: [Position], arrivals: [Arrival]) -> Bool {
-  queue.size == arrivals.size + 1 and every i, arrival in arrivals {
-    arrival.from <= i
-      and step(farm, queue[arrival.from], arrival.direction) is some(move)
-      and move.to == queue[i + 1]
-  }
-}
-
-spec fn leads_within(farm: Farm, from: Position, way: Direction, seen: Set<Position>) -> Bool {
-  if step(farm, from, way) is some(move) { seen.has(move.to) } else { true }
-}
-
-spec fn stays_within(farm: Farm, from: Position, seen: Set<Position>) -> Bool {
-  from.tufts != 0 and every way: Direction { leads_within(farm, from, way, seen) }
-}
-
-// If every position in a set has grass, and no step leaves the set, then no route from it wins.
-proof fn no_way_out(farm: Farm, seen: Set<Position>, from: Position, route: [Direction]) {
-  require seen.has(from)
-  require every other: Position {
-    if seen.has(other) { stays_within(farm, other, seen) }
-  }
-
-  claim not wins(farm, from, route)
-
-  if route.first() is some(way) and step(farm, from, way) is some(move) {
-    prove leads_within(farm, from, way, seen)
-    no_way_out(farm, seen, move.to, route[1..])
-  }
 }
