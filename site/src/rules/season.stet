@@ -1,6 +1,8 @@
 // The farms of the championship, in the order that they're played.
 import ./attempt { Attempt }
 import ./farm { Farm }
+import ./moves { Direction, opening_position }
+import ./search { is_shortest_win }
 
 pub type Weather = morning | noon | drizzle | evening | aurora
 
@@ -74,11 +76,21 @@ fn survey(round: Round) -> Farm {
 const farms: List<Farm> = Round.all.map(survey)
 
 // The build solves every farm for this, and so stops at one that can't be grazed clean.
-const perfect_scores = Round.all.map(round => round.new_attempt().best_route.size)
+const perfect_scores = Round.all.map(solve)
+
+fn solve(round: Round) -> Int {
+  claim any route: List<Direction> {
+    is_shortest_win(round.farm(), opening_position(round.farm()), route) and route.size == result
+  }
+
+  round.new_attempt().best_route.size
+}
 
 pub fn Round.farm(self) -> Farm { farms[Int(self)] }
 
 pub fn Round.new_attempt(self) -> Attempt {
+  claim result.farm == @farm() and result.turns.is_empty()
+
   attempt.begin(@farm()) else panic("every farm has to have a way to be grazed clean")
 }
 

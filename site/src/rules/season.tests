@@ -1,5 +1,4 @@
 import ./farm { Square }
-import ./moves { Direction }
 
 test "the perfect scores are those that a separate solver found" {
   expect Round.all.map(round => round.perfect_score()) == [17, 17, 20, 28, 25, 30, 29]
@@ -46,6 +45,31 @@ fn Model.slide(edit self, way: Int) {
   }
 
   @at.row += way * momentum
+}
+
+// Takes every step from every state that the model can be in, until one has no grass.
+fn fewest_moves(farm: Farm) -> Int? {
+  var model = Model(farm), seen = Set<(Square, List<Square>)>(), moves_made = 0
+  var states: List<(Square, List<Square>)> = [(model.at, model.grass)]
+  while not states.is_empty() {
+    moves_made += 1
+    for state in replace(edit states, []) {
+      for direction in Direction.all {
+        (model.at, model.grass) = state
+        model.go(direction)
+        if model.grass.is_empty() { return moves_made }
+        if seen.add((model.at, model.grass)) { states.push((model.at, model.grass)) }
+      }
+    }
+  }
+
+  none
+}
+
+test "the model ewe can match each perfect score, and can't beat it" {
+  set_time_limit(120s)
+  round = Round.all[each(0..Round.all.size)]
+  expect fewest_moves(survey(round)) == round.perfect_score()
 }
 
 test "every farm's best route leaves the model ewe no grass" {

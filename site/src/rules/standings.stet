@@ -20,10 +20,19 @@ pub table Prize | label: Str {
 
 // A tie goes to Sóley, on artistic merit.
 pub fn prize(moves: Int, perfect: Int) -> Prize {
+  claim if moves == perfect { result == :gold }
+
   Prize.all[Rival.all.count(rival => perfect + rival.extra_moves < moves)]
 }
 
 pub fn standings(moves: Int, perfect: Int) -> List<Standing> {
+  // Nobody is placed above a sheep who took fewer moves, and her prize is the one for her place.
+  claim result.size == Rival.all.size + 1 and every i, row in result { row.place == i + 1 }
+  claim every i in 1..result.size { result[i - 1].moves <= result[i].moves }
+  claim result.get(Int(prize(moves, perfect))) is some(row)
+    and row.sheep == "Sóley"
+    and row.moves == moves
+
   note = if moves == perfect { "A perfect round" } else { "{moves - perfect} over perfect" }
   var rows: List<Standing> = [Standing { place: 0, sheep: "Sóley", note, moves }]
   for rival in Rival.all {
@@ -39,4 +48,11 @@ pub fn standings(moves: Int, perfect: Int) -> List<Standing> {
   rows.sort_by(row => row.moves)
   for index in 0..rows.size { rows[index].place = index + 1 }
   rows
+}
+
+// Taking fewer moves never wins her a lesser prize.
+pub proof fn fewer_moves_never_hurt(fewer: Size, more: Size, perfect: Size) {
+  require fewer <= more
+
+  claim Int(prize(fewer, perfect)) <= Int(prize(more, perfect))
 }
