@@ -1,18 +1,9 @@
 // The commentary booth.
 import ./game
 import ./picture/portraits { Asgeir, Thordis }
-import ./script { Exchange }
+import ./script
 
-live exchange: Exchange = match game.shot {
-  // They don't give away how a slide ends.
-  :moving(move) if move.travel is :slide(_) => script.held_breath(game.attempt.turns.size)
-  :refusing(obstacle) => script.refusal(obstacle)
-  :advising(direction) => script.advice(direction, game.attempt.route()?.size else 0)
-  :reviewing(_) => script.under_review(game.attempt.turns.size)
-  :replaying(number, move) => script.highlight(game.farm, number, move)
-  :overturned(_) if game.is_in_contention => script.reprieve(game.attempt.turns.size)
-  :waiting | :moving(_) | :overturned(_) | :result => script.commentary(game.round, game.attempt)
-}
+live exchange = script.exchange(game.round, game.attempt, game.shot)
 
 pub view Booth() {
   <div class="booth" role="status">

@@ -5,20 +5,10 @@
 import ./picture/motion
 import ./records
 import ./rules/attempt { Attempt }
-import ./rules/farm { Obstacle }
 import ./rules/feats
 import ./rules/moves { Direction, Move }
 import ./rules/season { Round }
-
-pub type Shot =
-  | waiting
-  | moving(Move)
-  | refusing(Obstacle)
-  | advising(Direction)
-  | reviewing(Move)
-  | overturned(List<Move>)
-  | replaying(number: Int, move: Move)
-  | result
+import ./shots { Shot }
 
 // A review has the moves that it strikes out, the latest first.
 type Film = move(Move) | review(List<Move>) | highlights

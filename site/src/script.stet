@@ -1,23 +1,64 @@
 // Everything that the commentators say. Ásgeir calls the action, and Þórdís has seen it all before.
 //
-// Only the lines in `lament` may say that she can't finish.
+// They speak only through `exchange`, and only the lines in `lament` may say that she can't finish.
 import ./rules/attempt { Attempt }
 import ./rules/farm { Farm, Obstacle }
 import ./rules/feats
 import ./rules/moves { Direction, Move }
+import ./rules/search { is_shortest_win, wins }
 import ./rules/season { Round }
 import ./rules/story { Defeat, Play }
+import ./shots { Shot }
 
 // His line, and then hers.
 pub type Exchange = (Text, Text)
 
-pub fn commentary(round: Round, attempt: Attempt) -> Exchange {
+pub fn exchange(round: Round, attempt: Attempt, shot: Shot) -> Exchange {
+  spec can_finish = any route: List<Direction> { wins(attempt.farm, attempt.position(), route) }
+  spec is_in_suspense =
+    shot is :reviewing(_) or (shot is :moving(move) and move.travel is :slide(_))
+
+  // Whatever is on air, they give up on her only when no route finishes. When none does, they say
+  // so, except while she's sliding or under review.
+  claim before lament(_, _) { not can_finish }
+  claim if not can_finish and not is_in_suspense {
+    any lament(_, _) returned words { result == words }
+  }
+
+  // They give no false hope, and a hint is the first step and the length of a shortest finish.
+  claim before reprieve(_) { can_finish }
+  claim before call(_, _, _) { can_finish }
+  claim before advice(direction, moves_left) {
+    attempt.route() is some(route)
+      and is_shortest_win(attempt.farm, attempt.position(), route)
+      and route.first() == direction
+      and route.size == moves_left
+  }
+
+  // They celebrate only a roof that's clean.
+  claim before ovation() { attempt.is_won() }
+  claim before highlight(_, _, _) { attempt.is_won() }
+
+  cue = attempt.turns.size
+  match (shot, attempt.route()) {
+    // They don't give away how a slide ends.
+    (:moving(move), _) if move.travel is :slide(_) => held_breath(cue)
+    (:reviewing(_), _) => under_review(cue)
+    (:refusing(obstacle), some(_)) => refusal(obstacle)
+    (:advising(_), some(route)) if not route.is_empty() => advice(route[0], route.size)
+    (:overturned(_), some(route)) if not route.is_empty() => reprieve(cue)
+    (:replaying(number, move), _) if attempt.is_won() => highlight(attempt.farm, number, move)
+    else => commentary(round, attempt)
+  }
+}
+
+fn commentary(round: Round, attempt: Attempt) -> Exchange {
   // Each farm starts at a different place in the lists, so that the jokes last.
   cue = attempt.turns.size + 13 * Int(round)
   match story.topic(attempt) {
     :welcome => welcome(round)
     :play(play) => call(play, attempt.turns[attempt.turns.size - 1].move, cue)
-    :clean => ("Clean. The roof is clean. I may have to raise my voice.", "Don't, Ásgeir.")
+    :clean => ovation()
     :chances_gone(defeat) => lament(defeat, cue)
   }
 }
@@ -61,6 +102,10 @@ fn call(play: Play, move: Move, cue: Int) -> Exchange {
   }
 }
 
+fn ovation() -> Exchange {
+  ("Clean. The roof is clean. I may have to raise my voice.", "Don't, Ásgeir.")
+}
+
 fn lament(defeat: Defeat, cue: Int) -> Exchange {
   match defeat {
     :just_now => (
@@ -79,27 +124,27 @@ fn lament(defeat: Defeat, cue: Int) -> Exchange {
   }
 }
 
-pub fn held_breath(cue: Int) -> Exchange {
+fn held_breath(cue: Int) -> Exchange {
   (pick(["There she goes…", "She's away…", "Oh, hello…", "The hooves have gone…"], cue), "…")
 }
 
-pub fn advice(direction: Direction, moves_left: Int) -> Exchange {
+fn advice(direction: Direction, moves_left: Int) -> Exchange {
   (
     "What would you do here, Þórdís?",
     "I'd step {direction.name}. It can be done in {moves_left.with_noun("more move", "more moves")}.",
   )
 }
 
-pub fn under_review(cue: Int) -> Exchange {
+fn under_review(cue: Int) -> Exchange {
   ("We're going upstairs to the video referee.", pick(review_verdicts, cue))
 }
 
-pub fn reprieve(cue: Int) -> Exchange {
+fn reprieve(cue: Int) -> Exchange {
   ("Overturned. And from here, she can still eat the lot.", pick(reprieve_verdicts, cue))
 }
 
 // Ordinary moves go by too fast to talk about, so they share one line.
-pub fn highlight(farm: Farm, number: Int, move: Move) -> Exchange {
+fn highlight(farm: Farm, number: Int, move: Move) -> Exchange {
   if not feats.is_big_slide(move) {
     return (
       "Let's see that meal again, bite for bite.",
@@ -117,7 +162,7 @@ pub fn ruling(struck: [Move]) -> Text {
   if move.travel != :walk { "No slide" } else if move.is_mouthful() { "No bite" } else { "No step" }
 }
 
-pub table refusal(obstacle: Obstacle) -> Exchange {
+table refusal(obstacle: Obstacle) -> Exchange {
   :hay     => ("She looks over the edge.", "There's nothing for her down there but grass.")
   :stream  => ("She won't put a hoof in that stream.", "She'd skim it, if she slid down a bare slope.")
   :chimney => ("She considers the chimney. It's warm.", "Round it or over it. Never through.")
