@@ -1,7 +1,7 @@
 import test_tabs { css, open_tab, wait }
 import ./rules/moves { Direction }
 import ./rules/season { Round }
-import ./viewer { banner, brook_route, drawn_map, ewe_place, heard, play, rush, score, visit_farm }
+import ./viewer { Press, banner, brook_route, drawn_map, ewe_place, heard, play, rush, score, visit_farm }
 
 with test_tabs
 
@@ -43,8 +43,6 @@ test "the ticker says what's on air, and quotes her real statistics" {
   tab.press("z")
   expect tab.texts(css(".ticker b")) == ["Review"]
 }
-
-type Press = left | right | up | down | z | b | h | r
 
 // Each key is followed by a pause of up to a second, so films are cut off at every stage.
 test "however the keys are timed, the page ends up showing the true state" (

@@ -1,5 +1,9 @@
-import test_tabs { css, open_tab, wait }
-import ./viewer { heard, play, rush, score }
+import random
+import test_tabs { BrowserTab, css, open_tab, wait }
+import ./rules/attempt { Attempt }
+import ./rules/moves { Direction }
+import ./rules/season { Round }
+import ./viewer { Press, banner, heard, play, rush, score, visit_farm }
 
 with test_tabs
 
@@ -44,4 +48,93 @@ test "doing as Þórdís says finishes the farm, in as many moves as she promise
 
   wait(1s)
   expect score(tab) == ["17/17", "19", "17"] and tab.is_disabled("Hint: ask Þórdís")
+}
+
+// Whether what's being said, and the banner, are true of this attempt.
+fn is_truthful(tab: BrowserTab, model: Attempt) -> Bool {
+  words = heard(tab)
+  route = model.route() else {
+    is_in_suspense = words.ends_with(" / …") or words.starts_with("We're going upstairs")
+    return is_in_suspense or words.contains("chances are gone")
+  }
+
+  if words.contains("chances") or banner(tab).has("Chances gone") { return false }
+  if words.contains("I'd step") {
+    return route.first() is some(way)
+      and words.contains("step {way.name}. It can be done in {route.size} more")
+  }
+
+  if words.contains("can still eat the lot") { return not route.is_empty() }
+  route.is_empty() or not (words.contains("roof is clean") or words.contains("that meal again"))
+}
+
+// Presses a key for both the page and the model, and listens at every frame of the pause.
+fn press_and_listen(tab: BrowserTab, edit model: Attempt, key: Str, pause: Duration) {
+  tab.press(key)
+  if Direction.from_name(key) is some(direction) { _ = model.play(direction) }
+  if key == "z" and not model.is_won() { _ = model.take_back() }
+  while key == "b" and model.is_lost() { _ = model.take_back() }
+  while key == "r" and not model.turns.is_empty() { _ = model.take_back() }
+  always(() => is_truthful(tab, model), () => wait(pause))
+}
+
+// Getting her partway round a big farm is slow, so there are a few long sessions with fixed seeds.
+test "on every farm, however the keys are timed, nothing false is said for even a frame" {
+  set_time_limit(240s)
+  round = Round.all[each(0..Round.all.size)]
+  percent_done = each(0, 40, 80, 100)
+  var rng = random.new(1000 * Int(round) + percent_done)
+  tab = open_tab("/")
+  tab.set_frame_rate(5)
+  visit_farm(tab, round.name)
+  var model = round.new_attempt()
+  route = copy model.best_route
+  for way in route[..route.size * percent_done / 100] {
+    press_and_listen(tab, edit model, way.name, 0s)
+  }
+
+  for _ in 0..25 {
+    key = Press.all[rng.below(Press.all.size)]
+    press_and_listen(tab, edit model, key.name, 1ms * rng.below(1000))
+  }
+
+  always(() => is_truthful(tab, model), () => wait(10s))
+  expect heard(tab).contains("chances are gone") == model.is_lost()
+  expect banner(tab).has("Chances gone") == model.is_lost()
+}
+
+fn would_lose(take model: Attempt, way: Direction) -> Bool {
+  model.play(way) is not none and model.is_lost()
+}
+
+test "on every farm, they're truthful through hints, refusals, mistakes, reviews and highlights" {
+  set_time_limit(240s)
+  round = Round.all[each(0..Round.all.size)]
+  tab = open_tab("/")
+  tab.set_frame_rate(4)
+  visit_farm(tab, round.name)
+  var model = round.new_attempt(), refusals = 0, mistakes = 0
+  for best in copy model.best_route {
+    for way in Direction.all {
+      if moves.step(model.farm, model.position(), way) is none {
+        press_and_listen(tab, edit model, way.name, 0s)
+        refusals += 1
+      } else if mistakes < 3 and would_lose(model, way) {
+        press_and_listen(tab, edit model, way.name, 3s)
+        expect heard(tab).contains("chances are gone") and banner(tab).has("Chances gone")
+        press_and_listen(tab, edit model, "h", 0s)
+        press_and_listen(tab, edit model, if mistakes == 0 { "b" } else { "z" }, 5s)
+        expect heard(tab).contains("can still eat the lot")
+        mistakes += 1
+      }
+    }
+
+    press_and_listen(tab, edit model, "h", 0s)
+    expect heard(tab).contains("I'd step")
+    press_and_listen(tab, edit model, best.name, 3s)
+  }
+
+  expect refusals > 0 and mistakes > 0 and heard(tab).contains("roof is clean")
+  always(() => is_truthful(tab, model), () => wait(90s))
+  expect tab.is_visible("Gold for Sóley")
 }

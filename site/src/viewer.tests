@@ -1,6 +1,9 @@
 // Helpers that read the page as a viewer would.
 import test_tabs { BrowserTab, css, wait }
 
+// The keys that the game takes.
+pub type Press = left | right | up | down | z | b | h | r
+
 // The squares as they're drawn, in the marks of a farm's map, lane after lane.
 pub fn drawn_map(tab: BrowserTab) -> Text {
   var map = ""
