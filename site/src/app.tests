@@ -1,7 +1,9 @@
 import test_tabs { css, open_tab, wait }
 import ./rules/moves { Direction }
 import ./rules/season { Round }
-import ./viewer { Press, banner, brook_route, drawn_map, ewe_place, heard, play, rush, score, visit_farm }
+import ./viewer {
+  Press, banner, brook_route, drawn_map, ewe_place, heard, play, rush, score, visit_farm,
+}
 
 with test_tabs
 

@@ -5,7 +5,7 @@ import ./rules/attempt { Attempt }
 import ./rules/farm { Farm, Obstacle }
 import ./rules/feats
 import ./rules/moves { Direction, Move }
-import ./rules/search { is_shortest_win, wins }
+import ./rules/search { can_finish, is_shortest_win }
 import ./rules/season { Round }
 import ./rules/story { Defeat, Play }
 import ./shots { Shot }
@@ -14,20 +14,20 @@ import ./shots { Shot }
 pub type Exchange = (Text, Text)
 
 pub fn exchange(round: Round, attempt: Attempt, shot: Shot) -> Exchange {
-  spec can_finish = any route: List<Direction> { wins(attempt.farm, attempt.position(), route) }
+  spec has_chances = can_finish(attempt.farm, attempt.position())
   spec is_in_suspense =
     shot is :reviewing(_) or (shot is :moving(move) and move.travel is :slide(_))
 
   // Whatever is on air, they give up on her only when no route finishes. When none does, they say
   // so, except while she's sliding or under review.
-  claim before lament(_, _) { not can_finish }
-  claim if not can_finish and not is_in_suspense {
+  claim before lament(_, _) { not has_chances }
+  claim if not has_chances and not is_in_suspense {
     any lament(_, _) returned words { result == words }
   }
 
   // They give no false hope, and a hint is the first step and the length of a shortest finish.
-  claim before reprieve(_) { can_finish }
-  claim before call(_, _, _) { can_finish }
+  claim before reprieve(_) { has_chances }
+  claim before call(_, _, _) { has_chances }
   claim before advice(direction, moves_left) {
     attempt.route() is some(route)
       and is_shortest_win(attempt.farm, attempt.position(), route)

@@ -1,7 +1,7 @@
 // One try at a farm: the moves so far, and whether she can still finish.
 import ./farm { Farm, Square }
 import ./moves { Direction, Move, Position, opening_position, step }
-import ./search { find_route, is_shortest_win, is_true_verdict, wins }
+import ./search { can_finish, find_route, is_shortest_win, is_true_verdict, wins }
 
 // `route` is a way to finish after this move, or none if there isn't one.
 pub data Turn { move: Move, route: List<Direction>? }
@@ -73,7 +73,16 @@ pub fn Attempt.is_lost(self) -> Bool {
 }
 
 // How many moves she made before the one that ended her chances.
-pub fn Attempt.moves_before_mistake(self) -> Size? { @turns.find_where(turn => turn.route is none) }
+pub fn Attempt.moves_before_mistake(self) -> Size? {
+  claim match result {
+    some(count) => @turns.get(count) is some(mistake)
+      and can_finish(@farm, mistake.move.from)
+      and not can_finish(@farm, mistake.move.to)
+    none => every turn in @turns { can_finish(@farm, turn.move.to) }
+  }
+
+  @turns.find_where(turn => turn.route is none)
+}
 
 // Returns none, and changes nothing, if she can't go that way or has already finished.
 pub fn Attempt.play(edit self, direction: Direction) -> Move? {

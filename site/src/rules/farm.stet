@@ -42,7 +42,11 @@ pub type Farm {
 pub fn Farm.new(roofs: [Height], map: [Str]) -> Farm {
   claim result.roofs == roofs and result.lanes.size == map.size
   claim every lane, line in map { is_read_from(result.lanes[lane], line) }
-  claim is_marked(map, result.start, 'S') and is_marked(map, result.buttercup, '*')
+  claim mark_at(map, result.start) == 'S' and mark_at(map, result.buttercup) == '*'
+  claim every square: Square {
+    (result.ground(square) is :turf(_)) == (mark_at(map, square) is some('w' | '*'))
+      and result.is_blocked(square) == (mark_at(map, square) is none | some('~' | 'C' | 'R'))
+  }
 
   rows = rows_of(roofs)
   var lanes = List<List<Ground>>(), tuft_count = 0
@@ -188,8 +192,9 @@ spec fn is_read_from(lane: [Ground], line: Str) -> Bool {
   }
 }
 
-spec fn is_marked(map: [Str], square: Square, mark: u8) -> Bool {
-  map.get(square.lane) is some(line) and line.bytes.get(square.row) == mark
+spec fn mark_at(map: [Str], square: Square) -> u8? {
+  line = try map.get(square.lane)
+  line.bytes.get(square.row)
 }
 
 // The lane's tufts have each of the numbers in `first..end` once, and no others.

@@ -10,6 +10,10 @@ pub spec fn wins(farm: Farm, position: Position, route: [Direction]) -> Bool {
   step(farm, position, direction) is some(move) and wins(farm, move.to, route[1..])
 }
 
+pub spec fn can_finish(farm: Farm, position: Position) -> Bool {
+  any route: List<Direction> { wins(farm, position, route) }
+}
+
 // Whether the route wins, and none with fewer moves does.
 pub spec fn is_shortest_win(farm: Farm, position: Position, route: [Direction]) -> Bool {
   wins(farm, position, route) and every other: List<Direction> {

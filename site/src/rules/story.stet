@@ -3,7 +3,7 @@ import ./attempt { Attempt }
 import ./farm { Farm, Obstacle }
 import ./feats
 import ./moves { Direction, Move, Position }
-import ./search { wins }
+import ./search { can_finish, wins }
 
 pub type Topic = welcome | play(Play) | clean | chances_gone(Defeat)
 pub type Defeat = stuck(Obstacle) | just_now | earlier
@@ -29,6 +29,11 @@ pub fn topic(attempt: Attempt) -> Topic {
 
   // Nobody is congratulated while there's grass left, and nobody who finishes is ignored.
   claim (result == :clean) == (attempt.position().tufts == 0)
+
+  // They blame her last move only if she could still finish before it.
+  claim if result == :chances_gone(:just_now) {
+    attempt.turns.last() is some(turn) and can_finish(attempt.farm, turn.move.from)
+  }
 
   if attempt.is_lost() { return :chances_gone(defeat(attempt)) }
   if attempt.is_won() { return :clean }
