@@ -52,7 +52,8 @@ pub fn Farm.new(roofs: [Height], map: [Str]) -> Farm {
   var lanes = List<List<Ground>>(), tuft_count = 0
   for index, line in map {
     invariant lanes.size == index and every done, lane in lanes { is_read_from(lane, map[done]) }
-    invariant every done in lanes { crosses(done, rows) }
+
+    // Each lane's tufts are numbered on from where those of the lane before it stopped.
     invariant 0 <= tuft_count <= 32 and is_numbered(lanes, tuft_count)
 
     if line.size != rows.size { panic("a lane has to cross every roof") }

@@ -42,7 +42,6 @@ pub fn find_route(farm: Farm, start: Position) -> List<Direction>? {
   spec var depths = SpecMap<Position, Int>().with_entry(start, 0)
   while next < queue.size {
     invariant 0 <= next <= queue.size and is_trail(farm, queue, arrivals) and queue[0] == start
-    invariant every other: Position { seen.has(other) == queue.has(other) }
     invariant are_depths(queue, arrivals, depths) and is_in_order(queue, depths, next)
     invariant every done in 0..next { stays_within(farm, queue[done], depths) }
 

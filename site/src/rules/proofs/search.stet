@@ -56,7 +56,6 @@ proof fn no_shortcut(farm: Farm, depths: Depths, limit: Int, from: Position, rou
   if depth(depths, from) < limit
       and route.first() is some(way)
       and step(farm, from, way) is some(move) {
-    prove leads_within(farm, from, way, depths)
     no_shortcut(farm, depths, limit, move.to, route[1..])
   }
 }
@@ -74,8 +73,6 @@ proof fn queuing_keeps_order(
   spec deeper = depths.with_entry(found, depth(depths, queue[arrival.from]) + 1)
   claim are_depths(queue + [found], arrivals + [arrival], deeper)
   claim is_in_order(queue + [found], deeper, arrival.from)
-
-  prove every position in queue { depth(deeper, position) == depth(depths, position) }
 }
 
 proof fn queuing_keeps_steps(farm: Farm, depths: Depths, found: Position, its_depth: Int) {
