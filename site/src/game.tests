@@ -1,4 +1,4 @@
-import test_tabs { BrowserTab, becomes_true, open_tab, wait }
+import test_tabs { BrowserTab, becomes_true, css, open_tab, wait }
 import ./viewer { banner, brook_route, drawn_map, ewe_place, ewe_x, heard, play, rush, score }
 
 with test_tabs
@@ -108,6 +108,22 @@ test "the highlights of a clumsy round have every wasted move, and do again when
   expect watch_to_the_end(tab) == stills
   tab.click("Watch again")
   expect watch_to_the_end(tab) == stills and tab.is_visible("Silver for Sóley")
+}
+
+test "the highlights run her big slide forward in slow motion, and then scribble on it" {
+  tab = open_tab("/")
+  tab.set_frame_rate(10)
+  play(tab, "ud" + brook_route)
+  expect becomes_true(20s, () => banner(tab).has("10 of 19"))
+  expect heard(tab).starts_with("Move 10, in slow motion. A drop of 2.")
+
+  // The slide begins at 196.5, the valley is at 312.5, and she lands at 428.5.
+  wait(900ms)
+  expect 196.5 < ewe_x(tab) < 312.5 and tab.texts(css(".speed-gun b")) == ["22.6"]
+  wait(800ms)
+  expect 312.5 < ewe_x(tab) < 428.5 and tab.count(css(".scribbles")) == 0
+  wait(1500ms)
+  expect ewe_x(tab) == 428.5 and tab.texts(css(".scribbles text")) == ["2 down", "2 up!"]
 }
 
 test "starting over during the highlights stops them" {
