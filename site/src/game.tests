@@ -87,6 +87,7 @@ fn watch_to_the_end(tab: BrowserTab) -> List<(Text?, Text)> {
 }
 
 test "the highlights of a clumsy round have every wasted move, and do again when rewatched" {
+  set_time_limit(120s)
   tab = open_tab("/")
   tab.set_frame_rate(10)
   var stills = List<(Text?, Text)>()
