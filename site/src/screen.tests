@@ -1,5 +1,5 @@
-import test_tabs { css, open_tab, wait }
-import ./viewer { drawn_map, ewe_place, heard, play, score, visit_farm }
+import test_tabs { BoundingBox, BrowserTab, becomes_true, css, open_tab, wait }
+import ./viewer { banner, drawn_map, ewe_place, heard, play, score, visit_farm }
 
 with test_tabs
 
@@ -80,4 +80,39 @@ test "a hint rings the square that it names" {
 
   // The ridge is at (123.5, -160), and the pen starts 21 to the right of it.
   expect (tab.attribute(css(".scribbles path"), "d") else "").starts_with("M 144.5 -160.0 ")
+}
+
+fn is_inside(inner: BoundingBox, outer: BoundingBox) -> Bool {
+  outer.x <= inner.x <= outer.x + outer.width - inner.width
+    and outer.y <= inner.y <= outer.y + outer.height - inner.height
+}
+
+fn is_in_shot(tab: BrowserTab) -> Bool {
+  is_inside(tab.bounding_box(css(".ewe")), tab.bounding_box(css(".screen")))
+}
+
+fn tune_in(width: Int, height: Int, farm_name: Str) -> BrowserTab {
+  tab = open_tab("/")
+  tab.set_frame_rate(4)
+  tab.resize(width, height)
+  visit_farm(tab, farm_name)
+  tab
+}
+
+test "on a phone, the review of a long slide begins with her in the picture" {
+  set_time_limit(120s)
+  tab = tune_in(390, 664, "final")
+  play(tab, "u")
+  tab.press("z")
+  wait(1s)
+  expect is_in_shot(tab)
+}
+
+test "on an upright tablet, the close-up of a big slide has her in the picture" {
+  set_time_limit(120s)
+  tab = tune_in(768, 1024, "final")
+  play(tab, "rdrlrulrullldlllullldluddruru")
+  expect becomes_true(20s, () => banner(tab).has("5 of 29"))
+  wait(2s)
+  expect is_in_shot(tab)
 }
