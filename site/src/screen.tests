@@ -1,4 +1,5 @@
 import test_tabs { BoundingBox, BrowserTab, becomes_true, css, open_tab, wait }
+import ./rules/season { Round }
 import ./viewer { banner, drawn_map, ewe_place, heard, play, score, visit_farm }
 
 with test_tabs
@@ -93,7 +94,7 @@ fn is_in_shot(tab: BrowserTab) -> Bool {
 
 fn tune_in(width: Int, height: Int, farm_name: Str) -> BrowserTab {
   tab = open_tab("/")
-  tab.set_frame_rate(4)
+  tab.set_frame_rate(2)
   tab.resize(width, height)
   visit_farm(tab, farm_name)
   tab
@@ -115,4 +116,38 @@ test "on an upright tablet, the close-up of a big slide has her in the picture" 
   expect becomes_true(20s, () => banner(tab).has("5 of 29"))
   wait(2s)
   expect is_in_shot(tab)
+}
+
+// A small phone, a phone on its side, an upright tablet and a laptop.
+const windows = [(320, 568), (844, 390), (768, 1024), (1366, 650)]
+
+// Looks at the picture for as long as the banner has this heading.
+fn expect_in_shot_during(tab: BrowserTab, heading: Str) {
+  expect banner(tab).has(heading)
+  while banner(tab).has(heading) {
+    expect is_in_shot(tab)
+    wait(500ms)
+  }
+}
+
+// The Final is the widest and tallest farm, and has the longest slides both ways.
+test "in any window, she stays in the picture through play, reviews and the highlights" {
+  set_time_limit(10m)
+  (width, height) = windows[each(0..windows.size)]
+  tab = tune_in(width, height, "final")
+  for mistake in ["u", "ludd"] {
+    play(tab, mistake)
+    tab.press("b")
+    expect_in_shot_during(tab, "Video review")
+  }
+
+  for direction in Round.final.new_attempt().best_route {
+    tab.press(direction.name)
+    wait(500ms)
+    expect is_in_shot(tab)
+  }
+
+  wait(1s)
+  expect_in_shot_during(tab, "Grazed clean")
+  expect_in_shot_during(tab, "Highlights")
 }
