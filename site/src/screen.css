@@ -1,25 +1,34 @@
-.screen { position: relative; overflow: clip; min-height: 0; user-select: none; container-type: inline-size }
+.screen { position: relative; overflow: clip; min-height: 0; user-select: none; container-type: size }
 
-/* Squares stay big enough to tap. If the farm then doesn't fit, the scene pans to --focus. */
+/* Where she's drawn in the frame. These change all the time, so the drawing doesn't inherit them. */
+@property --ewe-x { syntax: "<number>"; inherits: false; initial-value: 0 }
+@property --ewe-y { syntax: "<number>"; inherits: false; initial-value: 0 }
+
+/* --unit is the size of one of the drawing's units. It keeps squares big enough to tap, and if the
+   farm is then too wide, the scene pans with her. A close-up zooms in on her, so she stays put. */
 .scene {
-  --width: max(100cqw, 0.66 * var(--frame-width));
+  --least-unit: 0.66px;
+  --unit: min(max(100cqw / var(--frame-width), var(--least-unit)), 100cqh / var(--frame-height));
+  --drawn-width: calc(var(--frame-width) * var(--unit));
+  --width: max(100cqw, var(--drawn-width));
   position: absolute;
+  bottom: 0;
   width: var(--width);
   max-width: none;
-  height: 100%;
-  translate: clamp(100cqw - var(--width), 50cqw - var(--focus) * var(--width), 0px);
-  transform-origin: calc(var(--focus) * 100%) 25%;
-  transition: translate 0.9s, scale 0.9s, transform-origin 0.9s;
+  height: calc(var(--frame-height) * var(--unit));
+  translate: clamp(100cqw - var(--width), 50cqw - var(--ewe-x) * var(--unit), 0px);
+  transform-origin: calc(50% - var(--drawn-width) / 2 + var(--ewe-x) * var(--unit)) calc(var(--ewe-y) * var(--unit));
+  transition: scale 0.9s;
   touch-action: manipulation;
 }
 .ewe { pointer-events: none }
-.wide-shot .scene { --width: 100cqw }
+.wide-shot .scene { --least-unit: 0px }
 .lens { position: absolute; top: 5.4rem; left: 1rem; border: 0; background: var(--navy) }
 .lens[aria-pressed="true"] { background: var(--gold); color: var(--navy) }
 
 @media (min-width: 700px) {
   .close-up { scale: 1.35 }
-  .scene { --width: 100cqw }
+  .scene { --least-unit: 0px }
   .lens { display: none }
 }
 

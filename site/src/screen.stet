@@ -35,13 +35,14 @@ pub view Screen() {
 view Scene() {
   live frame = layout.wide_shot(game.farm)
   live square = game.attempt.position().square
-  live subject = if game.shot is :replaying(_, move) { move.to.square } else { @square }
 
   <svg
     class="scene"
     class.close-up={game.shot is :replaying(_, move) and feats.is_big_slide(move)}
-    style.--frame-width="{@frame.width}px"
-    style.--focus={(layout.center(game.farm, @subject).x - @frame.x) / @frame.width}
+    style.--frame-width={@frame.width}
+    style.--frame-height={@frame.height}
+    style.--ewe-x={game.pose.at.x - @frame.x}
+    style.--ewe-y={game.pose.at.y - @frame.y}
     viewBox="{@frame.x} {@frame.y} {@frame.width} {@frame.height}"
     preserveAspectRatio="xMidYMax meet"
     role="img"
