@@ -151,3 +151,24 @@ test "in any window, she stays in the picture through play, reviews and the high
   expect_in_shot_during(tab, "Grazed clean")
   expect_in_shot_during(tab, "Highlights")
 }
+
+fn overlaps(a: BoundingBox, b: BoundingBox) -> Bool {
+  a.x < b.x + b.width and b.x < a.x + a.width and a.y < b.y + b.height and b.y < a.y + a.height
+}
+
+test "on a phone, the scoreboard doesn't hide her on the highest ridge" {
+  set_time_limit(120s)
+  tab = tune_in(390, 664, "final")
+  play(tab, "ru")
+  expect not overlaps(tab.bounding_box(css(".ewe")), tab.bounding_box(css(".scoreboard")))
+}
+
+test "on a small phone, the pad and the perfect score aren't cut off" {
+  set_time_limit(120s)
+  tab = tune_in(320, 568, "brook")
+  expect is_inside(tab.bounding_box("Step right"), tab.bounding_box(css("main")))
+  expect is_inside(
+    tab.bounding_boxes(css(".scoreboard dd"))[2],
+    tab.bounding_box(css(".scoreboard")),
+  )
+}
