@@ -1,4 +1,5 @@
 import test_tabs { BoundingBox, BrowserTab, becomes_true, css, open_tab, wait }
+import ./rules/feats
 import ./rules/season { Round }
 import ./viewer { banner, drawn_map, ewe_place, heard, play, score, visit_farm }
 
@@ -171,4 +172,47 @@ test "on a small phone, the pad and the perfect score aren't cut off" {
     tab.bounding_boxes(css(".scoreboard dd"))[2],
     tab.bounding_box(css(".scoreboard")),
   )
+}
+
+// The numbers of the squares that are under a caption or a button.
+fn covered_squares(tab: BrowserTab) -> List<Int> {
+  captions = tab.bounding_boxes(css(".screen > :not(svg)"))
+  var covered = List<Int>()
+  for number, square in tab.bounding_boxes(css(".scene .ground")) {
+    if captions.any(caption => overlaps(caption, square)) { covered.push(number) }
+  }
+
+  covered
+}
+
+fn all_fit(tab: BrowserTab, parts: Str, whole: Str) -> Bool {
+  outer = tab.bounding_box(css(whole))
+  tab.bounding_boxes(css(parts)).all(part => is_inside(part, outer))
+}
+
+test "on every farm and in any window, no square is covered and no figure or button is cut off" {
+  set_time_limit(5m)
+  round = Round.all[each(0..Round.all.size)]
+  tab = tune_in(320, 568, round.name)
+
+  // The speed gun is on after a big slide, and the banner is at the finish.
+  var run = round.new_attempt(), has_seen_speed = false
+  for direction in copy run.best_route {
+    tab.press(direction.name)
+    move = run.play(direction) else panic("a best route has no refused step")
+    if not run.is_won() and (has_seen_speed or not feats.is_big_slide(move)) { continue }
+    has_seen_speed = true
+    wait(2500ms)
+    expect tab.is_visible(css(if run.is_won() { ".banner" } else { ".speed-gun" }))
+    for (width, height) in windows {
+      tab.resize(width, height)
+      expect covered_squares(tab) == []
+      expect all_fit(tab, ".scoreboard dd", ".scoreboard") and all_fit(tab, "button", "main")
+      if tab.is_visible("Wide shot") {
+        tab.click("Wide shot")
+        expect covered_squares(tab) == []
+        tab.click("Wide shot")
+      }
+    }
+  }
 }
