@@ -9,3 +9,10 @@ button:hover:enabled { background: #22406b }
 .left { grid-area: left }
 .down { grid-area: down }
 .right { grid-area: right }
+
+@media (max-width: 374px) {
+  .controls { gap: 4px }
+  .actions { width: auto }
+  .actions button { padding-inline: 0.4rem; font-size: 0.8rem }
+  .pad { grid-template-columns: repeat(3, 2.6rem) }
+}

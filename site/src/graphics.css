@@ -38,7 +38,7 @@ dd { margin: 0; font-size: 1.25rem; font-weight: 800; font-variant-numeric: tabu
 
 .banner {
   position: absolute;
-  inset: auto 0 0.9rem;
+  inset: auto 0 0.3rem;
   display: flex;
   width: fit-content;
   margin: 0 auto;
@@ -58,8 +58,15 @@ dd { margin: 0; font-size: 1.25rem; font-weight: 800; font-variant-numeric: tabu
 .solemn b { background: #15151a; color: white }
 .grave b { background: var(--red); color: white }
 
+/* On a phone, the captions keep to the edges, to leave room for the roofs. */
 @media (max-width: 699px) {
-  .scoreboard { right: 1rem }
-  .speed-gun { top: 5.4rem }
-  .speed-gun b { font-size: 1.5rem }
+  .scoreboard { inset: 0 0 auto; border-radius: 0 }
+  h2 { overflow: hidden; font-size: 0.78rem; text-overflow: ellipsis; white-space: nowrap }
+  dl { justify-content: space-between; gap: 0 }
+  dt { letter-spacing: 0 }
+  .speed-gun { top: 4.1rem; right: 0.5rem; padding: 0 0.5rem }
+  .speed-gun small { display: inline; margin-right: 0.4rem }
+  .speed-gun b { font-size: 1.25rem }
+  .banner { bottom: 0 }
+  .banner > * { padding: 0.4em 0.6em }
 }

@@ -5,10 +5,17 @@
 @property --ewe-y { syntax: "<number>"; inherits: false; initial-value: 0 }
 
 /* --unit is the size of one of the drawing's units. It keeps squares big enough to tap, and if the
-   farm is then too wide, the scene pans with her. A close-up zooms in on her, so she stays put. */
+   farm is then too wide, the scene pans with her. A close-up zooms in on her, so she stays put.
+   Only the top of the frame, which is empty sky, may go behind the captions. */
 .scene {
   --least-unit: 0.66px;
-  --unit: min(max(100cqw / var(--frame-width), var(--least-unit)), 100cqh / var(--frame-height));
+  --empty-sky: 80;
+  --captions-height: 5.8rem;
+  --unit: min(
+    max(100cqw / var(--frame-width), var(--least-unit)),
+    100cqh / var(--frame-height),
+    (100cqh - var(--captions-height)) / (var(--frame-height) - var(--empty-sky))
+  );
   --drawn-width: calc(var(--frame-width) * var(--unit));
   --width: max(100cqw, var(--drawn-width));
   position: absolute;
@@ -23,12 +30,12 @@
 }
 .ewe { pointer-events: none }
 .wide-shot .scene { --least-unit: 0px }
-.lens { position: absolute; top: 5.4rem; left: 1rem; border: 0; background: var(--navy) }
+.lens { position: absolute; top: 4.1rem; left: 0.5rem; border: 0; background: var(--navy) }
 .lens[aria-pressed="true"] { background: var(--gold); color: var(--navy) }
 
 @media (min-width: 700px) {
   .close-up { scale: 1.35 }
-  .scene { --least-unit: 0px }
+  .scene { --least-unit: 0px; --captions-height: 5rem }
   .lens { display: none }
 }
 
