@@ -138,3 +138,9 @@ test "on every farm, they're truthful through hints, refusals, mistakes, reviews
   always(() => is_truthful(tab, model), () => wait(90s))
   expect tab.is_visible("Gold for Sóley")
 }
+
+test "they weigh the bite that ends a slide" {
+  tab = open_tab("/")
+  play(tab, "rrrrl")
+  expect score(tab)[0] == "5/17" and heard(tab).contains("45 grams")
+}
