@@ -34,3 +34,30 @@ test "every lament says that her chances are gone, and no other line mentions th
 
   expect others.first_where(words => mentions(words, "chance")) is none
 }
+
+// Makes each move, and counts the weights that are given once she has come to rest.
+fn expect_bites_weighed(round: Round, route: [Direction]) {
+  var run = round.new_attempt()
+  for direction in route {
+    grass_before = run.position().tufts_left()
+    if run.play(direction) is none { continue }
+    (his, hers) = exchange(round, run, :waiting)
+    weights = "{his} {hers}".split_text(" grams").list().size - 1
+    expect weights == grass_before - run.position().tufts_left()
+  }
+}
+
+test "in a perfect round, they weigh every bite once, and nothing else" {
+  round = Round.all[each(0..Round.all.size)]
+  expect_bites_weighed(round, round.new_attempt().best_route)
+}
+
+test "when she strays, they weigh every bite once, and nothing else" (
+  round: Round,
+  lead_in: u8,
+  wander: [Direction; 8],
+) {
+  set_time_limit(120s)
+  route = round.new_attempt().best_route
+  expect_bites_weighed(round, route[..lead_in % route.size] + wander)
+}
