@@ -20,9 +20,9 @@ pub fn exchange(round: Round, attempt: Attempt, shot: Shot) -> Exchange {
 
   // Whatever is on air, they give up on her only when no route finishes. When none does, they say
   // so, except while she's sliding or under review.
-  claim before lament(_, _) { not has_chances }
+  claim before lament(_, _, _) { not has_chances }
   claim if not has_chances and not is_in_suspense {
-    any lament(_, _) returned words { result == words }
+    any lament(_, _, _) returned words { result == words }
   }
 
   // They give no false hope, and a hint is the first step and the length of a shortest finish.
@@ -36,7 +36,7 @@ pub fn exchange(round: Round, attempt: Attempt, shot: Shot) -> Exchange {
   }
 
   // They celebrate only a roof that's clean.
-  claim before ovation() { attempt.is_won() }
+  claim before ovation(_) { attempt.is_won() }
   claim before highlight(_, _, _) { attempt.is_won() }
 
   cue = attempt.turns.size
@@ -55,11 +55,12 @@ pub fn exchange(round: Round, attempt: Attempt, shot: Shot) -> Exchange {
 fn commentary(round: Round, attempt: Attempt) -> Exchange {
   // Each farm starts at a different place in the lists, so that the jokes last.
   cue = attempt.turns.size + 13 * Int(round)
+  weight = attempt.last_move().map(weigh) else ""
   match story.topic(attempt) {
     :welcome => welcome(round)
     :play(play) => call(play, attempt.turns[attempt.turns.size - 1].move, cue)
-    :clean => ovation()
-    :chances_gone(defeat) => lament(defeat, cue)
+    :clean => ovation(weight)
+    :chances_gone(defeat) => lament(defeat, cue, weight)
   }
 }
 
@@ -73,24 +74,23 @@ table welcome(round: Round) -> Exchange {
   :final      => ("The Final. Under the northern lights, the tallest turf roof in Iceland.", "A four-row drop, Ásgeir. I've put my knitting down.")
 }
 
+// A sentence to add to his line, with a space before it. It's empty if she ate nothing.
+fn weigh(move: Move) -> Text {
+  if not move.is_mouthful() { return "" }
+  " {31 + (7 * move.to.square.row + 11 * move.to.square.lane).floor_mod(23)} grams."
+}
+
 fn call(play: Play, move: Move, cue: Int) -> Exchange {
   drop = feats.drop_of(move)
   speed = feats.top_speed(drop).to_fixed(1)
-  grams = 31 + (7 * move.to.square.row + 11 * move.to.square.lane).floor_mod(23)
-  match play {
-    :bite => ("{pick(bites, cue)} {grams} grams.", pick(verdicts, cue))
-    :ridge_bite =>
-      ("Off the ridge, {grams} grams. Level footing up there.", pick(ridge_verdicts, cue))
-    :opens_run => (
-      "{grams} grams, and that opens a run. One step onto bare slope and she's away.",
-      pick(run_verdicts, cue),
-    )
-    :one_left => ("{grams} grams. One mouthful left.", "I can't watch. Tell me if she chews.")
+  (his, hers) = match play {
+    :bite => (pick(bites, cue), pick(verdicts, cue))
+    :ridge_bite => ("Off the ridge, with level footing.", pick(ridge_verdicts, cue))
+    :opens_run =>
+      ("That opens a run. One step onto bare slope and she's away.", pick(run_verdicts, cue))
+    :one_left => ("Her last mouthful but one.", "I can't watch. Tell me if she chews.")
     :stroll => ("She walks. She does not eat.", pick(stroll_verdicts, cue))
-    :caught => (
-      "She slips, and the grass catches her. She eats it. {grams} grams.",
-      "No gratitude at this level.",
-    )
+    :caught => ("She slips, and the grass catches her. She eats it.", "No gratitude at this level.")
     :skid => ("A slither, and a bump.", pick(skid_verdicts, cue))
     :small_slide => ("One down, one up. Just a little one.", pick(small_verdicts, cue))
     :big_slide =>
@@ -100,19 +100,21 @@ fn call(play: Play, move: Move, cue: Int) -> Exchange {
     :clears_rival => ("Clean over the ram, and he never stirred.", "He'll read about it tomorrow.")
     :buttercup => ("The buttercup. She has the buttercup.", pick(buttercup_verdicts, cue))
   }
+
+  (his + weigh(move), hers)
 }
 
-fn ovation() -> Exchange {
-  ("Clean. The roof is clean. I may have to raise my voice.", "Don't, Ásgeir.")
+fn ovation(weight: Str) -> Exchange {
+  ("Clean. The roof is clean. I may have to raise my voice.{weight}", "Don't, Ásgeir.")
 }
 
-fn lament(defeat: Defeat, cue: Int) -> Exchange {
+fn lament(defeat: Defeat, cue: Int, weight: Str) -> Exchange {
   match defeat {
     :just_now => (
-      "Oh. Oh, no. With that, her chances are gone.",
+      "Oh. Oh, no.{weight} With that, her chances are gone.",
       "I've been through every route. It has to go to review.",
     )
-    :earlier => ("Her chances are gone, but she carries on.", pick(consolations, cue))
+    :earlier => ("Her chances are gone, but she carries on.{weight}", pick(consolations, cue))
     :stuck(:chimney) => ("She's in the chimney. Her chances are gone.", "So is the family's lunch.")
     :stuck(:rival) => (
       "She has landed on a former champion. Her chances are gone.",

@@ -19,12 +19,16 @@ fn mentions(words: Exchange, phrase: Str) -> Bool {
 test "every lament says that her chances are gone, and no other line mentions them" {
   var run = Round.final.new_attempt()
   for direction in copy run.best_route { _ = run.play(direction) }
-  var others = Round.all.map(welcome) + Obstacle.all.map(refusal) + [ovation()]
+  weight = weigh(run.moves()[0])
+  var others = Round.all.map(welcome) + Obstacle.all.map(refusal) + [ovation(weight)]
   defeats = Obstacle.all.map(obstacle => Defeat.stuck(obstacle)) + [:just_now, :earlier]
 
   // This is more cues than the longest list has lines.
   for cue in 0..40 {
-    for defeat in defeats { expect mentions(lament(defeat, cue), "chances are gone") }
+    for defeat in defeats {
+      expect mentions(lament(defeat, cue, weight), "chances are gone")
+    }
+
     others += [held_breath(cue), under_review(cue), reprieve(cue)]
     others += Direction.all.map(direction => advice(direction, cue))
     for move in run.moves() {
