@@ -216,3 +216,10 @@ test "on every farm and in any window, no square is covered and no figure or but
     }
   }
 }
+
+test "a slide over a low ridge and into the hay isn't marked as a climb" {
+  tab = tune_in(1366, 650, "final")
+  play(tab, "u")
+  wait(1s)
+  expect tab.texts(css(".scribbles text")) == ["4 down", "4 across!"]
+}
