@@ -223,3 +223,21 @@ test "a slide over a low ridge and into the hay isn't marked as a climb" {
   wait(1s)
   expect tab.texts(css(".scribbles text")) == ["4 down", "4 across!"]
 }
+
+test "on every farm, a climb that's scribbled or spoken is the height at which she stands" {
+  set_time_limit(120s)
+  round = Round.all[each(0..Round.all.size)]
+  tab = tune_in(1366, 650, round.name)
+  var run = round.new_attempt()
+  for direction in copy run.best_route {
+    tab.press(direction.name)
+    move = run.play(direction) else panic("a best route has no refused step")
+    wait(3s)
+    height = run.farm.row(move.to.square.row).height
+    for rows in 2..=9 {
+      is_climb = feats.drop_of(move) == rows and height == rows
+      expect tab.texts(css(".scribbles text")).has("{rows} up!") == is_climb
+      expect is_climb or not heard(tab).contains("{rows} rows up")
+    }
+  }
+}
