@@ -95,6 +95,8 @@ fn call(play: Play, move: Move, cue: Int) -> Exchange {
     :small_slide => ("One down, one up. Just a little one.", pick(small_verdicts, cue))
     :big_slide =>
       ("{drop} rows down, {drop} rows up, and {speed} through the valley.", pick(big_verdicts, cue))
+    :overshoot =>
+      ("{drop} rows down, {speed} through the valley, and over the ridge.", pick(big_verdicts, cue))
     :clears_chimney =>
       ("Over the chimney. Oh, that is magnificent.", "Lightly smoked, and still in the contest.")
     :clears_rival => ("Clean over the ram, and he never stirred.", "He'll read about it tomorrow.")

@@ -13,6 +13,7 @@ pub view Scribbles(farm: Farm, move: Move) {
   // The arrow stops short, so that its head is outside the loop.
   live shaft = unsteady(@track[..@track.size - 4])
   live drop = feats.drop_of(move)
+  live carry = if feats.overshoots(farm, move) { "{@drop} across!" } else { "{@drop} up!" }
 
   <g class="scribbles">
     <path class="shaft" pathLength="1" d={line_through(@shaft)}/>
@@ -21,7 +22,7 @@ pub view Scribbles(farm: Farm, move: Move) {
     <text transform="translate({@track[0].moved(0.0, -26.0).svg()}) rotate(-7)">
       "{@drop} down"
     </text>
-    <text transform="translate({@landing.moved(0.0, -66.0).svg()}) rotate(5)">"{@drop} up!"</text>
+    <text transform="translate({@landing.moved(0.0, -66.0).svg()}) rotate(5)">{@carry}</text>
   </g>
 }
 

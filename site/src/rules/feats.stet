@@ -9,6 +9,11 @@ pub fn drop_of(move: Move) -> Int {
 
 pub fn is_big_slide(move: Move) -> Bool { drop_of(move) >= 2 }
 
+// Whether a slide carried her past a ridge, so that she ended lower than she began.
+pub fn overshoots(farm: Farm, move: Move) -> Bool {
+  farm.row(move.to.square.row).height < drop_of(move)
+}
+
 // Her speed through the valley in km/h, if a row is a meter high and wet earth has no friction.
 pub fn top_speed(drop: Int) -> F64 { (2.0 * 9.81 * F64(drop)).sqrt() * 3.6 }
 

@@ -18,6 +18,7 @@ pub type Play =
   | skid
   | small_slide
   | big_slide
+  | overshoot
   | clears_chimney
   | clears_rival
   | buttercup
@@ -51,6 +52,7 @@ pub fn describe(farm: Farm, move: Move) -> Play {
   if feats.clears(farm, move, :chimney) { return :clears_chimney }
   if feats.takes_buttercup(farm, move) { return :buttercup }
   if feats.clears(farm, move, :rival) { return :clears_rival }
+  if feats.overshoots(farm, move) { return :overshoot }
   match move.travel {
     :slide(_) => if feats.is_big_slide(move) { :big_slide } else { :small_slide }
     :skid => if move.is_mouthful() { :caught } else { :skid }
