@@ -84,3 +84,12 @@ test "clearing the chimney to reach the buttercup goes on her record" {
   tab.click("Career")
   expect tab.texts(css(".figures dd"))[3..6] == ["3", "1", "1–0"]
 }
+
+test "she can still play when her saved mouthfuls have been edited to an absurd number" {
+  tab = open_tab("/")
+  tab.store(:local, "career", `{"mouthfuls":9000000000000000}`)
+  tab.reload()
+  play(tab, "r")
+  tab.click("Career")
+  expect tab.texts(css(".figures dd"))[0] == "9,000,000,000,000,001"
+}
