@@ -93,3 +93,23 @@ test "she can still play when her saved mouthfuls have been edited to an absurd 
   tab.click("Career")
   expect tab.texts(css(".figures dd"))[0] == "9,000,000,000,000,001"
 }
+
+test "with any one count saved at its limit, she can still do everything that's counted" {
+  count = each(
+    "mouthfuls",
+    "rows_fallen",
+    "buttercups",
+    "chimneys_cleared",
+    "chimneys_entered",
+    "reviews",
+  )
+  tab = open_tab("/")
+  tab.store(:local, "career", "\{\"{count}\":{Size.largest()}}")
+  visit_farm(tab, "smokehouse")
+
+  // She lands in the chimney, and after a review she clears it and takes the buttercup.
+  rush(tab, "urrdrrrrl")
+  tab.press("z")
+  play(tab, "ulld")
+  expect score(tab) == ["12/20", "12", "20"]
+}

@@ -50,6 +50,8 @@ pub fn Career.next_fixture(self) -> Round {
 
 // Each statistic's name and value.
 pub fn Career.statistics(self) -> List<(Text, Text)> {
+  claim never panics
+
   [
     ("Career mouthfuls", @mouthfuls.with_commas()),
     ("Mouthfuls per stomach", (F64(@mouthfuls) / 4.0).to_fixed(2)),
