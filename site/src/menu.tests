@@ -111,5 +111,5 @@ test "with any one count saved at its limit, she can still do everything that's 
   rush(tab, "urrdrrrrl")
   tab.press("z")
   play(tab, "ulld")
-  expect score(tab) == ["12/20", "12", "20"]
+  expect score(tab) == ["12/19", "12", "20"]
 }

@@ -15,4 +15,4 @@ pub fn note_move(round: Round, move: Move, number: Size) {
   })
 }
 
-pub fn note_review() { @saved.change(it => it.reviews += 1) }
+pub fn note_review() { @saved.change(it => it.reviews.increment_capped()) }

@@ -19,12 +19,13 @@ pub data Career {
 
 pub Career is Json
 
+// A save can be edited by hand, so a count may already be at its limit.
 pub fn Career.count_move(edit self, farm: Farm, move: Move) {
-  if move.is_mouthful() { @mouthfuls += 1 }
-  @rows_fallen += feats.drop_of(move)
-  if feats.takes_buttercup(farm, move) { @buttercups += 1 }
-  if feats.clears(farm, move, :chimney) { @chimneys_cleared += 1 }
-  if farm.obstacle(move.to.square) == :chimney { @chimneys_entered += 1 }
+  if move.is_mouthful() { @mouthfuls.increment_capped() }
+  @rows_fallen.add_capped(feats.drop_of(move))
+  if feats.takes_buttercup(farm, move) { @buttercups.increment_capped() }
+  if feats.clears(farm, move, :chimney) { @chimneys_cleared.increment_capped() }
+  if farm.obstacle(move.to.square) == :chimney { @chimneys_entered.increment_capped() }
 }
 
 pub fn Career.count_finish(edit self, round: Round, moves: Size) {
@@ -55,12 +56,16 @@ pub fn Career.statistics(self) -> List<(Text, Text)> {
   [
     ("Career mouthfuls", @mouthfuls.with_commas()),
     ("Mouthfuls per stomach", (F64(@mouthfuls) / 4.0).to_fixed(2)),
-    ("Roof damage, in krónur", (@mouthfuls * 1850).with_commas()),
+    ("Roof damage, in krónur", @total(1850)),
     ("Rows fallen", @rows_fallen.with_commas()),
     ("Buttercups", @buttercups.with_commas()),
     ("Record against chimneys", "{@chimneys_cleared}–{@chimneys_entered}"),
     ("Video reviews won", "{@reviews} of {@reviews}"),
-    ("Chews, all clockwise", (@mouthfuls * 61).with_commas()),
+    ("Chews, all clockwise", @total(61)),
     ("Regrets", "0"),
   ]
+}
+
+fn Career.total(self, per_mouthful: Int) -> Text {
+  @mouthfuls.checked_mul(per_mouthful)?.with_commas() else "Untold"
 }
