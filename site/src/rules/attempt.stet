@@ -1,7 +1,7 @@
 // One try at a farm: the moves so far, and whether she can still finish.
 import ./farm { Farm, Square }
 import ./moves { Direction, Move, Position, opening_position, step }
-import ./search { can_finish, find_route, is_shortest_win, is_true_verdict, wins }
+import ./search { can_finish, find_route, is_shortest_win, is_true_verdict }
 
 // `route` is a way to finish after this move, or none if there isn't one.
 pub data Turn { move: Move, route: List<Direction>? }
@@ -29,8 +29,7 @@ pub type Attempt {
 
 // Returns none for a farm that can't be grazed clean.
 pub fn begin(farm: Farm) -> Attempt? {
-  claim (result is none)
-    == every route: List<Direction> { not wins(farm, opening_position(farm), route) }
+  claim (result is none) == not can_finish(farm, opening_position(farm))
   claim if result is some(attempt) { attempt.farm == farm and attempt.turns.is_empty() }
   claim if result is some(attempt) { attempt.opening == opening_position(farm) }
 
@@ -67,7 +66,7 @@ pub fn Attempt.is_won(self) -> Bool {
 }
 
 pub fn Attempt.is_lost(self) -> Bool {
-  claim result == every route: List<Direction> { not wins(@farm, @position(), route) }
+  claim result == not can_finish(@farm, @position())
 
   @route() is none
 }
@@ -81,7 +80,29 @@ pub fn Attempt.moves_before_mistake(self) -> Size? {
     none => every turn in @turns { can_finish(@farm, turn.move.to) }
   }
 
-  @turns.find_where(turn => turn.route is none)
+  // It's the only such move, so a review back to it strikes out no move that was sound.
+  claim if result is some(count) {
+    every i, turn in @turns { can_finish(@farm, turn.move.to) == (i < count) }
+  }
+
+  count = try @turns.find_where(turn => turn.route is none)
+  prove every later in count..@turns.size { not can_finish(@farm, @turns[later].move.to) } by {
+    stays_lost(self, count, later)
+  }
+
+  count
+}
+
+proof fn stays_lost(attempt: Attempt, mistake: Size, later: Size) {
+  require mistake <= later < attempt.turns.size
+  require not can_finish(attempt.farm, attempt.turns[mistake].move.to)
+
+  claim not can_finish(attempt.farm, attempt.turns[later].move.to)
+
+  if later > mistake {
+    stays_lost(attempt, mistake, later - 1)
+    search.lost_for_good(attempt.farm, attempt.turns[later].move)
+  }
 }
 
 // Returns none, and changes nothing, if she can't go that way or has already finished.

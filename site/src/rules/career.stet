@@ -36,6 +36,11 @@ pub fn Career.count_finish(edit self, round: Round, moves: Size) {
     @best_scores.get(name) is some(now) and now <= before
   }
 
+  // She's given no score, and so no medal, at any other farm.
+  claim every name: Text {
+    name == round.name or @best_scores.get(name) == old @best_scores.get(name)
+  }
+
   @best_scores[round.name] = min(moves, @best(round) else moves)
 }
 

@@ -1,6 +1,6 @@
 // Decides whether a farm can still be grazed clean, by trying every position that she can reach.
 import ./farm { Farm }
-import ./moves { Direction, Position, step }
+import ./moves { Direction, Move, Position, step }
 
 part proofs/search
 
@@ -10,22 +10,44 @@ pub spec fn wins(farm: Farm, position: Position, route: [Direction]) -> Bool {
   step(farm, position, direction) is some(move) and wins(farm, move.to, route[1..])
 }
 
+// A series of moves. Unlike a list in the code, it can be of any length at all.
+pub spec data Route { steps: List<Direction> }
+
 pub spec fn can_finish(farm: Farm, position: Position) -> Bool {
-  any route: List<Direction> { wins(farm, position, route) }
+  any route: Route { wins(farm, position, route.steps) }
 }
 
 // Whether the route wins, and none with fewer moves does.
 pub spec fn is_shortest_win(farm: Farm, position: Position, route: [Direction]) -> Bool {
-  wins(farm, position, route) and every other: List<Direction> {
-    if wins(farm, position, other) { route.size <= other.size }
+  wins(farm, position, route) and every other: Route {
+    if wins(farm, position, other.steps) { route.size <= other.steps.size }
   }
 }
 
 // A true verdict is either a shortest route that wins, or none when no route of any length does.
 pub spec fn is_true_verdict(farm: Farm, position: Position, verdict: List<Direction>?) -> Bool {
   match verdict {
-    some(route) => is_shortest_win(farm, position, route)
-    none => every route: List<Direction> { not wins(farm, position, route) }
+    some(route) => can_finish(farm, position) and is_shortest_win(farm, position, route)
+    none => not can_finish(farm, position)
+  }
+}
+
+proof fn a_win_is_a_chance(farm: Farm, position: Position, route: Route) {
+  require wins(farm, position, route.steps)
+
+  claim can_finish(farm, position)
+}
+
+// No move brings back chances that have gone.
+pub proof fn lost_for_good(farm: Farm, move: Move) {
+  require step(farm, move.from, move.direction) == move
+
+  claim can_finish(farm, move.from) or not can_finish(farm, move.to)
+
+  prove every route: Route {
+    if wins(farm, move.to, route.steps) { can_finish(farm, move.from) }
+  } by {
+    a_win_is_a_chance(farm, move.from, Route { steps: [move.direction] + route.steps })
   }
 }
 
@@ -47,13 +69,15 @@ pub fn find_route(farm: Farm, start: Position) -> List<Direction>? {
 
     position = copy queue[next]
     if position.is_clean() {
-      prove every route: List<Direction> {
-        if wins(farm, start, route) { depth(depths, position) <= route.size }
+      prove every route: Route {
+        if wins(farm, start, route.steps) { depth(depths, position) <= route.steps.size }
       } by {
-        no_shortcut(farm, depths, depth(depths, position), start, route)
+        no_shortcut(farm, depths, depth(depths, position), start, route.steps)
       }
 
-      return route_to(farm, queue, arrivals, proof_only(depths), next)
+      found = route_to(farm, queue, arrivals, proof_only(depths), next)
+      proof a_win_is_a_chance(farm, start, Route { steps: found })
+      return found
     }
 
     for tried, direction in Direction.all {
@@ -83,8 +107,8 @@ pub fn find_route(farm: Farm, start: Position) -> List<Direction>? {
   }
 
   // With nothing left to try, a winning route would have to be longer than itself.
-  prove every route: List<Direction> { not wins(farm, start, route) } by {
-    no_shortcut(farm, depths, route.size + 1, start, route)
+  prove every route: Route { not wins(farm, start, route.steps) } by {
+    no_shortcut(farm, depths, route.steps.size + 1, start, route.steps)
   }
 
   none

@@ -33,6 +33,9 @@ pub fn standings(moves: Int, perfect: Int) -> List<Standing> {
     and row.sheep == "Sóley"
     and row.moves == moves
 
+  // She wins a tie.
+  claim every above in 0..Int(prize(moves, perfect)) { result[above].moves < moves }
+
   note = if moves == perfect { "A perfect round" } else { "{moves - perfect} over perfect" }
   var rows: List<Standing> = [Standing { place: 0, sheep: "Sóley", note, moves }]
   for rival in Rival.all {

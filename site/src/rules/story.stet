@@ -3,7 +3,7 @@ import ./attempt { Attempt }
 import ./farm { Farm, Obstacle }
 import ./feats
 import ./moves { Direction, Move, Position }
-import ./search { can_finish, wins }
+import ./search { can_finish }
 
 pub type Topic = welcome | play(Play) | clean | chances_gone(Defeat)
 pub type Defeat = stuck(Obstacle) | just_now | earlier
@@ -25,8 +25,7 @@ pub type Play =
 
 pub fn topic(attempt: Attempt) -> Topic {
   // They say that her chances are gone when no route of any length finishes, and only then.
-  claim (result is :chances_gone(_))
-    == every route: List<Direction> { not wins(attempt.farm, attempt.position(), route) }
+  claim (result is :chances_gone(_)) == not can_finish(attempt.farm, attempt.position())
 
   // Nobody is congratulated while there's grass left, and nobody who finishes is ignored.
   claim (result == :clean) == (attempt.position().tufts == 0)
@@ -34,6 +33,15 @@ pub fn topic(attempt: Attempt) -> Topic {
   // They blame her last move only if she could still finish before it.
   claim if result == :chances_gone(:just_now) {
     attempt.turns.last() is some(turn) and can_finish(attempt.farm, turn.move.from)
+  }
+
+  // If they say that she was already lost, she was. If they say what she's stuck in, she's in it.
+  claim if result == :chances_gone(:earlier) {
+    attempt.turns.last() is some(turn) and not can_finish(attempt.farm, turn.move.from)
+  }
+
+  claim if result is :chances_gone(:stuck(obstacle)) {
+    attempt.farm.ground(attempt.position().square) == :obstacle(obstacle)
   }
 
   if attempt.is_lost() { return :chances_gone(defeat(attempt)) }
