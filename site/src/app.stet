@@ -1,4 +1,5 @@
 // Sheep on the Gables: a ewe grazes her own ski run, live on television.
+import site
 import ./booth { Booth }
 import ./controls { Controls }
 import ./game
@@ -6,6 +7,8 @@ import ./menu { Menu }
 import ./result { ResultCard }
 import ./screen { Screen }
 import ./ticker { Ticker }
+
+const config = site.Config { wasm: ["site/src/rules/solver"] }
 
 view Page() {
   <main class="dark" on.keydown={controls.press(event)}>

@@ -1,17 +1,21 @@
 // One try at a farm: the moves so far, and whether she can still finish.
 import ./farm { Farm, Square }
 import ./moves { Direction, Move, Position, opening_position, step }
-import ./search { can_finish, find_route, is_shortest_win, is_true_verdict }
+import ./plan { Plan }
+import ./search { can_finish, is_shortest_win, is_true_verdict }
+import ./solver { find_route }
 
 // `route` is a way to finish after this move, or none if there isn't one.
 pub data Turn { move: Move, route: List<Direction>? }
 
 pub type Attempt {
+  pub readonly plan: Plan,
   pub readonly farm: Farm,
   pub readonly opening: Position,
   pub readonly best_route: List<Direction>,
   pub readonly turns: List<Turn> = [],
 }
+  claim @plan.farm() returns _ and @plan.farm() == @farm
   // It begins with all of the farm's grass, and never has any other.
   claim @opening == opening_position(@farm)
   claim @opening.fits(@farm) and every turn in @turns { turn.move.to.fits(@farm) }
@@ -28,13 +32,15 @@ pub type Attempt {
   claim every turn in @turns { is_true_verdict(@farm, turn.move.to, turn.route) }
 
 // Returns none for a farm that can't be grazed clean.
-pub fn begin(farm: Farm) -> Attempt? {
-  claim (result is none) == not can_finish(farm, opening_position(farm))
-  claim if result is some(attempt) { attempt.farm == farm and attempt.turns.is_empty() }
-  claim if result is some(attempt) { attempt.opening == opening_position(farm) }
+pub fn begin(plan: Plan) -> Attempt? {
+  claim (result is none) == not can_finish(plan.farm(), opening_position(plan.farm()))
+  claim if result is some(attempt) { attempt.farm == plan.farm() and attempt.turns.is_empty() }
+  claim if result is some(attempt) { attempt.opening == opening_position(plan.farm()) }
+  claim if result is some(attempt) { attempt.plan == plan }
 
+  farm = plan.farm()
   opening = opening_position(farm)
-  Attempt { farm, opening, best_route: try find_route(farm, opening) }
+  Attempt { plan, farm, opening, best_route: try find_route(plan, opening) }
 }
 
 pub fn Attempt.position(self) -> Position {
@@ -118,7 +124,7 @@ pub fn Attempt.play(edit self, direction: Direction) -> Move? {
 
   if @is_won() { return none }
   move = try step(@farm, @position(), direction)
-  @turns.push(Turn { move, route: find_route(@farm, move.to) })
+  @turns.push(Turn { move, route: find_route(@plan, move.to) })
   move
 }
 

@@ -1,5 +1,5 @@
 fn fresh() -> Attempt {
-  begin(Farm([3, 2], ["Swwww~w*w"])) else panic("this farm can be grazed clean")
+  begin(Plan([3, 2], ["Swwww~w*w"])) else panic("this farm can be grazed clean")
 }
 
 fn after(directions: [Direction]) -> Attempt {
@@ -9,7 +9,7 @@ fn after(directions: [Direction]) -> Attempt {
 }
 
 test "a farm that can't be finished can't be begun" {
-  expect begin(Farm([3, 3], ["Swwww~wC*.."])) is none
+  expect begin(Plan([3, 3], ["Swwww~wC*.."])) is none
 }
 
 test "a refused step isn't a move" { expect after([:left, :up, :down]).turns.is_empty() }

@@ -2,6 +2,7 @@
 import ./attempt { Attempt }
 import ./farm { Farm }
 import ./moves { Direction, opening_position }
+import ./plan { Plan }
 import ./search { is_shortest_win }
 
 pub type Weather = morning | noon | drizzle | evening | aurora
@@ -16,30 +17,30 @@ pub table Round | stage: Str      | place: Str      | title: Str              | 
   final         | "The Final"     | "Stóra-Burst"   | "The Great Gable"       | :aurora
 }
 
-fn survey(round: Round) -> Farm {
-  match round {
-    :brook => Farm(
+pub fn Round.plan(self) -> Plan {
+  match self {
+    :brook => Plan(
       [3, 2, 2],
       [
         "..www~www_w*.",
         "Swwww~www_ww.",
       ],
     )
-    :halfpipe => Farm(
+    :halfpipe => Plan(
       [3, 3],
       [
         "wwwww_ww*ww",
         "S.w.w_wwwww",
       ],
     )
-    :smokehouse => Farm(
+    :smokehouse => Plan(
       [4, 3],
       [
         "www.www~wwCww",
         "S.wwwww~wC*ww",
       ],
     )
-    :kitchens => Farm(
+    :kitchens => Plan(
       [4, 2, 2],
       [
         "wwwwwww_wCw~.w.",
@@ -47,14 +48,14 @@ fn survey(round: Round) -> Farm {
         "S..ww.._wCw~.*w",
       ],
     )
-    :rivals => Farm(
+    :rivals => Plan(
       [3, 4, 3],
       [
         ".wRww_w.wwwww~w.www",
         "Sww.._Rw.www.~ww*.w",
       ],
     )
-    :island => Farm(
+    :island => Plan(
       [3, 4, 3],
       [
         "....w~.w.wwww~.wwww",
@@ -62,7 +63,7 @@ fn survey(round: Round) -> Farm {
         "www.R~ww.Sw..~wR*.w",
       ],
     )
-    :final => Farm(
+    :final => Plan(
       [2, 5, 3, 2],
       [
         "w.w_....wwww.~..www~.w.",
@@ -72,8 +73,6 @@ fn survey(round: Round) -> Farm {
     )
   }
 }
-
-const farms: List<Farm> = Round.all.map(survey)
 
 // The build solves every farm for this, and so stops at one that can't be grazed clean.
 const perfect_scores = Round.all.map(solve)
@@ -86,12 +85,12 @@ fn solve(round: Round) -> Int {
   round.new_attempt().best_route.size
 }
 
-pub fn Round.farm(self) -> Farm { farms[Int(self)] }
+pub fn Round.farm(self) -> Farm { @plan().farm() }
 
 pub fn Round.new_attempt(self) -> Attempt {
   claim result.farm == @farm() and result.turns.is_empty()
 
-  attempt.begin(@farm()) else panic("every farm has to have a way to be grazed clean")
+  attempt.begin(@plan()) else panic("every farm has to have a way to be grazed clean")
 }
 
 // The fewest moves in which the farm can be grazed clean.

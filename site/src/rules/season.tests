@@ -69,7 +69,7 @@ fn fewest_moves(farm: Farm) -> Int? {
 test "the model ewe can match each perfect score, and can't beat it" {
   set_time_limit(120s)
   round = Round.all[each(0..Round.all.size)]
-  expect fewest_moves(survey(round)) == round.perfect_score()
+  expect fewest_moves(round.farm()) == round.perfect_score()
 }
 
 test "every farm's best route leaves the model ewe no grass" {
@@ -92,7 +92,7 @@ test "the rules agree with the model ewe" (round: Round, lead_in: u8, wander: Li
 }
 
 test "valleys have only paths and streams, and streams are only in valleys" {
-  course = survey(Round.all[each(0..Round.all.size)])
+  course = Round.all[each(0..Round.all.size)].farm()
   for grounds in course.lanes {
     for row, ground in grounds {
       is_valley = course.row(row).height == 0

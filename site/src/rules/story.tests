@@ -1,5 +1,7 @@
-fn topics(roofs: [farm.Height], lane: Str, directions: [Direction]) -> List<Topic> {
-  var run = attempt.begin(Farm(roofs, [lane])) else panic("this farm can be grazed clean")
+import ./plan { Plan }
+
+fn topics(roofs: [Int], lane: Str, directions: [Direction]) -> List<Topic> {
+  var run = attempt.begin(Plan(roofs, [lane])) else panic("this farm can be grazed clean")
   var found: List<Topic> = [topic(run)]
   for direction in directions {
     _ = run.play(direction)
