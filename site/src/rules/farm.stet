@@ -123,6 +123,20 @@ fn find(map: [Str], mark: u8) -> Square {
   panic("a map needs a start and a buttercup")
 }
 
+// Every square of the map, lane after lane.
+pub fn Farm.squares(self) -> List<Square> {
+  claim every square: Square {
+    result.has(square) == (0 <= square.lane < @lanes.size and 0 <= square.row < @rows.size)
+  }
+
+  var squares = List<Square>()
+  for lane in 0..@lanes.size {
+    for row in 0..@rows.size { squares.push(Square { row, lane }) }
+  }
+
+  squares
+}
+
 // The yard beyond the last roof is level with the valleys.
 pub fn Farm.row(self, row: Int) -> Row { @rows.get(row) else Row {} }
 

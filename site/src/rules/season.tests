@@ -1,4 +1,5 @@
 import ./farm { Square }
+import ./inspection { Verdict }
 
 test "the perfect scores are those that a separate solver found" {
   expect Round.all.map(round => round.perfect_score()) == [17, 17, 20, 28, 25, 30, 29]
@@ -64,6 +65,23 @@ fn fewest_moves(farm: Farm) -> Int? {
   }
 
   none
+}
+
+// What she makes of a farm that's small enough for her to try everything.
+pub fn model_verdict(farm: Farm) -> Verdict {
+  if fewest_moves(farm) is some(count) { return :approved(count) }
+  var model = Model(farm), seen = Set<(Square, List<Square>)>(), uneaten = copy model.grass
+  var states: List<(Square, List<Square>)> = [(model.at, model.grass)]
+  while states.pop() is some(state) {
+    for direction in Direction.all {
+      (model.at, model.grass) = state
+      model.go(direction)
+      uneaten.retain(square => square != model.at)
+      if seen.add((model.at, model.grass)) { states.push((model.at, model.grass)) }
+    }
+  }
+
+  :ungrazable(uneaten)
 }
 
 test "the model ewe can match each perfect score, and can't beat it" {
