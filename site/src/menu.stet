@@ -9,8 +9,10 @@ import ./picture/layout
 import ./picture/medal { Medal }
 import ./picture/roofs { Roofs }
 import ./records
+import ./rules/design
 import ./rules/moves
 import ./rules/season { Round }
+import ./workshop
 
 type Panel = farms | career | rules
 
@@ -51,26 +53,46 @@ view Card(title: Str, children: view()) {
   </dialog.Dialog>
 }
 
+// Closes this dialog and the builder, unless the player would rather go on building.
+fn make_way() -> Bool {
+  @open = none
+  await workshop.leave()
+}
+
 view Fixtures() {
   fn choose(round: Round) {
-    @open = none
+    if not await make_way() { return }
 
     // Choosing the farm that she's in the middle of doesn't throw that attempt away.
     if round != game.round or game.attempt.is_won() { game.start(round) }
   }
 
+  <button class="primary" on.click={if await make_way() { workshop.open(design.starter) }}>
+    <Icon name={icons.hammer}/>"Build a farm"
+  </button>
   <div class="fixtures">
     for round in Round.all {
-      <button
-        class="plain fixture {round.name}"
-        aria-current={round == game.round}
-        on.click={choose(round)}
-      >
-        <Thumbnail round={round}/>
-        <span><b>"{round.stage}: {round.place}"</b><small>{round.title}</small></span>
-        if records.lifetime.best(round) is some(best) { <small class="best">"{best} moves"</small> }
-        if records.lifetime.prize(round) is some(prize) { <Medal prize={prize}/> }
-      </button>
+      <div class="listing">
+        <button
+          class="plain fixture {round.name}"
+          aria-current={round == game.round}
+          on.click={await choose(round)}
+        >
+          <Thumbnail round={round}/>
+          <span><b>"{round.stage}: {round.place}"</b><small>{round.title}</small></span>
+          if records.lifetime.best(round) is some(best) {
+            <small class="best">"{best} moves"</small>
+          }
+          if records.lifetime.prize(round) is some(prize) { <Medal prize={prize}/> }
+        </button>
+        <button
+          class="plain copy"
+          aria-label="Copy {round.place}"
+          on.click={if await make_way() { workshop.open(design.copy_of(round)) }}
+        >
+          <Icon name={icons.copy_plus}/>"Copy"
+        </button>
+      </div>
     }
   </div>
 }

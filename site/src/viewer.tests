@@ -1,5 +1,6 @@
 // Helpers that read the page as a viewer would.
 import test_tabs { BrowserTab, css, wait }
+import ./rules/plan { Mark }
 
 // The keys that the game takes.
 pub type Press = left | right | up | down | z | b | h | r
@@ -57,4 +58,42 @@ pub const brook_route = "rrrrullrldrrudrul"
 pub fn visit_farm(tab: BrowserTab, name: Str) {
   tab.click("Farms")
   tab.click(css(".fixture.{name}"))
+}
+
+// Opens the builder, by one of the buttons in Farms.
+pub fn build(tab: BrowserTab, button: Str = "Build a farm") {
+  tab.click("Farms")
+  tab.click(button)
+}
+
+// A square in the builder. Both numbers count from 1.
+pub fn spot(square: Int, lane: Int = 1) -> Text { css("#spot-{lane - 1}-{square - 1}") }
+
+// What the builder's squares say that they hold, as a map.
+pub fn planned_map(tab: BrowserTab) -> List<Text> {
+  var map = List<Text>()
+  while tab.count(spot(1, map.size + 1)) == 1 {
+    var line = ""
+    while tab.count(spot(line.size + 1, map.size + 1)) == 1 {
+      name = tab.name_of(spot(line.size + 1, map.size + 1))
+      mark = Mark.all.first_where(it => name.ends_with(it.label)) else panic("a square has no mark")
+      line.push_char(Char(mark.symbol))
+    }
+
+    map.push(line)
+  }
+
+  map
+}
+
+// Paints each square that isn't as this map has it.
+pub fn paint(tab: BrowserTab, map: [Str]) {
+  before = planned_map(tab)
+  for lane, line in map {
+    for row, symbol in line.bytes {
+      if before[lane][row] == symbol { continue }
+      tab.click(Mark.of(symbol)?.label else panic("the map has an unknown mark"))
+      tab.click(spot(row + 1, lane + 1))
+    }
+  }
 }

@@ -1,5 +1,6 @@
 path { stroke-linecap: round; stroke-linejoin: round }
 .ground { stroke: rgb(30 22 12 / 0.45); stroke-width: 1.5 }
+.swatch { width: min(2.6rem, 76%); height: auto }
 
 .grass .ground { fill: #6fb53c }
 .grass.shaded .ground { fill: #4f9a35 }

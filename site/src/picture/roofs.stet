@@ -1,30 +1,44 @@
 // The squares of the roofs, and what stands on them.
 import ../rules/farm { Farm, Square }
 import ../rules/moves { Position }
+import ../rules/plan { Mark, Plan }
 import ./layout
-import ./sheep { SleepingRam }
+import ./sheep { Ewe, SleepingRam }
 
 type Surface = grass | mud | dry | path | water
 
-fn surface_of(farm: Farm, position: Position, square: Square) -> Surface {
+fn surface_of(farm: Farm, square: Square, is_green: Bool) -> Surface {
   row = farm.row(square.row)
-  if position.has_grass(farm, square) { return :grass }
+  if is_green { return :grass }
   if farm.obstacle(square) == :stream { return :water }
   if row.height == 0 { :path } else if row.downhill == 0 { :dry } else { :mud }
 }
 
 pub view Roofs(farm: Farm, position: Position) {
+  live green = farm.squares().filter(square => position.has_grass(farm, square))
+
+  <Turf farm={farm} green={@green} buttercup={farm.buttercup}/>
+}
+
+// `farm` has the plan's buildings.
+pub view PlannedRoofs(plan: Plan, farm: Farm) {
+  live green = farm.squares().filter(square => plan.mark_at(square) is some(:grass | :buttercup))
+
+  <Turf farm={farm} green={@green} buttercup={plan.find(:buttercup)}/>
+}
+
+view Turf(farm: Farm, green: [Square], buttercup: Square?) {
   <g class="squares">
     for lane in 0..farm.lanes.size {
       for row in 0..farm.rows.size {
         square = Square { row, lane }
-        <Patch farm={farm} square={square} surface={surface_of(farm, position, square)}/>
+        <Patch farm={farm} square={square} surface={surface_of(farm, square, green.has(square))}/>
       }
     }
   </g>
   <Obstacles farm={farm}/>
-  if position.has_grass(farm, farm.buttercup) {
-    <g transform="translate({layout.center(farm, farm.buttercup).svg()})"><Buttercup/></g>
+  if buttercup is some(square) and green.has(square) {
+    <g transform="translate({layout.center(farm, square).svg()})"><Buttercup/></g>
   }
 }
 
@@ -34,26 +48,51 @@ view Patch(farm: Farm, square: Square, surface: Surface) {
   <g class="square {surface.name}" class.shaded={@downhill > 0} class.level={@downhill == 0}>
     <path class="ground" d={layout.outline(farm, square)}/>
     <g transform="translate({layout.center(farm, square).svg()}) skewY({@downhill * 39})">
-      match surface {
-        :grass => for (x, y) in [(-14, 14), (13, 15), (0, 3), (-9, -10), (18, -8)] key x {
-          <path class="blades" d="M {x} {y} q -1 -5 -5 -8 m 5 8 v -11 m 0 11 q 1 -5 5 -8"/>
-        }
-        :mud => <path
-          class="shine"
-          d="M -12 -11 h 22 m 5 0 h 3 M -18 1 h 4 m 5 0 h 25 M -19 13 h 20"
-        />
-        :dry => <path
-          class="stubble"
-          d="M -13 15 v -3 M 9 17 v -3 M 0 3 v -3 M -8 -10 v -3 M 16 -7 v -3"
-        />
-        :path => <path
-          class="stones"
-          d="M -9 -15 h 8 m 15 1 h 4 M -15 1 h 3 m 15 0 h 10 M -17 17 h 8 m 15 -1 h 4"
-        />
-        :water => <path class="ripples" d="M -9 -24 l -12 48 M 5 -20 l -11 44 M 21 -26 l -13 50"/>
-      }
+      <Texture surface={surface}/>
     </g>
   </g>
+}
+
+view Texture(surface: Surface) {
+  match surface {
+    :grass => for (x, y) in [(-14, 14), (13, 15), (0, 3), (-9, -10), (18, -8)] key x {
+      <path class="blades" d="M {x} {y} q -1 -5 -5 -8 m 5 8 v -11 m 0 11 q 1 -5 5 -8"/>
+    }
+    :mud => <path
+      class="shine"
+      d="M -12 -11 h 22 m 5 0 h 3 M -18 1 h 4 m 5 0 h 25 M -19 13 h 20"
+    />
+    :dry => <path
+      class="stubble"
+      d="M -13 15 v -3 M 9 17 v -3 M 0 3 v -3 M -8 -10 v -3 M 16 -7 v -3"
+    />
+    :path => <path
+      class="stones"
+      d="M -9 -15 h 8 m 15 1 h 4 M -15 1 h 3 m 15 0 h 10 M -17 17 h 8 m 15 -1 h 4"
+    />
+    :water => <path class="ripples" d="M -9 -24 l -12 48 M 5 -20 l -11 44 M 21 -26 l -13 50"/>
+  }
+}
+
+table surface_under(mark: Mark) -> Surface {
+  :grass or :buttercup => :grass
+  :path => :path
+  :stream => :water
+  else => :mud
+}
+
+// One square by itself, to show what a brush paints.
+pub view Swatch(mark: Mark) {
+  <svg class="swatch {surface_under(mark).name}" viewBox="-32 -32 64 64" aria-hidden="true">
+    <rect class="ground" x="-31" y="-31" width="62" height="62" rx="7"/>
+    match mark {
+      :chimney => <g transform="translate(-1 8)"><Chimney/></g>
+      :ram => <g transform="translate(2 10) scale(0.9)"><SleepingRam/></g>
+      :start => <g transform="translate(-2 19) scale(0.85)"><Ewe stance={:standing}/></g>
+      :buttercup => <g transform="translate(0 15) scale(1.2)"><Buttercup/></g>
+      else => <Texture surface={surface_under(mark)}/>
+    }
+  </svg>
 }
 
 view Obstacles(farm: Farm) {

@@ -48,6 +48,14 @@ pub fn Farm.new(roofs: [Height], map: [Str]) -> Farm {
       and result.is_blocked(square) == (mark_at(map, square) is none | some('~' | 'C' | 'R'))
   }
 
+  Farm { ..Farm.unoccupied(roofs, map), start: find(map, 'S'), buttercup: find(map, '*') }
+}
+
+// This is for drawing a map that may have no start or buttercup yet. It leaves them in the hay.
+pub fn Farm.unoccupied(roofs: [Height], map: [Str]) -> Farm {
+  claim result.roofs == roofs and result.lanes.size == map.size
+  claim every lane, line in map { is_read_from(result.lanes[lane], line) }
+
   rows = rows_of(roofs)
   var lanes = List<List<Ground>>(), tuft_count = 0
   for index, line in map {
@@ -62,7 +70,8 @@ pub fn Farm.new(roofs: [Height], map: [Str]) -> Farm {
     lanes.push(lane)
   }
 
-  Farm { roofs, rows, lanes, tuft_count, start: find(map, 'S'), buttercup: find(map, '*') }
+  hay = Square { row: -1, lane: 0 }
+  Farm { roofs, rows, lanes, tuft_count, start: hay, buttercup: hay }
 }
 
 fn rows_of(roofs: [Height]) -> List<Row> {

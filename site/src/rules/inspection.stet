@@ -62,7 +62,7 @@ pub fn inspect(plan: Plan) -> Report {
 }
 
 fn judge(plan: Plan) -> Verdict {
-  green = plan.count(:grass) + plan.count(:buttercup)
+  green = plan.green_count()
   if plan.count(:start) == 0 { return :unfinished(:no_start) }
   if plan.count(:buttercup) == 0 { return :unfinished(:no_buttercup) }
   if green > max_green { return :unfinished(:too_green(green)) }

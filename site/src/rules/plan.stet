@@ -1,5 +1,5 @@
 // A farm as plain data, from which the farm itself is built.
-import ./farm { Farm, Height }
+import ./farm { Farm, Height, Square }
 
 pub table Mark | symbol: u8 | label: Str {
   grass        | 'w'        | "Grass"
@@ -25,7 +25,31 @@ pub data Plan { roofs: List<Int>, map: List<Text> }
 
 pub fn Plan.new(roofs: [Int], map: [Text]) -> Plan { Plan { roofs, map } }
 
-pub fn Plan.farm(self) -> Farm { Farm(@roofs.map(ridge => Height(ridge)), @map) }
+// Panics if the plan is unfinished.
+pub fn Plan.farm(self) -> Farm { Farm(@ridges(), @map) }
+
+// The farm without its grass, which even an unfinished plan has.
+pub fn Plan.buildings(self) -> Farm {
+  mown = @map.map(line => line.replace("w", "."))
+  Farm.unoccupied(@ridges(), mown)
+}
+
+fn Plan.ridges(self) -> List<Height> { @roofs.map(ridge => Height(ridge)) }
+
+pub fn Plan.mark_at(self, square: Square) -> Mark? {
+  line = try @map.get(square.lane)
+  Mark.of(try line.bytes.get(square.row))
+}
+
+pub fn Plan.find(self, mark: Mark) -> Square? {
+  for lane, line in @map {
+    if line.bytes.find(mark.symbol) is some(row) { return Square { row, lane } }
+  }
+
+  none
+}
+
+pub fn Plan.green_count(self) -> Int { @count(:grass) + @count(:buttercup) }
 
 pub fn Plan.count(self, mark: Mark) -> Int {
   @map.sum(line => line.bytes.count(symbol => symbol == mark.symbol))

@@ -1,0 +1,30 @@
+.builder {
+  display: grid;
+  grid-area: 2 / 1 / -1 / -1;
+  grid-template: "plot" minmax(17rem, 1fr) "paints" auto / minmax(0, 1fr);
+}
+p { margin: 0 }
+
+.overlay { position: absolute; inset: 0.5rem 0.5rem auto; display: flex; align-items: center; gap: 4px; pointer-events: none }
+.overlay button { border: 0; background: var(--navy); pointer-events: auto }
+.overlay button:hover:enabled { background: #22406b }
+.tally { margin-right: auto; padding: 0.15rem 0.6rem; border-radius: 4px; background: rgb(12 26 48 / 0.92); white-space: nowrap }
+.tally span { font-size: 0.68rem; text-transform: uppercase; opacity: 0.85 }
+.tally b { font-weight: 800; font-variant-numeric: tabular-nums }
+.tally.over { background: var(--red) }
+
+.paints { grid-area: paints; padding: 0.5rem 0.5rem 0.3rem; border-top: 3px solid var(--gold) }
+.brushes { display: grid; grid-template-columns: repeat(8, minmax(0, 5.6rem)); justify-content: center; gap: 4px }
+.brushes button { position: relative; display: grid; justify-items: center; gap: 0; padding: 0.3rem 0 0.2rem; border-radius: 4px; background: var(--panel); font-size: 0.8rem; touch-action: manipulation }
+.brushes button:hover { background: #22406b }
+.brushes button[aria-pressed="true"] { background: #22406b; color: var(--gold); box-shadow: inset 0 0 0 2px var(--gold) }
+kbd { position: absolute; top: 0.2rem; left: 0.35rem; min-width: 0; padding: 0; border: 0; background: none; color: var(--pale); font-size: 0.7rem }
+.advice { margin-top: 0.3rem; color: var(--pale); font-size: 0.8rem; text-align: center }
+.misplaced { color: var(--gold) }
+
+@media (max-width: 899px), (max-height: 520px) {
+  kbd, .advice span { display: none }
+  .brushes { gap: 2px }
+  .brushes button { font-size: clamp(0.5rem, 2.4vw, 0.7rem) }
+  .paints { padding-inline: 0.2rem }
+}

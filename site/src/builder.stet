@@ -1,0 +1,84 @@
+// The builder, which takes the place of the television picture while a farm is being built.
+import icons { Icon }
+import widgets/shortcuts { Command }
+import ./picture/roofs { Swatch }
+import ./plot { Plot }
+import ./rules/inspection { max_green }
+import ./rules/moves { Direction }
+import ./rules/plan { Mark }
+import ./workshop
+
+pub type Order = aim(Direction) | pick_up(Mark) | undo
+
+const commands: List<Command<Order>> = Direction.all.map(way => Command {
+  id: Order.aim(way),
+  label: "Aim {way.name}",
+  keys: way.name,
+})
+  + Mark.all.map(mark => Command {
+    id: Order.pick_up(mark),
+    label: mark.label,
+    keys: key_for(mark),
+  })
+  + [
+    Command { id: Order.undo, label: "Undo", keys: "z" },
+    Command { id: Order.undo, label: "Undo", keys: "mod+z" },
+  ]
+
+fn key_for(mark: Mark) -> Text { "{Int(mark) + 1}" }
+
+var listener = shortcuts.Listener()
+
+pub fn press(event: KeyEvent) {
+  match @listener.press(event, commands) {
+    some(:aim(direction)) => plot.move_cursor(direction)
+    some(:pick_up(mark)) => plot.pick_up(mark)
+    some(:undo) => workshop.take_back()
+    none => return
+  }
+}
+
+pub view Builder() {
+  live green = workshop.draft.plan.green_count()
+
+  <div class="builder">
+    <Plot>
+      <div class="overlay">
+        <p class="tally" class.over={@green > max_green}>
+          <span>"Green squares "</span><b>"{@green}/{max_green}"</b>
+        </p>
+        <button class="small" disabled={not workshop.can_undo} on.click={workshop.take_back()}>
+          <Icon name={icons.undo_2}/>"Undo"
+        </button>
+        <button class="small" on.click={_ = await workshop.leave()}>
+          <Icon name={icons.x}/>"Leave"
+        </button>
+      </div>
+    </Plot>
+    <Brushes/>
+  </div>
+}
+
+view Brushes() {
+  live place = if plot.brush.is_for_valleys() { "in a valley" } else { "on a roof" }
+
+  <div class="paints">
+    <div class="brushes" role="group" aria-label="What to paint">
+      for mark in Mark.all {
+        <button
+          class="plain"
+          aria-label={mark.label}
+          aria-pressed={mark == plot.brush}
+          on.click={plot.pick_up(mark)}
+        >
+          <Swatch mark={mark}/>{mark.label}<kbd>{key_for(mark)}</kbd>
+        </button>
+      }
+    </div>
+    <p class="advice" class.misplaced={plot.is_misplaced} role="status">
+      if plot.is_misplaced { "Not there. " }
+      "{plot.brush.label} goes {@place}."
+      <span>" Click or drag to paint, or use the arrow keys and Space."</span>
+    </p>
+  </div>
+}

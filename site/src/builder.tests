@@ -1,0 +1,86 @@
+import test_tabs { css, open_blank_tab, open_tab }
+import ./viewer { build, paint, planned_map, play, score, spot, visit_farm }
+
+with test_tabs
+
+test "every brush paints, and the farm is drawn as it's painted" {
+  tab = open_tab("/")
+  build(tab)
+  expect planned_map(tab) == ["Swwww~w*w"]
+  paint(tab, ["*C.Rw_wwS"])
+  expect planned_map(tab) == ["*C.Rw_wwS"] and tab.texts(css(".tally b")) == ["4/32"]
+  drawn = ["grass", "chimney", "ram", "path", "water", "sheep", "buttercup"]
+  expect drawn.map(class => tab.count(css(".plot .{class}"))) == [4, 1, 1, 1, 0, 1, 1]
+  expect tab.count(css(`.plot [transform="translate(7.5 -76.0)"] > .buttercup`)) == 1
+}
+
+test "paint in the wrong place changes nothing, and gets a sentence" {
+  tab = open_tab("/")
+  build(tab)
+  tab.click(spot(6))
+  expect tab.has_text(css(".advice"), "Not there. Grass goes on a roof.")
+  tab.click("Stream")
+  tab.click(spot(2))
+  expect tab.has_text(css(".advice"), "Not there. Stream goes in a valley.")
+  expect planned_map(tab) == ["Swwww~w*w"] and tab.is_disabled("Undo")
+}
+
+test "the keys paint and undo, and don't move her" {
+  tab = open_tab("/")
+  play(tab, "r")
+  build(tab)
+  for key in ["left", "up", "right", "right", "3", "space", "right", "7", "enter"] {
+    tab.press(key)
+  }
+
+  expect planned_map(tab) == [".wCSw~w*w"] and tab.is_focused(spot(4))
+  tab.press("z")
+  expect planned_map(tab) == ["SwCww~w*w"]
+  tab.press("ctrl+z")
+  tab.click("Leave")
+  expect score(tab) == ["1/17", "1", "17"]
+}
+
+test "a drag paints until the button is let go, and is undone as one" {
+  tab = open_tab("/")
+  build(tab)
+  tab.click("Earth")
+  tab.click(spot(2))
+  tab.hover(spot(4))
+  tab.pointer_down()
+  for square in 5..=7 { tab.hover(spot(square)) }
+  tab.pointer_up()
+  tab.hover(spot(9))
+  expect planned_map(tab) == ["S.w..~.*w"]
+  tab.click("Undo")
+  expect planned_map(tab) == ["S.www~w*w"]
+}
+
+test "on a phone, a tap paints and a swipe only scrolls" {
+  set_time_limit(120s)
+  tab = open_blank_tab()
+  tab.add_touch_screen()
+  tab.resize(390, 664)
+  tab.visit("/")
+  build(tab, "Copy Stóra-Burst")
+  left = tab.bounding_box(spot(9, 3)).x
+  tab.finger_down(spot(7, 3), 20.0, 32.0)
+  tab.finger_move(spot(7, 3), -150.0, 32.0)
+  tab.finger_up()
+  expect tab.bounding_box(spot(9, 3)).x < left - 100.0 and tab.is_disabled("Undo")
+  tab.tap("Ram")
+  tab.tap(spot(9, 3))
+  expect tab.name_of(spot(9, 3)) == "Square 9 of lane 3: Ram"
+}
+
+test "leaving with changes asks first" {
+  tab = open_tab("/")
+  build(tab, "Copy Tvíburstir")
+  tab.click(spot(2, 2))
+  visit_farm(tab, "halfpipe")
+  tab.click("Go on building")
+  expect planned_map(tab) == ["wwwww_ww*ww", "Sww.w_wwwww"]
+  visit_farm(tab, "halfpipe")
+  tab.click("Discard")
+  expect score(tab) == ["0/17", "0", "17"]
+}

@@ -1,0 +1,61 @@
+// The state of the builder: the farm that's being built, and its earlier versions.
+import extra/undo
+import widgets/dialog
+import ./rules/design { Draft }
+import ./rules/edits { Edit }
+
+// The edits of one gesture are undone together.
+pub type Gesture = single | stroke(number: Int)
+
+pub var is_open = false
+pub var draft: Draft = design.starter
+
+// The draft has changes to lose if it differs from this.
+var unchanged: Draft = design.starter
+var history = undo.History<Draft>.new(max_steps: Size.largest())
+var last_gesture = Gesture.single
+
+pub live can_undo = @history.can_undo()
+
+pub fn open(first: Draft) {
+  @is_open = true
+  @draft = first
+  @unchanged = first
+  @history.clear()
+  @last_gesture = :single
+}
+
+// Returns false if there are changes to lose, and the player would rather go on building.
+pub fn leave() -> Bool {
+  if @is_open and @draft != @unchanged {
+    is_sure = await dialog.confirm(
+      "Discard your changes?",
+      detail: "They haven't been kept.",
+      accept: "Discard",
+      decline: "Go on building",
+      is_destructive: true,
+    )
+    if not is_sure { return false }
+  }
+
+  @is_open = false
+  true
+}
+
+pub fn allows(change: Edit) -> Bool { edits.apply(@draft.plan, change) is not none }
+
+pub fn make(change: Edit, gesture: Gesture = :single) {
+  if edits.apply(@draft.plan, change) is some(plan) { revise(Draft { ..@draft, plan }, gesture) }
+}
+
+fn revise(next: Draft, gesture: Gesture) {
+  if next == @draft { return }
+  if gesture == :single or gesture != @last_gesture { @history.record(@draft) }
+  @last_gesture = gesture
+  @draft = next
+}
+
+pub fn take_back() {
+  @history.undo(edit @draft)
+  @last_gesture = :single
+}
