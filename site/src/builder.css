@@ -1,8 +1,10 @@
 .builder {
   display: grid;
   grid-area: 2 / 1 / -1 / -1;
-  grid-template: "plot" minmax(17rem, 1fr) "paints" auto / minmax(0, 1fr);
+  grid-template: "plot fields" minmax(0, 1fr) "paints fields" auto / minmax(0, 1fr) 20rem;
 }
+aside { grid-area: fields; overflow-y: auto; padding: 0.8rem 1rem; border-left: 1px solid #31507c; contain: size }
+h2 { margin: 0 0 0.6rem; font-size: 1.3rem; font-style: italic; font-weight: 900; text-transform: uppercase }
 p { margin: 0 }
 
 .overlay { position: absolute; inset: 0.5rem 0.5rem auto; display: flex; align-items: center; gap: 4px; pointer-events: none }
@@ -27,4 +29,10 @@ kbd { position: absolute; top: 0.2rem; left: 0.35rem; min-width: 0; padding: 0; 
   .brushes { gap: 2px }
   .brushes button { font-size: clamp(0.5rem, 2.4vw, 0.7rem) }
   .paints { padding-inline: 0.2rem }
+}
+
+/* In an upright window, the fields go below. */
+@media (max-width: 899px) and (min-height: 521px), (max-width: 559px) {
+  .builder { grid-template: "plot" minmax(min(100svh - 17rem, 27rem), 1fr) "paints" auto "fields" auto / minmax(0, 1fr) }
+  aside { border: 0; contain: none }
 }

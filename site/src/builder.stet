@@ -6,6 +6,7 @@ import ./plot { Plot }
 import ./rules/inspection { max_green }
 import ./rules/moves { Direction }
 import ./rules/plan { Mark }
+import ./specification { Specification }
 import ./workshop
 
 pub type Order = aim(Direction) | pick_up(Mark) | undo
@@ -56,6 +57,10 @@ pub view Builder() {
       </div>
     </Plot>
     <Brushes/>
+    <aside>
+      <h2>"Build a farm"</h2>
+      <Specification/>
+    </aside>
   </div>
 }
 

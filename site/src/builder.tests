@@ -84,3 +84,38 @@ test "leaving with changes asks first" {
   tab.click("Discard")
   expect score(tab) == ["0/17", "0", "17"]
 }
+
+test "the name, the weather and the shape can be changed, and each change undone" {
+  tab = open_tab("/")
+  build(tab)
+  tab.type("Name", "Hóll 2z")
+  for button in [
+    "drizzle", "Raise roof 2", "Add a roof", "Add a lane", "Lower roof 1", "Remove roof 2",
+  ] {
+    tab.click(button)
+  }
+
+  expect planned_map(tab) == ["..._...", "Sww_..."] and tab.count(css(".plot.drizzle")) == 1
+  expect tab.texts(css(".measure b")) == ["2", "2 high", "2 high"]
+  for _ in 0..4 { tab.click("Undo") }
+  expect planned_map(tab) == ["Swwww~w.*.w"]
+  for _ in 0..2 { tab.click("Undo") }
+  expect tab.count(css(".plot.morning")) == 1 and tab.value("Name") == "Hóll 2z"
+  tab.click("Undo")
+  expect tab.value("Name") == "Nýibær" and tab.is_disabled("Undo")
+}
+
+test "a copy of the Final is 23 squares across, so no roof can be raised" {
+  tab = open_tab("/")
+  build(tab, "Copy Stóra-Burst")
+  for roof in 1..=4 { expect tab.is_disabled("Raise roof {roof}") }
+  expect tab.is_disabled("Add a roof") and tab.is_disabled("Add a lane")
+  tab.click(spot(23, 3))
+  tab.click("Lower roof 2")
+  tab.click("Remove the back lane")
+  expect tab.is_enabled("Raise roof 1")
+
+  // The keys' square has stayed on the farm.
+  tab.press("left")
+  expect tab.is_focused(spot(20, 2))
+}

@@ -3,9 +3,10 @@ import extra/undo
 import widgets/dialog
 import ./rules/design { Draft }
 import ./rules/edits { Edit }
+import ./rules/season { Weather }
 
 // The edits of one gesture are undone together.
-pub type Gesture = single | stroke(number: Int)
+pub type Gesture = single | typing | stroke(number: Int)
 
 pub var is_open = false
 pub var draft: Draft = design.starter
@@ -47,6 +48,10 @@ pub fn allows(change: Edit) -> Bool { edits.apply(@draft.plan, change) is not no
 pub fn make(change: Edit, gesture: Gesture = :single) {
   if edits.apply(@draft.plan, change) is some(plan) { revise(Draft { ..@draft, plan }, gesture) }
 }
+
+pub fn rename(name: Str) { revise(Draft { ..@draft, name }, :typing) }
+
+pub fn set_weather(weather: Weather) { revise(Draft { ..@draft, weather }, :single) }
 
 fn revise(next: Draft, gesture: Gesture) {
   if next == @draft { return }
