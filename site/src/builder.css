@@ -1,7 +1,7 @@
 .builder {
   display: grid;
   grid-area: 2 / 1 / -1 / -1;
-  grid-template: "plot fields" minmax(0, 1fr) "paints fields" auto / minmax(0, 1fr) 20rem;
+  grid-template: "plot fields" minmax(0, 1fr) "paints fields" auto "report fields" auto / minmax(0, 1fr) 20rem;
 }
 aside { grid-area: fields; overflow-y: auto; padding: 0.8rem 1rem; border-left: 1px solid #31507c; contain: size }
 h2 { margin: 0 0 0.6rem; font-size: 1.3rem; font-style: italic; font-weight: 900; text-transform: uppercase }
@@ -24,6 +24,8 @@ kbd { position: absolute; top: 0.2rem; left: 0.35rem; min-width: 0; padding: 0; 
 .advice { margin-top: 0.3rem; color: var(--pale); font-size: 0.8rem; text-align: center }
 .misplaced { color: var(--gold) }
 
+.report { display: grid; grid-area: report; grid-template-columns: minmax(0, 1fr) auto; align-items: center; gap: 0.3rem 1rem; padding: 0.3rem 1rem; border-top: 1px solid #31507c }
+
 @media (max-width: 899px), (max-height: 520px) {
   kbd, .advice span { display: none }
   .brushes { gap: 2px }
@@ -33,6 +35,6 @@ kbd { position: absolute; top: 0.2rem; left: 0.35rem; min-width: 0; padding: 0; 
 
 /* In an upright window, the fields go below. */
 @media (max-width: 899px) and (min-height: 521px), (max-width: 559px) {
-  .builder { grid-template: "plot" minmax(min(100svh - 17rem, 27rem), 1fr) "paints" auto "fields" auto / minmax(0, 1fr) }
+  .builder { grid-template: "plot" minmax(min(100svh - 17rem, 27rem), 1fr) "paints" auto "report" auto "fields" auto / minmax(0, 1fr) }
   aside { border: 0; contain: none }
 }

@@ -1,8 +1,10 @@
 // The builder, which takes the place of the television picture while a farm is being built.
 import icons { Icon }
 import widgets/shortcuts { Command }
+import ./inspector { Inspector }
 import ./picture/roofs { Swatch }
 import ./plot { Plot }
+import ./rules/farm { Square }
 import ./rules/inspection { max_green }
 import ./rules/moves { Direction }
 import ./rules/plan { Mark }
@@ -41,9 +43,11 @@ pub fn press(event: KeyEvent) {
 
 pub view Builder() {
   live green = workshop.draft.plan.green_count()
+  live inspection = inspector.watch(workshop.draft.plan)
+  live rings: List<Square> = if @inspection.verdict is some(:ungrazable(squares)) { squares } else { [] }
 
   <div class="builder">
-    <Plot>
+    <Plot rings={@rings}>
       <div class="overlay">
         <p class="tally" class.over={@green > max_green}>
           <span>"Green squares "</span><b>"{@green}/{max_green}"</b>
@@ -57,6 +61,9 @@ pub view Builder() {
       </div>
     </Plot>
     <Brushes/>
+    <div class="report">
+      <Inspector verdict={@inspection.verdict}/>
+    </div>
     <aside>
       <h2>"Build a farm"</h2>
       <Specification/>

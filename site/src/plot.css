@@ -16,6 +16,7 @@
   touch-action: manipulation;
 }
 .drawing { pointer-events: none }
+.ring { fill: none; stroke: #ff2635; stroke-width: 5; filter: drop-shadow(0 0 2px white) drop-shadow(0 0 1px white) }
 .spot { fill: transparent; outline: none; stroke-linejoin: round; cursor: pointer; -webkit-tap-highlight-color: transparent }
 .spot:focus-visible { fill: rgb(255 255 255 / 0.2); stroke: var(--gold); stroke-width: 5 }
 

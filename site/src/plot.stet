@@ -55,7 +55,7 @@ task end_stroke {
   @is_dragging = false
 }
 
-pub view Plot(children: view()) {
+pub view Plot(rings: [Square], children: view()) {
   live frame = layout.close_shot(@farm)
 
   <div class="plot {workshop.draft.weather.name}">
@@ -76,8 +76,12 @@ pub view Plot(children: view()) {
           <Gables farm={@farm}/>
           <Hay farm={@farm} row={@farm.rows.size}/>
           if @plan.find(:start) is some(start) { <Starter start={start}/> }
+          for square in rings key (square.lane, square.row) {
+            center = layout.center(@farm, square)
+            <circle class="ring" cx={center.x} cy={center.y} r="20"/>
+          }
         </g>
-        for square in @farm.squares() key (square.lane, square.row) { <Spot square={square}/> }
+        for square in @farm.squares() key (square.lane, square.row) { <Spot square={square} is_ringed={rings.has(square)}/> }
       </svg>
     </div>
     children()
@@ -93,7 +97,8 @@ view Starter(start: Square) {
 }
 
 // A mouse paints as it's dragged. A finger paints by tapping, since dragging scrolls a wide farm.
-view Spot(square: Square) {
+view Spot(square: Square, is_ringed: Bool) {
+  live remark = if is_ringed { ", never eaten" } else { "" }
   live holds = @plan.mark_at(square)?.label else ""
 
   <path
@@ -101,7 +106,7 @@ view Spot(square: Square) {
     class="spot"
     d={layout.outline(@farm, square)}
     role="button"
-    aria-label="Square {square.row + 1} of lane {square.lane + 1}: {@holds}"
+    aria-label="Square {square.row + 1} of lane {square.lane + 1}{@remark}: {@holds}"
     tabindex={if square == @cursor { 0 } else { -1 }}
     on.pointerdown={
       if event.touch or event.pen or event.button != 0 { return }

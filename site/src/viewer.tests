@@ -97,3 +97,16 @@ pub fn paint(tab: BrowserTab, map: [Str]) {
     }
   }
 }
+
+// Builds a farm of one lane, with two roofs that are 3 high.
+pub fn build_gables(tab: BrowserTab, lane: Str) {
+  build(tab)
+  tab.click("Raise roof 2")
+  paint(tab, [lane])
+}
+
+// Waits for the inspector, and gives his stamp and his words.
+pub fn verdict(tab: BrowserTab) -> List<Text> {
+  wait(50ms)
+  tab.texts(css(".inspector :is(.stamp, .finding)"))
+}

@@ -1,4 +1,4 @@
-// The two commentators, in their headsets and their wool sweaters.
+// The two commentators and the roof inspector, in their headsets and their wool sweaters.
 
 pub view Asgeir() {
   <Portrait>
@@ -16,6 +16,13 @@ pub view Thordis() {
     <circle class="silver" cx="32" cy="8" r="6"/>
     <path class="silver" d="M 16 30 q -1 -21 16 -21 t 16 21 q -4 -12 -16 -14 q -12 2 -16 14"/>
     <path class="line" d="M 21 23 h 9 v 6 h -9 Z m 13 0 h 9 v 6 h -9 Z m -4 2 h 4 M 28 37 h 8"/>
+  </Portrait>
+}
+
+pub view Inspector() {
+  <Portrait>
+    <path class="hard-hat" d="M 13 22 v -4 h 3 q 1 -14 16 -14 t 16 14 h 3 v 4 Z M 29 5 v 11 m 6 0 v -11"/>
+    <path class="silver" d="M 22 39 q 2 -8 10 -6 q 8 -2 10 6 q -6 0 -10 -3 q -4 3 -10 3"/>
   </Portrait>
 }
 

@@ -1,7 +1,7 @@
 import ./inspection
 
 test "the starter works, and every farm of the season is within the limits" {
-  expect inspection.inspect(starter.plan).verdict_on(starter.plan) == :approved(8)
+  expect inspection.inspect(starter.plan).verdict == :approved(8)
   expect Round.all.all(round => copy_of(round).plan == round.plan())
 }
 

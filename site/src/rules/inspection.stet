@@ -18,14 +18,14 @@ pub type Verdict =
   | approved(perfect: Size)
 
 // A verdict travels with the plan that it's about, so it can't be mistaken for another's.
-pub type Report { pub readonly plan: Plan, verdict: Verdict }
+pub type Report { pub readonly plan: Plan, pub readonly verdict: Verdict }
   claim is_true_of(@plan, @verdict)
 
-pub fn Report.verdict_on(self, plan: Plan) -> Verdict? {
-  claim (result is none) == (plan != @plan)
+pub fn verdict_among(reports: [Report], plan: Plan) -> Verdict? {
+  claim (result is none) == every report in reports { report.plan != plan }
   claim if result is some(verdict) { is_true_of(plan, verdict) }
 
-  if plan == @plan { @verdict } else { none }
+  reports.first_where(report => report.plan == plan)?.verdict
 }
 
 // Whether it's the first verdict that applies, with the right reason, rings or score.

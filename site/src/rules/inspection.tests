@@ -30,8 +30,8 @@ test "a farm is unfinished without a start or a buttercup, or with 33 green squa
 
 test "a report says nothing about another plan" {
   report = inspect(Plan([3, 3], ["Swwww~C*www"]))
-  expect report.verdict_on(report.plan) == :approved(8)
-  expect report.verdict_on(Plan([3, 3], ["Swwww~wC*ww"])) is none
+  expect verdict_among([report], report.plan) == :approved(8)
+  expect verdict_among([report], Plan([3, 3], ["Swwww~wC*ww"])) is none
 }
 
 // It has at most ten green squares, so that the model ewe can try everything.
