@@ -27,6 +27,10 @@ dialog.result tr { --row-background: var(--navy) }
 dialog.result :is(th, td) { background: var(--navy) }
 dialog h2 { font-size: 1.6rem; font-style: italic; font-weight: 900; text-transform: uppercase }
 
+/* A notice comes over the sky, where it hides no control. */
+.toasts { --toasts-inset: 3.2rem 0.5rem auto auto }
+.toast { border: 1px solid #31507c; border-left: 4px solid var(--gold); background: var(--navy) }
+
 /* The weather sets the colors of the landscape and the windows. */
 .morning { --sky: #7fb8e6; --horizon: #fdeed6; --sun: #fff6d8; --far: #8fa3c0; --field: #c2bd83; --window: #a9d3ec }
 .noon { --sky: #4b9be0; --horizon: #d6eefb; --sun: #fffdf0; --far: #7b98b8; --field: #b9bd7c; --window: #a9d3ec }

@@ -1,6 +1,7 @@
 // Sheep on the Gables: a ewe grazes her own ski run, live on television.
 import site
 import widgets/dialog
+import widgets/toasts
 import ./booth { Booth }
 import ./builder { Builder }
 import ./controls { Controls }
@@ -22,6 +23,7 @@ view Page() {
     </header>
     if workshop.is_open { <Builder/> } else { <Broadcast/> }
     <dialog.ConfirmDialog/>
+    <toasts.ToastList/>
   </main>
 }
 

@@ -25,6 +25,9 @@ kbd { position: absolute; top: 0.2rem; left: 0.35rem; min-width: 0; padding: 0; 
 .misplaced { color: var(--gold) }
 
 .report { display: grid; grid-area: report; grid-template-columns: minmax(0, 1fr) auto; align-items: center; gap: 0.3rem 1rem; padding: 0.3rem 1rem; border-top: 1px solid #31507c }
+.deeds { display: flex; gap: 4px }
+.deeds button { flex: auto; min-height: 2.5rem; border-color: #31507c; background: var(--panel) }
+.deeds button:hover:enabled { background: #22406b }
 
 @media (max-width: 899px), (max-height: 520px) {
   kbd, .advice span { display: none }
@@ -37,4 +40,5 @@ kbd { position: absolute; top: 0.2rem; left: 0.35rem; min-width: 0; padding: 0; 
 @media (max-width: 899px) and (min-height: 521px), (max-width: 559px) {
   .builder { grid-template: "plot" minmax(min(100svh - 17rem, 27rem), 1fr) "paints" auto "report" auto "fields" auto / minmax(0, 1fr) }
   aside { border: 0; contain: none }
+  .report { grid-template-columns: minmax(0, 1fr) }
 }

@@ -4,6 +4,7 @@ import widgets/shortcuts { Command }
 import ./inspector { Inspector }
 import ./picture/roofs { Swatch }
 import ./plot { Plot }
+import ./rules/design { Design }
 import ./rules/farm { Square }
 import ./rules/inspection { max_green }
 import ./rules/moves { Direction }
@@ -63,11 +64,25 @@ pub view Builder() {
     <Brushes/>
     <div class="report">
       <Inspector verdict={@inspection.verdict}/>
+      <Deeds/>
     </div>
     <aside>
       <h2>"Build a farm"</h2>
       <Specification/>
     </aside>
+  </div>
+}
+
+view Deeds() {
+  live named = Design.of(workshop.draft)
+
+  <div class="deeds">
+    <button
+      disabled={@named is none or workshop.is_kept}
+      on.click={_ = await workshop.keep(@named else return)}
+    >
+      if workshop.is_kept { <Icon name={icons.check}/>"Kept" } else { <Icon name={icons.save}/>"Keep" }
+    </button>
   </div>
 }
 

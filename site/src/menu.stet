@@ -3,16 +3,8 @@ import icons { Icon }
 import widgets/dialog
 import widgets/shortcuts
 import ./controls
-import ./game
-import ./picture/gables { Gables }
-import ./picture/layout
-import ./picture/medal { Medal }
-import ./picture/roofs { Roofs }
+import ./farms { Farms }
 import ./records
-import ./rules/design
-import ./rules/moves
-import ./rules/season { Round }
-import ./workshop
 
 type Panel = farms | career | rules
 
@@ -32,7 +24,7 @@ pub view Menu() {
     </button>
   </nav>
   match @open {
-    some(:farms) => <Card title="The season"><Fixtures/></Card>
+    some(:farms) => <Card title="The season"><Farms/></Card>
     some(:career) => <Card title="Sóley's career"><Statistics/></Card>
     some(:rules) => <Card title="Laws of the game"><Laws/></Card>
     none => return
@@ -40,6 +32,8 @@ pub view Menu() {
 }
 
 pub fn open_season() { @open = :farms }
+
+pub fn close() { @open = none }
 
 view Card(title: Str, children: view()) {
   <dialog.Dialog aria-label={title} on.close={@open = none}>
@@ -51,64 +45,6 @@ view Card(title: Str, children: view()) {
     </header>
     children()
   </dialog.Dialog>
-}
-
-// Closes this dialog and the builder, unless the player would rather go on building.
-fn make_way() -> Bool {
-  @open = none
-  await workshop.leave()
-}
-
-view Fixtures() {
-  fn choose(round: Round) {
-    if not await make_way() { return }
-
-    // Choosing the farm that she's in the middle of doesn't throw that attempt away.
-    if round != game.round or game.attempt.is_won() { game.start(round) }
-  }
-
-  <button class="primary" on.click={if await make_way() { workshop.open(design.starter) }}>
-    <Icon name={icons.hammer}/>"Build a farm"
-  </button>
-  <div class="fixtures">
-    for round in Round.all {
-      <div class="listing">
-        <button
-          class="plain fixture {round.name}"
-          aria-current={round == game.round}
-          on.click={await choose(round)}
-        >
-          <Thumbnail round={round}/>
-          <span><b>"{round.stage}: {round.place}"</b><small>{round.title}</small></span>
-          if records.lifetime.best(round) is some(best) {
-            <small class="best">"{best} moves"</small>
-          }
-          if records.lifetime.prize(round) is some(prize) { <Medal prize={prize}/> }
-        </button>
-        <button
-          class="plain copy"
-          aria-label="Copy {round.place}"
-          on.click={if await make_way() { workshop.open(design.copy_of(round)) }}
-        >
-          <Icon name={icons.copy_plus}/>"Copy"
-        </button>
-      </div>
-    }
-  </div>
-}
-
-view Thumbnail(round: Round) {
-  live farm = round.farm()
-  live frame = layout.wide_shot(@farm)
-
-  <svg
-    class="thumbnail"
-    viewBox="{@frame.x} {@frame.y} {@frame.width} {@frame.height}"
-    aria-hidden="true"
-  >
-    <Roofs farm={@farm} position={moves.opening_position(@farm)}/>
-    <Gables farm={@farm}/>
-  </svg>
 }
 
 view Statistics() {

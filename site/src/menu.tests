@@ -1,4 +1,5 @@
 import test_tabs { css, open_tab, wait }
+import ./rules/season { Round }
 import ./viewer { brook_route, heard, play, rush, score, visit_farm }
 
 with test_tabs

@@ -110,3 +110,12 @@ pub fn verdict(tab: BrowserTab) -> List<Text> {
   wait(50ms)
   tab.texts(css(".inspector :is(.stamp, .finding)"))
 }
+
+// Each kept farm's name, verdict and any best score.
+pub fn kept_farms(tab: BrowserTab) -> List<Text> {
+  tab.click("Farms")
+  wait(1s)
+  farms = tab.texts(css(".kept .summary > :is(span, small)"))
+  tab.click("Close")
+  farms
+}

@@ -1,9 +1,11 @@
 // The state of the builder: the farm that's being built, and its earlier versions.
 import extra/undo
 import widgets/dialog
-import ./rules/design { Draft }
+import ./rules/design { Design, Draft }
 import ./rules/edits { Edit }
+import ./rules/holding { Holding }
 import ./rules/season { Weather }
+import ./shelf
 
 // The edits of one gesture are undone together.
 pub type Gesture = single | typing | stroke(number: Int)
@@ -16,10 +18,16 @@ var unchanged: Draft = design.starter
 var history = undo.History<Draft>.new(max_steps: Size.largest())
 var last_gesture = Gesture.single
 
-pub live can_undo = @history.can_undo()
+// The kept farm that's being edited, if it isn't a new one.
+var id: Text? = none
+live original = if @id is some(id) { shelf.get(id) } else { none }
 
-pub fn open(first: Draft) {
+pub live can_undo = @history.can_undo()
+pub live is_kept = @original is some(farm) and farm.design == @draft
+
+pub fn open(first: Design, kept_as: Text?) {
   @is_open = true
+  @id = kept_as
   @draft = first
   @unchanged = first
   @history.clear()
@@ -41,6 +49,14 @@ pub fn leave() -> Bool {
 
   @is_open = false
   true
+}
+
+// Returns the farm's id, or none if there's no room for it.
+pub fn keep(design: Design) -> Text? {
+  is_revised = @id is some(known) and shelf.revise(known, design)
+  if not is_revised { @id = try await shelf.add(Holding(design)) }
+  @unchanged = design
+  @id
 }
 
 pub fn allows(change: Edit) -> Bool { edits.apply(@draft.plan, change) is not none }

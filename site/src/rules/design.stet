@@ -1,9 +1,11 @@
 // A farm that a player has built, and the limits that it keeps to.
+import json { Json }
 import unicode
 import ./plan { Mark, Plan, bare_lane }
 import ./season { Round, Weather }
 
 pub data Draft { name: Text, weather: Weather, plan: Plan }
+pub Draft is Json
 
 // A design may still be unfinished, or impossible. That's for the inspector to say.
 pub type Design = Draft where it.broken_limit() is none

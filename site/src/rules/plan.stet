@@ -1,4 +1,5 @@
 // A farm as plain data, from which the farm itself is built.
+import json { Json }
 import ./farm { Farm, Height, Square }
 
 pub table Mark | symbol: u8 | label: Str {
@@ -22,6 +23,7 @@ pub fn bare_lane(roofs: [Int]) -> Text { roofs.map(ridge => ".".repeat(2 * ridge
 // The heights of the roofs from left to right, and a line of marks for each lane from back to
 // front.
 pub data Plan { roofs: List<Int>, map: List<Text> }
+pub Plan is Json
 
 pub fn Plan.new(roofs: [Int], map: [Text]) -> Plan { Plan { roofs, map } }
 

@@ -1,0 +1,139 @@
+// The list of farms: the season's, and below them the ones that are kept.
+import icons { Icon }
+import widgets/dialog
+import ./game
+import ./inspector { Stamp }
+import ./menu
+import ./picture/gables { Gables }
+import ./picture/layout
+import ./picture/medal { Medal }
+import ./picture/roofs { PlannedRoofs }
+import ./records
+import ./rules/design { Design }
+import ./rules/holding { Holding }
+import ./rules/plan { Plan }
+import ./rules/season { Round }
+import ./shelf
+import ./workshop
+
+pub view Farms() {
+  <button class="primary" on.click={await build_from(design.starter)}>
+    <Icon name={icons.hammer}/>"Build a farm"
+  </button>
+  <div class="fixtures">
+    for round in Round.all { <Fixture round={round}/> }
+  </div>
+  <h3>"Your farms " <small>"{shelf.ids.size} of {shelf.max_farms}"</small></h3>
+  <div class="fixtures" tabindex="-1">
+    for id in shelf.ids key id {
+      if shelf.get(id) is some(farm) { <Kept id={id} farm={farm}/> }
+    }
+    for id in shelf.damaged_ids key id {
+      <p class="damaged">
+        "A saved farm is damaged, and can't be opened."
+        <button class="ghost small" on.click={await delete(id, "the damaged farm")}>
+          <Icon name={icons.trash_2}/>"Delete"
+        </button>
+      </p>
+    }
+    if shelf.ids.is_empty() {
+      <p class="muted">"None yet. Build one, or copy any farm above."</p>
+    }
+  </div>
+}
+
+// Closes this list and the builder, unless the player would rather go on building.
+fn make_way() -> Bool {
+  menu.close()
+  await workshop.leave()
+}
+
+fn build_from(first: Design, kept_as: Text? = none) {
+  if await make_way() { workshop.open(first, kept_as) }
+}
+
+fn choose(round: Round) {
+  if not await make_way() { return }
+
+  // Choosing the farm that she's in the middle of doesn't throw that attempt away.
+  if round != game.round or game.attempt.is_won() { game.start(round) }
+}
+
+fn delete(id: Text, name: Text) {
+  claim before shelf.remove(_) { dialog.confirm returned true }
+
+  is_sure = await dialog.confirm(
+    "Delete {name}?",
+    detail: "Any best score and medal go with it.",
+    accept: "Delete it",
+    is_destructive: true,
+  )
+  if is_sure { shelf.remove(id) }
+}
+
+view Fixture(round: Round) {
+  <div class="listing">
+    <button
+      class="plain fixture {round.name}"
+      aria-current={round == game.round}
+      on.click={await choose(round)}
+    >
+      <Thumbnail plan={round.plan()}/>
+      <span><b>"{round.stage}: {round.place}"</b><small>{round.title}</small></span>
+      if records.lifetime.best(round) is some(best) { <small class="best">"{best} moves"</small> }
+      if records.lifetime.prize(round) is some(prize) { <Medal prize={prize}/> }
+    </button>
+    <button
+      class="plain copy"
+      aria-label="Copy {round.place}"
+      on.click={await build_from(design.copy_of(round))}
+    >
+      <Icon name={icons.copy_plus}/>"Copy"
+    </button>
+  </div>
+}
+
+view Kept(id: Text, farm: Holding) {
+  live name = farm.design.name
+  live inspection = inspector.watch(farm.design.plan)
+
+  <article class="kept">
+    <div class="summary">
+      <Thumbnail plan={farm.design.plan}/>
+      <span><b>{@name}</b><Stamp verdict={@inspection.verdict}/></span>
+    </div>
+    <div class="deeds">
+      <button
+        class="ghost small"
+        aria-label="Edit {@name}"
+        on.click={await build_from(farm.design, id)}
+      >
+        <Icon name={icons.pencil}/>"Edit"
+      </button>
+      <button
+        class="ghost small"
+        aria-label="Copy your {@name}"
+        on.click={await build_from(farm.design)}
+      >
+        <Icon name={icons.copy_plus}/>"Copy"
+      </button>
+      <button class="ghost small" aria-label="Delete {@name}" on.click={await delete(id, @name)}>
+        <Icon name={icons.trash_2}/>"Delete"
+      </button>
+    </div>
+  </article>
+}
+
+view Thumbnail(plan: Plan) {
+  live farm = plan.buildings()
+  live frame = layout.wide_shot(@farm)
+
+  <svg
+    class="thumbnail"
+    viewBox="{@frame.x} {@frame.y} {@frame.width} {@frame.height}"
+    aria-hidden="true"
+  >
+    <PlannedRoofs plan={plan} farm={@farm}/>
+    <Gables farm={@farm}/>
+  </svg>
+}

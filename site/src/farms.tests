@@ -1,0 +1,100 @@
+import test_tabs { BrowserTab, css, open_tab, wait }
+import ./viewer { build, build_gables, kept_farms, paint, planned_map, play }
+
+with test_tabs
+
+test "a farm that isn't approved is kept through a reload, and can be edited and copied" {
+  tab = open_tab("/")
+  expect kept_farms(tab) == []
+  build_gables(tab, "Swwww~wC*ww")
+  tab.click("Keep")
+  tab.click("Leave")
+  tab.reload()
+  expect kept_farms(tab) == ["Nýibær Can't be grazed"]
+  build(tab, "Edit Nýibær")
+  expect planned_map(tab) == ["Swwww~wC*ww"] and tab.is_disabled("Kept")
+  paint(tab, ["Swwww~wC.ww"])
+  tab.click("Keep")
+  build(tab, "Copy your Nýibær")
+  paint(tab, ["Swwww~C*www"])
+  tab.click("Keep")
+  expect kept_farms(tab) == ["Nýibær Unfinished", "Nýibær Approved"]
+}
+
+test "a farm can't be kept without a name that fits" {
+  tab = open_tab("/")
+  build(tab)
+  tab.type("Name", each("", "þ".repeat(31)))
+  expect tab.is_visible("A name has 1 to 30 characters.") and tab.is_disabled("Keep")
+  tab.type("Name", "þ".repeat(30))
+  expect tab.is_enabled("Keep")
+}
+
+fn keep(tab: BrowserTab, name: Str) {
+  build(tab)
+  tab.type("Name", name)
+  tab.click("Keep")
+  wait(50ms)
+}
+
+test "a farm is deleted only after confirming" {
+  tab = open_tab("/")
+  for name in ["A", "B"] { keep(tab, name) }
+  for (answer, count) in [("Cancel", 2), ("Delete it", 1)] {
+    tab.click("Farms")
+    tab.click("Delete A")
+    tab.click(answer)
+    tab.reload()
+    expect kept_farms(tab).size == count and kept_farms(tab).has("B Approved")
+  }
+}
+
+const saved_farm =
+  `{"design":{"name":"Old","weather":"noon","plan":{"roofs":[3,3],"map":["Swwww~C*www"]}}}`
+
+test "a 21st farm is refused, even in another tab, but the 20th can still be edited" {
+  set_time_limit(120s)
+  first = open_tab("/")
+  for number in 1..=19 { first.store_file("farms/0-{number}", saved_farm.bytes) }
+  second = open_tab("/")
+  build(second)
+  keep(first, "Twentieth")
+  second.click("Keep")
+  expect second.has_text(css(".toast"), "This farm isn't kept, since there are 20 already.")
+  first.type("Name", "Last")
+  first.click("Keep")
+  expect kept_farms(second)[19..] == ["Last Approved"]
+
+  // The farm that was refused is still in the builder, and can have the place that's freed.
+  second.click("Farms")
+  second.click("Delete Last")
+  second.click("Delete it")
+  second.click("Close")
+  second.click("Keep")
+  expect kept_farms(first)[19..] == ["Nýibær Approved"]
+}
+
+test "two tabs that keep a farm at the same moment keep both" {
+  (first, second) = (open_tab("/"), open_tab("/"))
+  for tab in [first, second] { build(tab) }
+  for tab in [first, second] { tab.click("Keep") }
+  expect kept_farms(first).size == 2 and kept_farms(second).size == 2
+}
+
+test "a damaged farm costs neither the others nor her career" {
+  tab = open_tab("/")
+  play(tab, "rr")
+  tab.store_file("farms/0-a", saved_farm.bytes)
+  (sound, broken) =
+    each(("}}}", ""), ("[3,3]", "[3,9]"), ("~C", "CC"), ("noon", "hail"), ("Old", ""))
+  tab.store_file("farms/0-b", saved_farm.replace(sound, broken).bytes)
+  tab.reload()
+  keep(tab, "New")
+  tab.reload()
+  expect kept_farms(tab) == ["Old Approved", "New Approved"]
+  tab.click("Farms")
+  expect tab.count(css(".damaged")) == 1
+  tab.click("Close")
+  tab.click("Career")
+  expect tab.texts(css(".figures dd"))[0] == "2"
+}

@@ -1,0 +1,26 @@
+// A built farm, with her best score there.
+import json { Json }
+import ./design { Design }
+import ./plan { Plan }
+
+pub type Holding { pub readonly design: Design, pub readonly best: Size? = none }
+pub Holding is Json
+
+pub fn Holding.new(design: Design) -> Holding { Holding { design } }
+
+// The score goes when the squares or the shape change, and stays when the name or the weather does.
+pub fn Holding.revise(edit self, design: Design) {
+  claim @design == design
+  claim @best == if design.plan == old @design.plan { old @best } else { none }
+
+  if design.plan != @design.plan { @best = none }
+  @design = design
+}
+
+// A score counts only if it was made on the farm as it now stands.
+pub fn Holding.count_finish(edit self, played: Plan, moves: Size) {
+  claim @design == old @design
+  claim if played == @design.plan { @best == min(moves, old @best else moves) } else { @best == old @best }
+
+  if played == @design.plan { @best = min(moves, @best else moves) }
+}

@@ -1,0 +1,37 @@
+// Keeps built farms in the browser. Each is saved by itself, so damage to one costs no other.
+import page
+import storage
+import widgets/toasts
+import ./rules/design { Design }
+import ./rules/holding { Holding }
+
+pub const max_farms = 20
+
+live saved = storage.records<Holding>("farms")
+
+// The oldest is first.
+pub live ids = @saved.all.keys().sorted()
+pub live damaged_ids = @saved.unreadable
+
+pub fn get(id: Str) -> Holding? { @saved.all.get(id) }
+
+// Returns the new farm's id. If there's no room for it, this says so and returns none.
+pub fn add(farm: Holding) -> Text? {
+  await until not @saved.is_loading
+  if @saved.all.size >= max_farms {
+    toasts.show(
+      "This farm isn't kept, since there are {max_farms} already. Delete one in Farms to make room.",
+      duration: 12s,
+    )
+    return none
+  }
+
+  id = "{Clock.now().ms().zero_pad(15)}-{page.uuid()}"
+  @saved.set(id, farm)
+  id
+}
+
+// Returns false if that farm is no longer kept.
+pub fn revise(id: Str, design: Design) -> Bool { @saved.change(id, it => it.revise(design)) }
+
+pub fn remove(id: Str) { @saved.remove(id) }
