@@ -3,7 +3,7 @@
 p { margin: 0 }
 .speaker { color: var(--gold); font-size: 0.72rem; font-weight: 800; letter-spacing: 0.06em; text-transform: uppercase }
 .speaker i { color: var(--pale); font-weight: 400; letter-spacing: 0; text-transform: none }
-.words { font: 1.15rem/1.25 Georgia, "Liberation Serif", serif; animation: murmur 0.25s }
+.words { font: 1.15rem/1.25 Georgia, "Liberation Serif", serif; overflow-wrap: anywhere; animation: murmur 0.25s }
 
 @keyframes murmur { from { opacity: 0.2 } }
 

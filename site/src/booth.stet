@@ -3,7 +3,7 @@ import ./game
 import ./picture/portraits { Asgeir, Thordis }
 import ./script
 
-live exchange = script.exchange(game.round, game.attempt, game.shot)
+live exchange = script.exchange(game.venue, game.attempt, game.shot)
 
 pub view Booth() {
   <div class="booth" role="status">

@@ -14,6 +14,7 @@ p { margin: 0 }
 .tally span { font-size: 0.68rem; text-transform: uppercase; opacity: 0.85 }
 .tally b { font-weight: 800; font-variant-numeric: tabular-nums }
 .tally.over { background: var(--red) }
+.caution { position: absolute; inset: auto 0 0; padding: 0.1rem; background: rgb(12 26 48 / 0.92); color: var(--gold); font-size: 0.75rem; text-align: center; pointer-events: none }
 
 .paints { grid-area: paints; padding: 0.5rem 0.5rem 0.3rem; border-top: 3px solid var(--gold) }
 .brushes { display: grid; grid-template-columns: repeat(8, minmax(0, 5.6rem)); justify-content: center; gap: 4px }
@@ -28,6 +29,8 @@ kbd { position: absolute; top: 0.2rem; left: 0.35rem; min-width: 0; padding: 0; 
 .deeds { display: flex; gap: 4px }
 .deeds button { flex: auto; min-height: 2.5rem; border-color: #31507c; background: var(--panel) }
 .deeds button:hover:enabled { background: #22406b }
+.deeds .play { border: 0; background: var(--gold); color: var(--navy); font-weight: 800 }
+.deeds .play:hover:enabled { background: #ffe680 }
 
 @media (max-width: 899px), (max-height: 520px) {
   kbd, .advice span { display: none }

@@ -60,6 +60,9 @@ pub view Builder() {
           <Icon name={icons.x}/>"Leave"
         </button>
       </div>
+      if workshop.costs_medal {
+        <p class="caution" role="status">"Keeping or playing this change gives up her medal here."</p>
+      }
     </Plot>
     <Brushes/>
     <div class="report">
@@ -83,6 +86,9 @@ view Deeds() {
     >
       if workshop.is_kept { <Icon name={icons.check}/>"Kept" } else { <Icon name={icons.save}/>"Keep" }
     </button>
+    if @named is some(design) and inspector.approval_of(design) is some(farm) {
+      <button class="play" on.click={await workshop.play(farm)}><Icon name={icons.play}/>"Play"</button>
+    }
   </div>
 }
 

@@ -29,7 +29,7 @@ pub fn press(event: KeyEvent) {
     :review => game.review_last_move()
     :review_mistake => game.review_mistake()
     :hint => game.ask_for_hint()
-    :restart => game.start(game.round)
+    :restart => game.start(game.venue)
   }
 }
 
@@ -42,7 +42,7 @@ pub view Controls() {
       <button disabled={not game.is_in_contention} on.click={game.ask_for_hint()}>
         <Icon name={icons.lightbulb}/>"Hint: ask Þórdís"
       </button>
-      <button disabled={game.attempt.turns.is_empty()} on.click={game.start(game.round)}>
+      <button disabled={game.attempt.turns.is_empty()} on.click={game.start(game.venue)}>
         <Icon name={icons.rotate_ccw}/>"Start over"
       </button>
     </div>

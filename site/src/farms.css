@@ -3,7 +3,7 @@
 .copy { display: grid; place-content: center; justify-items: center; gap: 2px; width: 2.9rem; border-radius: 4px; background: var(--panel); color: var(--pale); font-size: 0.75rem }
 .fixture, .summary { display: flex; align-items: center; gap: 0.7rem; padding: 0 0.8rem 0 0.3rem; border-radius: 4px; background: var(--panel); text-align: left }
 .fixture:hover, .copy:hover { background: #22406b }
-.fixture[aria-current="true"] { box-shadow: inset 0 0 0 2px var(--gold) }
+[aria-current="true"] { box-shadow: inset 0 0 0 2px var(--gold) }
 .fixture span, .summary span { display: grid; flex: 1 }
 small { color: var(--pale) }
 .thumbnail { flex: none; width: min(9.5rem, 24vw); height: 4rem }

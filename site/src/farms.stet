@@ -13,6 +13,8 @@ import ./rules/design { Design }
 import ./rules/holding { Holding }
 import ./rules/plan { Plan }
 import ./rules/season { Round }
+import ./rules/standings
+import ./rules/venue { Venue }
 import ./shelf
 import ./workshop
 
@@ -52,11 +54,11 @@ fn build_from(first: Design, kept_as: Text? = none) {
   if await make_way() { workshop.open(first, kept_as) }
 }
 
-fn choose(round: Round) {
+fn choose(venue: Venue) {
   if not await make_way() { return }
 
   // Choosing the farm that she's in the middle of doesn't throw that attempt away.
-  if round != game.round or game.attempt.is_won() { game.start(round) }
+  if venue != game.venue or game.attempt.is_won() { game.start(venue) }
 }
 
 fn delete(id: Text, name: Text) {
@@ -75,8 +77,8 @@ view Fixture(round: Round) {
   <div class="listing">
     <button
       class="plain fixture {round.name}"
-      aria-current={round == game.round}
-      on.click={await choose(round)}
+      aria-current={game.venue == :season(round)}
+      on.click={await choose(:season(round))}
     >
       <Thumbnail plan={round.plan()}/>
       <span><b>"{round.stage}: {round.place}"</b><small>{round.title}</small></span>
@@ -96,13 +98,27 @@ view Fixture(round: Round) {
 view Kept(id: Text, farm: Holding) {
   live name = farm.design.name
   live inspection = inspector.watch(farm.design.plan)
+  live approved = inspector.approval_of(farm.design)
 
-  <article class="kept">
+  <article class="kept" aria-current={game.venue is :kept(_, current) and current == id}>
     <div class="summary">
       <Thumbnail plan={farm.design.plan}/>
       <span><b>{@name}</b><Stamp verdict={@inspection.verdict}/></span>
+      if @approved is some(approved) and farm.best is some(best) {
+        <small class="best">{best.with_noun("move", "moves")}</small>
+        <Medal prize={standings.prize(best, approved.perfect)}/>
+      }
     </div>
     <div class="deeds">
+      if @approved is some(approved) {
+        <button
+          class="primary small"
+          aria-label="Play {@name}"
+          on.click={await choose(:kept(approved, id))}
+        >
+          <Icon name={icons.play}/>"Play"
+        </button>
+      }
       <button
         class="ghost small"
         aria-label="Edit {@name}"

@@ -1,5 +1,5 @@
 import test_tabs { BrowserTab, css, open_tab, wait }
-import ./viewer { build, build_gables, kept_farms, paint, planned_map, play }
+import ./viewer { build, build_gables, kept_farms, paint, planned_map, play, play_draft }
 
 with test_tabs
 
@@ -65,13 +65,15 @@ test "a 21st farm is refused, even in another tab, but the 20th can still be edi
   first.click("Keep")
   expect kept_farms(second)[19..] == ["Last Approved"]
 
-  // The farm that was refused is still in the builder, and can have the place that's freed.
+  // The farm that was refused can still be played, and have the place that's freed.
+  play_draft(second)
+  play(second, "rrrrlrll")
   second.click("Farms")
   second.click("Delete Last")
   second.click("Delete it")
   second.click("Close")
-  second.click("Keep")
-  expect kept_farms(first)[19..] == ["Nýibær Approved"]
+  second.click("Keep this farm")
+  expect kept_farms(first)[19..] == ["Nýibær Approved", "8 moves"]
 }
 
 test "two tabs that keep a farm at the same moment keep both" {

@@ -2,25 +2,29 @@
 //
 // A move counts as soon as it's made, and its film follows. So any film can be cut short by the
 // next key, and nothing is lost but the view.
+import widgets/toasts
 import ./picture/motion
 import ./records
 import ./rules/attempt { Attempt }
 import ./rules/feats
+import ./rules/holding { Holding }
 import ./rules/moves { Direction, Move }
-import ./rules/season { Round }
+import ./rules/venue { Venue }
+import ./shelf
 import ./shots { Shot }
+import ./workshop
 
 // A review has the moves that it strikes out, the latest first.
 type Film = move(Move) | review(List<Move>) | highlights
 
-pub var round = records.lifetime.next_fixture()
-pub var attempt = @round.new_attempt()
+pub var venue = Venue.season(records.lifetime.next_fixture())
+pub var attempt = @venue.new_attempt()
 pub var shot = Shot.waiting
 
 // How far the move that's on air has got, from 0 to 1.
 var progress = 0.0
 
-pub live farm = @round.farm()
+pub live farm = @attempt.farm
 pub live is_in_contention = not @attempt.is_won() and not @attempt.is_lost()
 
 // A clean roof is official, and isn't open to review.
@@ -51,19 +55,53 @@ pub live pose = match (@filmed, @attempt.last_move()) {
   (none, none) => motion.resting(@farm, @farm.start, 1)
 }
 
-pub fn start(next_round: Round) {
-  @round = next_round
-  @attempt = next_round.new_attempt()
+pub fn start(next: Venue) {
+  @venue = next
+  @attempt = next.new_attempt()
   cut_to(:waiting)
+}
+
+// An attempt that she's making in the season isn't thrown away.
+pub fn return_to_season() {
+  if @venue is not :season(_) { start(:season(records.lifetime.next_fixture())) }
+}
+
+// A kept farm is played only as it now stands, and any tab may change it.
+task follow_kept_farm {
+  run while @venue is :kept(before, id) and shelf.get(id)?.design != before.design
+
+  if shelf.get(id) is some(kept) and before.carried_to(kept.design) is some(renamed) {
+    @venue = :kept(renamed, id)
+    return
+  }
+
+  if not workshop.is_open { toasts.show("{before.design.name} is no longer standing as it was.") }
+  return_to_season()
+}
+
+pub fn keep_farm() {
+  :unkept(guest, best) = @venue else return
+  id = await shelf.add(Holding(guest.design, best)) else return
+  if @venue is :unkept(current, _) and current == guest { @venue = :kept(guest, id) }
+  toasts.show("It's kept, below the season in Farms.")
 }
 
 pub fn go(direction: Direction) {
   if @attempt.play(direction) is some(move) {
-    records.note_move(@round, move, @attempt.turns.size)
+    records.note_move(@venue, @farm, move, @attempt.turns.size)
+    if move.to.is_clean() { note_exhibition_score(@attempt.turns.size) }
     show(:move(move))
   } else if @filmed is none and @is_in_contention {
     ahead = moves.neighbor(@attempt.position().square, direction)
     if @farm.obstacle(ahead) is some(obstacle) { cut_to(:refusing(obstacle)) }
+  }
+}
+
+fn note_exhibition_score(count: Size) {
+  match @venue {
+    :season(_) => return
+    :kept(_, id) => shelf.note_finish(id, @attempt.plan, count)
+    :unkept(guest, best) => @venue = :unkept(guest, min(count, best else count))
   }
 }
 

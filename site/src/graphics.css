@@ -8,7 +8,9 @@
   box-shadow: 0 2px 10px rgb(0 0 0 / 0.3);
   pointer-events: none;
 }
-h2 { margin: 0; padding: 0.25rem 0.8rem; background: #f7f1e3; color: var(--navy); font-size: 0.85rem; font-weight: 500 }
+.billing { display: flex }
+.billing button { flex: none; padding: 0 0.7rem; border-radius: 0; background: var(--gold); color: var(--navy); font-size: 0.8rem; font-weight: 800; text-decoration: underline; outline-offset: -3px; pointer-events: auto }
+h2 { flex: auto; margin: 0; padding: 0.25rem 0.8rem; background: #f7f1e3; color: var(--navy); font-size: 0.85rem; font-weight: 500 }
 h2 b { margin-right: 0.3em; font-weight: 800; text-transform: uppercase }
 dl { display: flex; gap: 1.1rem; margin: 0; padding: 0.2rem 0.8rem 0.1rem }
 dl div { display: flex; align-items: baseline; gap: 0.4rem }

@@ -7,11 +7,19 @@ pub view Scoreboard() {
   live eaten = game.farm.tuft_count - game.shown_position.tufts_left()
 
   <div class="scoreboard">
-    <h2><b>{game.round.stage}</b> " {game.round.place}: {game.round.title}"</h2>
+    <div class="billing">
+      <h2>
+        <b>{game.venue.stage()}</b> " {game.venue.place()}"
+        if game.venue is :season(round) { ": {round.title}" }
+      </h2>
+      if game.venue is :unkept(_, _) {
+        <button class="plain" on.click={await game.keep_farm()}>"Keep this farm"</button>
+      }
+    </div>
     <dl>
       <div><dt>"Mouthfuls"</dt><dd>"{@eaten}/{game.farm.tuft_count}"</dd></div>
       <div><dt>"Moves"</dt><dd>"{game.attempt.turns.size}"</dd></div>
-      <div><dt>"Perfect"</dt><dd>"{game.round.perfect_score()}"</dd></div>
+      <div><dt>"Perfect"</dt><dd>"{game.venue.perfect_score()}"</dd></div>
     </dl>
     <div class="meter" style.width="{100 * @eaten / game.farm.tuft_count}%"></div>
   </div>

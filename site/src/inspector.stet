@@ -1,8 +1,10 @@
 // The roof inspector. He works on another core, so that nothing waits for him.
 import worker
 import ./picture/portraits
+import ./rules/design { Design }
 import ./rules/inspection { Report, Verdict, max_green, max_positions }
 import ./rules/plan { Plan }
+import ./rules/venue { Approved }
 
 // This is enough for every kept farm, and for undoing a good many edits.
 const reports_remembered = 100
@@ -11,6 +13,8 @@ var reports: List<Report> = []
 
 // It's none until he has seen this very plan.
 pub fn verdict_on(plan: Plan) -> Verdict? { inspection.verdict_among(@reports, plan) }
+
+pub fn approval_of(design: Design) -> Approved? { venue.approval_among(@reports, design) }
 
 pub fn judge(plan: Plan) -> Verdict {
   if verdict_on(plan) is some(verdict) { return verdict }

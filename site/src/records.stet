@@ -1,17 +1,18 @@
 // Keeps her career in the browser.
 import storage
 import ./rules/career { Career }
+import ./rules/farm { Farm }
 import ./rules/moves { Move }
-import ./rules/season { Round }
+import ./rules/venue { Venue }
 
 live saved = storage.slot("career", Career {})
 pub live lifetime = @saved.value
 
 // `number` is how many moves she has made in this attempt, with this one.
-pub fn note_move(round: Round, move: Move, number: Size) {
+pub fn note_move(venue: Venue, farm: Farm, move: Move, number: Size) {
   @saved.change(it => {
-    it.count_move(round.farm(), move)
-    if move.to.is_clean() { it.count_finish(round, number) }
+    it.count_move(farm, move)
+    if move.to.is_clean() and venue is :season(round) { it.count_finish(round, number) }
   })
 }
 

@@ -8,30 +8,35 @@ import ./rules/feats
 import ./rules/standings
 
 pub view ResultCard() {
-  live prize = standings.prize(game.attempt.turns.size, game.round.perfect_score())
+  live prize = standings.prize(game.attempt.turns.size, game.venue.perfect_score())
 
   <dialog.Dialog class="result" aria-label="Official result" on.close={game.close_result()}>
     <header>
       <Medal prize={@prize}/>
       <div>
-        <p>"{game.round.stage}: {game.round.place} is grazed clean"</p>
+        <p>"{game.venue.stage()}: {game.venue.place()} is grazed clean"</p>
         <h2>"{@prize.label} for Sóley"</h2>
       </div>
     </header>
     <Standings/>
     <Figures/>
-    if game.round.next() is none {
+    if game.venue is :season(round) and round.next() is none {
       <p>
         "That's all from the championship. Sóley has been asked for a comment, and has eaten the microphone."
       </p>
     }
     <footer>
       <button on.click={game.watch_highlights()}>"Watch again"</button>
-      <button on.click={game.start(game.round)}>"Graze again"</button>
-      if game.round.next() is some(next) {
-        <button class="primary" autofocus on.click={game.start(next)}>"Next farm"</button>
+      <button on.click={game.start(game.venue)}>"Graze again"</button>
+      if game.venue is :unkept(_, _) {
+        <button on.click={await game.keep_farm()}>"Keep this farm"</button>
+      }
+      if game.venue is :season(round) and round.next() is some(next) {
+        <button class="primary" autofocus on.click={game.start(:season(next))}>"Next farm"</button>
       } else {
-        <button class="primary" autofocus on.click={show_medals()}>"Her medals"</button>
+        <button class="primary" autofocus on.click={show_medals()}>
+          if game.venue is :season(_) { "Her medals" } else { "Farms" }
+        </button>
       }
     </footer>
   </dialog.Dialog>
@@ -43,7 +48,7 @@ fn show_medals() {
 }
 
 view Standings() {
-  live rows = standings.standings(game.attempt.turns.size, game.round.perfect_score())
+  live rows = standings.standings(game.attempt.turns.size, game.venue.perfect_score())
   live columns = [
     data_table.column("place", "Place", sortable: false),
     data_table.column("sheep", "Sheep", sortable: false),

@@ -15,8 +15,8 @@ pub view Screen() {
   // On a narrow screen the camera follows her, unless the viewer asks to see the whole farm.
   var is_wide_shot = false
 
-  <div class="screen {game.round.weather.name}" class.wide-shot={@is_wide_shot}>
-    <Backdrop weather={game.round.weather}/>
+  <div class="screen {game.venue.weather().name}" class.wide-shot={@is_wide_shot}>
+    <Backdrop weather={game.venue.weather()}/>
     <Scene/>
     if game.shot is :reviewing(_) { <div class="videotape"></div> }
     <Scoreboard/>

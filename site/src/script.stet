@@ -8,12 +8,13 @@ import ./rules/moves { Direction, Move }
 import ./rules/search { can_finish, is_shortest_win }
 import ./rules/season { Round }
 import ./rules/story { Defeat, Play }
+import ./rules/venue { Venue }
 import ./shots { Shot }
 
 // His line, and then hers.
 pub type Exchange = (Text, Text)
 
-pub fn exchange(round: Round, attempt: Attempt, shot: Shot) -> Exchange {
+pub fn exchange(venue: Venue, attempt: Attempt, shot: Shot) -> Exchange {
   spec has_chances = can_finish(attempt.farm, attempt.position())
   spec is_in_suspense =
     shot is :reviewing(_) or (shot is :moving(move) and move.travel is :slide(_))
@@ -48,16 +49,17 @@ pub fn exchange(round: Round, attempt: Attempt, shot: Shot) -> Exchange {
     (:advising(_), some(route)) if not route.is_empty() => advice(route[0], route.size)
     (:overturned(_), some(route)) if not route.is_empty() => reprieve(cue)
     (:replaying(number, move), _) if attempt.is_won() => highlight(attempt.farm, number, move)
-    else => commentary(round, attempt)
+    else => commentary(venue, attempt)
   }
 }
 
-fn commentary(round: Round, attempt: Attempt) -> Exchange {
+fn commentary(venue: Venue, attempt: Attempt) -> Exchange {
   // Each farm starts at a different place in the lists, so that the jokes last.
-  cue = attempt.turns.size + 13 * Int(round)
+  number = if venue is :season(round) { Int(round) } else { attempt.farm.tuft_count }
+  cue = attempt.turns.size + 13 * number
   weight = attempt.last_move().map(weigh) else ""
   match story.topic(attempt) {
-    :welcome => welcome(round)
+    :welcome => if venue is :season(round) { welcome(round) } else { guest_welcome(venue.place()) }
     :play(play) => call(play, attempt.turns[attempt.turns.size - 1].move, cue)
     :clean => ovation(weight)
     :chances_gone(defeat) => lament(defeat, cue, weight)
@@ -72,6 +74,13 @@ table welcome(round: Round) -> Exchange {
   :rivals     => ("Two former champions are still on the course, asleep since the autumn.", "She may go over a ram. She may not land on one.")
   :island     => ("She starts between two streams, with grass on both sides.", "Wherever she goes first, she'll need to eat herself a way back.")
   :final      => ("The Final. Under the northern lights, the tallest turf roof in Iceland.", "A four-row drop, Ásgeir. I've put my knitting down.")
+}
+
+fn guest_welcome(name: Str) -> Exchange {
+  (
+    "An exhibition round at {name}, by kind permission of the builder.",
+    "The roof inspector has signed for it. From the ground.",
+  )
 }
 
 // A sentence to add to his line, with a space before it. It's empty if she ate nothing.

@@ -7,7 +7,7 @@ test "the words give up on her exactly when no route is left" (
   var run = round.new_attempt()
   for direction in run.best_route[..lead_in % run.best_route.size] + wander {
     _ = run.play(direction)
-    (his, hers) = commentary(round, run)
+    (his, hers) = commentary(:season(round), run)
     expect "{his} {hers}".contains("chances are gone") == (run.route() is none)
   }
 }
@@ -20,7 +20,8 @@ test "every lament says that her chances are gone, and no other line mentions th
   var run = Round.final.new_attempt()
   for direction in copy run.best_route { _ = run.play(direction) }
   weight = weigh(run.moves()[0])
-  var others = Round.all.map(welcome) + Obstacle.all.map(refusal) + [ovation(weight)]
+  var others =
+    Round.all.map(welcome) + Obstacle.all.map(refusal) + [ovation(weight), guest_welcome("Hóll")]
   defeats = Obstacle.all.map(obstacle => Defeat.stuck(obstacle)) + [:just_now, :earlier]
 
   // This is more cues than the longest list has lines.
@@ -45,7 +46,7 @@ fn expect_bites_weighed(round: Round, route: [Direction]) {
   for direction in route {
     grass_before = run.position().tufts_left()
     if run.play(direction) is none { continue }
-    (his, hers) = exchange(round, run, :waiting)
+    (his, hers) = exchange(:season(round), run, :waiting)
     weights = "{his} {hers}".split_text(" grams").list().size - 1
     expect weights == grass_before - run.position().tufts_left()
   }

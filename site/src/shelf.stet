@@ -4,6 +4,7 @@ import storage
 import widgets/toasts
 import ./rules/design { Design }
 import ./rules/holding { Holding }
+import ./rules/plan { Plan }
 
 pub const max_farms = 20
 
@@ -33,5 +34,9 @@ pub fn add(farm: Holding) -> Text? {
 
 // Returns false if that farm is no longer kept.
 pub fn revise(id: Str, design: Design) -> Bool { @saved.change(id, it => it.revise(design)) }
+
+pub fn note_finish(id: Str, played: Plan, moves: Size) {
+  @saved.change(id, it => it.count_finish(played, moves))
+}
 
 pub fn remove(id: Str) { @saved.remove(id) }

@@ -119,3 +119,12 @@ pub fn kept_farms(tab: BrowserTab) -> List<Text> {
   tab.click("Close")
   farms
 }
+
+// Waits for the inspector, and plays the farm that's in the builder.
+pub fn play_draft(tab: BrowserTab) {
+  expect verdict(tab)[0] == "Approved"
+  tab.click("Play")
+}
+
+// The perfect route for "Swwww~C*www".
+pub const gables_route = "rrrrlrrr"

@@ -1,10 +1,12 @@
 // The state of the builder: the farm that's being built, and its earlier versions.
 import extra/undo
 import widgets/dialog
+import ./game
 import ./rules/design { Design, Draft }
 import ./rules/edits { Edit }
 import ./rules/holding { Holding }
 import ./rules/season { Weather }
+import ./rules/venue { Approved }
 import ./shelf
 
 // The edits of one gesture are undone together.
@@ -24,6 +26,7 @@ live original = if @id is some(id) { shelf.get(id) } else { none }
 
 pub live can_undo = @history.can_undo()
 pub live is_kept = @original is some(farm) and farm.design == @draft
+pub live costs_medal = @original is some(farm) and farm.best is not none and farm.design.plan != @draft.plan
 
 pub fn open(first: Design, kept_as: Text?) {
   @is_open = true
@@ -57,6 +60,13 @@ pub fn keep(design: Design) -> Text? {
   if not is_revised { @id = try await shelf.add(Holding(design)) }
   @unchanged = design
   @id
+}
+
+// The farm is kept too, so that her score has somewhere to go. If there's no room, she plays anyway.
+pub fn play(farm: Approved) {
+  kept_as = await keep(farm.design)
+  @is_open = false
+  game.start(if kept_as is some(known) { :kept(farm, known) } else { :unkept(farm, none) })
 }
 
 pub fn allows(change: Edit) -> Bool { edits.apply(@draft.plan, change) is not none }

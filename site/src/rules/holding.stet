@@ -6,7 +6,7 @@ import ./plan { Plan }
 pub type Holding { pub readonly design: Design, pub readonly best: Size? = none }
 pub Holding is Json
 
-pub fn Holding.new(design: Design) -> Holding { Holding { design } }
+pub fn Holding.new(design: Design, best: Size? = none) -> Holding { Holding { design, best } }
 
 // The score goes when the squares or the shape change, and stays when the name or the weather does.
 pub fn Holding.revise(edit self, design: Design) {
