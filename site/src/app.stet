@@ -9,6 +9,7 @@ import ./game
 import ./menu { Menu }
 import ./result { ResultCard }
 import ./screen { Screen }
+import ./sharing { ShareCard }
 import ./ticker { Ticker }
 import ./workshop
 
@@ -22,6 +23,7 @@ view Page() {
       <Menu/>
     </header>
     if workshop.is_open { <Builder/> } else { <Broadcast/> }
+    <ShareCard/>
     <dialog.ConfirmDialog/>
     <toasts.ToastList/>
   </main>

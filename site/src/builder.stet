@@ -9,6 +9,7 @@ import ./rules/farm { Square }
 import ./rules/inspection { max_green }
 import ./rules/moves { Direction }
 import ./rules/plan { Mark }
+import ./sharing
 import ./specification { Specification }
 import ./workshop
 
@@ -87,6 +88,7 @@ view Deeds() {
       if workshop.is_kept { <Icon name={icons.check}/>"Kept" } else { <Icon name={icons.save}/>"Keep" }
     </button>
     if @named is some(design) and inspector.approval_of(design) is some(farm) {
+      <button on.click={sharing.share(farm)}><Icon name={icons.share_2}/>"Share"</button>
       <button class="play" on.click={await workshop.play(farm)}><Icon name={icons.play}/>"Play"</button>
     }
   </div>

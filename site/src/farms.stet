@@ -15,6 +15,7 @@ import ./rules/plan { Plan }
 import ./rules/season { Round }
 import ./rules/standings
 import ./rules/venue { Venue }
+import ./sharing
 import ./shelf
 import ./workshop
 
@@ -44,18 +45,12 @@ pub view Farms() {
   </div>
 }
 
-// Closes this list and the builder, unless the player would rather go on building.
-fn make_way() -> Bool {
-  menu.close()
-  await workshop.leave()
-}
-
 fn build_from(first: Design, kept_as: Text? = none) {
-  if await make_way() { workshop.open(first, kept_as) }
+  if await menu.make_way() { workshop.open(first, kept_as) }
 }
 
 fn choose(venue: Venue) {
-  if not await make_way() { return }
+  if not await menu.make_way() { return }
 
   // Choosing the farm that she's in the middle of doesn't throw that attempt away.
   if venue != game.venue or game.attempt.is_won() { game.start(venue) }
@@ -117,6 +112,9 @@ view Kept(id: Text, farm: Holding) {
           on.click={await choose(:kept(approved, id))}
         >
           <Icon name={icons.play}/>"Play"
+        </button>
+        <button class="ghost small" aria-label="Share {@name}" on.click={sharing.share(approved)}>
+          <Icon name={icons.share_2}/>"Share"
         </button>
       }
       <button

@@ -38,12 +38,11 @@ pub helper watch(plan: Plan) {
   }
 }
 
-pub table heading(verdict: Verdict?) -> Str {
-  none                 => "Inspecting…"
-  some(:unfinished(_)) => "Unfinished"
-  some(:too_open)      => "Too open to judge"
-  some(:ungrazable(_)) => "Can't be grazed"
-  some(:approved(_))   => "Approved"
+pub table heading(verdict: Verdict) -> Str {
+  :unfinished(_) => "Unfinished"
+  :too_open      => "Too open to judge"
+  :ungrazable(_) => "Can't be grazed"
+  :approved(_)   => "Approved"
 }
 
 pub fn finding(verdict: Verdict) -> Text {
@@ -66,7 +65,7 @@ pub view Stamp(verdict: Verdict?) {
     class.condemned={verdict is some(:ungrazable(_))}
     class.pending={verdict is none}
   >
-    {heading(verdict)}
+    {verdict.map(heading) else "Inspecting…"}
   </strong>
 }
 

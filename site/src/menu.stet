@@ -5,6 +5,7 @@ import widgets/shortcuts
 import ./controls
 import ./farms { Farms }
 import ./records
+import ./workshop
 
 type Panel = farms | career | rules
 
@@ -33,7 +34,11 @@ pub view Menu() {
 
 pub fn open_season() { @open = :farms }
 
-pub fn close() { @open = none }
+// Closes any of these dialogs, and the builder unless the player would rather go on building.
+pub fn make_way() -> Bool {
+  @open = none
+  await workshop.leave()
+}
 
 view Card(title: Str, children: view()) {
   <dialog.Dialog aria-label={title} on.close={@open = none}>
