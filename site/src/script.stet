@@ -69,7 +69,7 @@ fn commentary(venue: Venue, attempt: Attempt) -> Exchange {
 table welcome(round: Round) -> Exchange {
   :brook      => ("Good morning. This is Sóley, and she means to eat every green square.", "Arrow keys, or tap a square beside her. And she can't swim.")
   :halfpipe   => ("Twin roofs. If she steps uphill onto bare earth, she slides from up there.", "So she can gain a row on every pass. We call it the half-pipe.")
-  :smokehouse => ("A chimney, two rows up the far side. They're smoking lamb in there.", "Nobody tell her. Fall two and she's in it. Fall three and she's over.")
+  :smokehouse => ("A chimney, two rows up the far side. They're smoking lamb in there.", "Nobody tell her. In the front lane, fall two and she's in it. Fall three and she's over.")
   :kitchens   => ("Light drizzle, and a whole ridge of chimneys. There's no way round.", "Then it's over the top. And she should finish this side first.")
   :rivals     => ("Two former champions are still on the course, asleep since the autumn.", "She may go over a ram. She may not land on one.")
   :island     => ("She starts between two streams, with grass on both sides.", "Wherever she goes first, she'll need to eat herself a way back.")

@@ -66,3 +66,7 @@ test "when she strays, they weigh every bite once, and nothing else" (
   route = round.new_attempt().best_route
   expect_bites_weighed(round, route[..lead_in % route.size] + wander)
 }
+
+test "Heat 3's advice about the chimney says which lane it means" {
+  expect mentions(welcome(:smokehouse), "in the front lane, fall two and she's in it. fall three")
+}
