@@ -13,3 +13,9 @@ p { margin: 0 }
   .booth { gap: 0 }
   .words { font-size: 0.95rem }
 }
+
+@media (max-height: 520px) and (min-width: 560px) {
+  .booth { gap: 0.2rem }
+  .remark { grid-template-columns: 2rem 1fr; gap: 0.5rem; min-height: 20vh }
+  .words { font-size: clamp(0.78rem, 3.8vh, 0.95rem); line-height: 1.15 }
+}

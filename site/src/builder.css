@@ -45,3 +45,13 @@ kbd { position: absolute; top: 0.2rem; left: 0.35rem; min-width: 0; padding: 0; 
   aside { border: 0; contain: none }
   .report { grid-template-columns: minmax(0, 1fr) }
 }
+
+/* On a phone on its side, the inspector moves over, to leave the farm its height. */
+@media (max-height: 520px) and (min-width: 560px) {
+  .builder { grid-template: "plot report" auto "plot fields" minmax(0, 1fr) "paints fields" auto / minmax(0, 1fr) 18rem }
+  .report { grid-template-columns: minmax(0, 1fr); padding: 0 0.6rem 0.4rem; border: 0 }
+  aside { padding: 0.5rem 0.6rem; border: 0; border-top: 1px solid #31507c }
+  h2 { display: none }
+  .paints { padding-block: 0.2rem 0 }
+  .advice { margin: 0; font-size: 0.72rem }
+}

@@ -10,7 +10,7 @@ button:hover:enabled { background: #22406b }
 .down { grid-area: down }
 .right { grid-area: right }
 
-@media (max-width: 374px) {
+@media (max-width: 374px), (max-height: 520px) and (min-width: 560px) {
   .controls { gap: 4px }
   .actions { width: auto }
   .actions button { padding-inline: 0.4rem; font-size: 0.8rem }

@@ -61,7 +61,7 @@ dd { margin: 0; font-size: 1.25rem; font-weight: 800; font-variant-numeric: tabu
 .grave b { background: var(--red); color: white }
 
 /* On a phone, the captions keep to the edges, to leave room for the roofs. */
-@media (max-width: 699px) {
+@media (max-width: 699px), (max-height: 520px) {
   .scoreboard { inset: 0 0 auto; border-radius: 0 }
   h2 { overflow: hidden; font-size: 0.78rem; text-overflow: ellipsis; white-space: nowrap }
   dl { justify-content: space-between; gap: 0 }
@@ -69,6 +69,6 @@ dd { margin: 0; font-size: 1.25rem; font-weight: 800; font-variant-numeric: tabu
   .speed-gun { top: 4.1rem; right: 0.5rem; padding: 0 0.5rem }
   .speed-gun small { display: inline; margin-right: 0.4rem }
   .speed-gun b { font-size: 1.25rem }
-  .banner { bottom: 0 }
+  .banner { bottom: 0; font-size: clamp(0.8rem, 2.4cqw, 1.25rem) }
   .banner > * { padding: 0.4em 0.6em }
 }

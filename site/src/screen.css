@@ -35,8 +35,11 @@
 
 @media (min-width: 700px) {
   .close-up { scale: 1.35 }
-  .scene { --least-unit: 0px; --captions-height: 5rem }
+  .scene { --least-unit: 0px }
   .lens { display: none }
+}
+@media (min-width: 700px) and (min-height: 521px) {
+  .scene { --captions-height: 5rem }
 }
 
 /* A review is watched on old tape: gray and lined, with a band of noise that rolls up it. */

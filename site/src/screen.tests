@@ -241,3 +241,16 @@ test "on every farm, a climb that's scribbled or spoken is the height at which s
     }
   }
 }
+
+test "on a phone on its side, the farm, the commentary and the pad are all in view" {
+  set_time_limit(120s)
+  round = Round.all[each(0..Round.all.size)]
+  tab = tune_in(844, 390, round.name)
+  window = BoundingBox { x: 0.0, y: 0.0, width: 844.0, height: 390.0 }
+  for part in tab.bounding_boxes(css(".screen, .remark, .controls button")) {
+    expect is_inside(part, window)
+  }
+
+  expect not overlaps(tab.bounding_box(css(".screen")), tab.bounding_box(css(".desk")))
+  expect not overlaps(tab.bounding_box(css(".booth")), tab.bounding_box(css(".controls")))
+}
