@@ -4,8 +4,13 @@
 @property --ewe-x { syntax: "<number>"; inherits: false; initial-value: 0 }
 @property --ewe-y { syntax: "<number>"; inherits: false; initial-value: 0 }
 
+/* How much has to be in view on each side of her. */
+@property --reach-left { syntax: "<number>"; inherits: false; initial-value: 0 }
+@property --reach-right { syntax: "<number>"; inherits: false; initial-value: 0 }
+
 /* --unit is the size of one of the drawing's units. It keeps squares big enough to tap, and if the
-   farm is then too wide, the scene pans with her. A close-up zooms in on her, so she stays put.
+   farm is then too wide, the scene pans with her, and moves aside or pulls back to show a warning.
+   A close-up zooms in on her, so she stays put.
    Only the top of the frame, which is empty sky, may go behind the captions. */
 .scene {
   --least-unit: 0.66px;
@@ -13,19 +18,21 @@
   --captions-height: 5.8rem;
   --unit: min(
     max(100cqw / var(--frame-width), var(--least-unit)),
+    100cqw / (var(--reach-left) + var(--reach-right)),
     100cqh / var(--frame-height),
     (100cqh - var(--captions-height)) / (var(--frame-height) - var(--empty-sky))
   );
   --drawn-width: calc(var(--frame-width) * var(--unit));
   --width: max(100cqw, var(--drawn-width));
+  --her-place: clamp(var(--reach-left) * var(--unit), 50cqw, 100cqw - var(--reach-right) * var(--unit));
   position: absolute;
   bottom: 0;
   width: var(--width);
   max-width: none;
   height: calc(var(--frame-height) * var(--unit));
-  translate: clamp(100cqw - var(--width), 50cqw - var(--ewe-x) * var(--unit), 0px);
+  translate: clamp(100cqw - var(--width), var(--her-place) - var(--ewe-x) * var(--unit), 0px);
   transform-origin: calc(50% - var(--drawn-width) / 2 + var(--ewe-x) * var(--unit)) calc(var(--ewe-y) * var(--unit));
-  transition: scale 0.9s;
+  transition: scale 0.9s, --reach-left 0.3s, --reach-right 0.3s;
   touch-action: manipulation;
 }
 .ewe { pointer-events: none }

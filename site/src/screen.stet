@@ -8,8 +8,9 @@ import ./picture/layout
 import ./picture/roofs { Roofs }
 import ./picture/sheep { Ewe }
 import ./picture/telestrator { Ring, Scribbles }
+import ./rules/farm { Farm }
 import ./rules/feats
-import ./rules/moves
+import ./rules/moves { Direction, Position }
 
 pub view Screen() {
   // On a narrow screen the camera follows her, unless the viewer asks to see the whole farm.
@@ -35,6 +36,7 @@ pub view Screen() {
 view Scene() {
   live frame = layout.wide_shot(game.farm)
   live square = game.attempt.position().square
+  live reach = reach_of_shot(game.farm, game.attempt.position())
 
   <svg
     class="scene"
@@ -43,6 +45,8 @@ view Scene() {
     style.--frame-height={@frame.height}
     style.--ewe-x={game.pose.at.x - @frame.x}
     style.--ewe-y={game.pose.at.y - @frame.y}
+    style.--reach-left={@reach.0}
+    style.--reach-right={@reach.1}
     viewBox="{@frame.x} {@frame.y} {@frame.width} {@frame.height}"
     preserveAspectRatio="xMidYMax meet"
     role="img"
@@ -68,6 +72,20 @@ view Scene() {
     }
     <Competitor/>
   </svg>
+}
+
+// How far the picture has to reach to her left and her right, to have every warning ring in it.
+fn reach_of_shot(farm: Farm, position: Position) -> (F64, F64) {
+  // The squares beside her stay in it too, to be tapped.
+  var left = layout.row_width, right = layout.row_width
+  for direction in Direction.all {
+    move = moves.step(farm, position, direction) else continue
+    if not farm.is_blocked(move.to.square) { continue }
+    offset = layout.center(farm, move.to.square).x - layout.center(farm, position.square).x
+    (left, right) = (max(left, -offset), max(right, offset))
+  }
+
+  (left + layout.row_width / 2.0, right + layout.row_width / 2.0)
 }
 
 // Her feet are a little below the middle of her square, so that her body is over it.

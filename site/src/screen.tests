@@ -254,3 +254,22 @@ test "on a phone on its side, the farm, the commentary and the pad are all in vi
   expect not overlaps(tab.bounding_box(css(".screen")), tab.bounding_box(css(".desk")))
   expect not overlaps(tab.bounding_box(css(".booth")), tab.bounding_box(css(".controls")))
 }
+
+test "on a phone, she's in the picture with every red ring that warns her" {
+  set_time_limit(5m)
+  (round, width, height) =
+    each((Round.final, 320, 568), (Round.final, 390, 844), (Round.smokehouse, 390, 664))
+  tab = tune_in(width, height, round.name)
+  var warnings = 0
+  for direction in round.new_attempt().best_route {
+    if tab.count(css(".crash circle")) > 0 {
+      wait(2500ms)
+      expect all_fit(tab, ".crash circle", ".screen") and is_in_shot(tab)
+      warnings += 1
+    }
+
+    tab.press(direction.name)
+  }
+
+  expect warnings > 0
+}
