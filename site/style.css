@@ -27,8 +27,8 @@ dialog.result tr { --row-background: var(--navy) }
 dialog.result :is(th, td) { background: var(--navy) }
 dialog h2 { font-size: 1.6rem; font-style: italic; font-weight: 900; text-transform: uppercase }
 
-/* A notice comes over the sky, where it hides no control. */
-.toasts { --toasts-inset: 3.2rem 0.5rem auto auto }
+/* A notice comes below the scoreboard, and well clear of the pad. */
+.toasts { --toasts-inset: 7.2rem 0.5rem auto auto }
 .toast { border: 1px solid #31507c; border-left: 4px solid var(--gold); background: var(--navy) }
 
 /* The weather sets the colors of the landscape and the windows. */

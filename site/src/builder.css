@@ -39,16 +39,20 @@ kbd { position: absolute; top: 0.2rem; left: 0.35rem; min-width: 0; padding: 0; 
   .paints { padding-inline: 0.2rem }
 }
 
+@media (max-width: 374px) {
+  .overlay :global(svg) { display: none }
+}
+
 /* In an upright window, the fields go below. */
 @media (max-width: 899px) and (min-height: 521px), (max-width: 559px) {
-  .builder { grid-template: "plot" minmax(min(100svh - 17rem, 27rem), 1fr) "paints" auto "report" auto "fields" auto / minmax(0, 1fr) }
+  .builder { grid-template: "plot" minmax(clamp(18rem, 100svh - 21rem, 27rem), 1fr) "paints" auto "report" auto "fields" auto / minmax(0, 1fr) }
   aside { border: 0; contain: none }
   .report { grid-template-columns: minmax(0, 1fr) }
 }
 
 /* On a phone on its side, the inspector moves over, to leave the farm its height. */
 @media (max-height: 520px) and (min-width: 560px) {
-  .builder { grid-template: "plot report" auto "plot fields" minmax(0, 1fr) "paints fields" auto / minmax(0, 1fr) 18rem }
+  .builder { grid-template: "plot report" minmax(9.6rem, auto) "plot fields" minmax(0, 1fr) "paints fields" auto / minmax(0, 1fr) 18rem }
   .report { grid-template-columns: minmax(0, 1fr); padding: 0 0.6rem 0.4rem; border: 0 }
   aside { padding: 0.5rem 0.6rem; border: 0; border-top: 1px solid #31507c }
   h2 { display: none }

@@ -46,7 +46,11 @@ pub fn press(event: KeyEvent) {
 pub view Builder() {
   live green = workshop.draft.plan.green_count()
   live inspection = inspector.watch(workshop.draft.plan)
-  live rings: List<Square> = if @inspection.verdict is some(:ungrazable(squares)) { squares } else { [] }
+  live rings: List<Square> = if @inspection.verdict is some(:ungrazable(squares)) {
+    squares
+  } else {
+    []
+  }
 
   <div class="builder">
     <Plot rings={@rings}>
@@ -62,7 +66,9 @@ pub view Builder() {
         </button>
       </div>
       if workshop.costs_medal {
-        <p class="caution" role="status">"Keeping or playing this change gives up her medal here."</p>
+        <p class="caution" role="status">
+          "Keeping or playing this change gives up her medal here."
+        </p>
       }
     </Plot>
     <Brushes/>
@@ -85,11 +91,17 @@ view Deeds() {
       disabled={@named is none or workshop.is_kept}
       on.click={_ = await workshop.keep(@named else return)}
     >
-      if workshop.is_kept { <Icon name={icons.check}/>"Kept" } else { <Icon name={icons.save}/>"Keep" }
+      if workshop.is_kept {
+        <Icon name={icons.check}/>"Kept"
+      } else {
+        <Icon name={icons.save}/>"Keep"
+      }
     </button>
     if @named is some(design) and inspector.approval_of(design) is some(farm) {
       <button on.click={sharing.share(farm)}><Icon name={icons.share_2}/>"Share"</button>
-      <button class="play" on.click={await workshop.play(farm)}><Icon name={icons.play}/>"Play"</button>
+      <button class="play" on.click={await workshop.play(farm)}>
+        <Icon name={icons.play}/>"Play"
+      </button>
     }
   </div>
 }

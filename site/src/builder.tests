@@ -1,4 +1,4 @@
-import test_tabs { css, open_blank_tab, open_tab }
+import test_tabs { css, open_blank_tab, open_tab, wait }
 import ./viewer { build, paint, planned_map, play, score, spot, visit_farm }
 
 with test_tabs
@@ -118,4 +118,36 @@ test "a copy of the Final is 23 squares across, so no roof can be raised" {
   // The keys' square has stayed on the farm.
   tab.press("left")
   expect tab.is_focused(spot(20, 2))
+}
+
+test "in any window, the builder fits, and the farm holds still whatever the inspector says" {
+  set_time_limit(120s)
+  (width, height) = each((320, 568), (390, 664), (844, 390), (768, 1024), (1366, 650))
+  tab = open_blank_tab()
+  if width < 1000 { tab.add_touch_screen() }
+  tab.resize(width, height)
+  tab.visit("/")
+  build(tab, "Copy Stóra-Burst")
+  wait(1s)
+  for part in tab.bounding_boxes(css(".plot, .inspector, :is(.overlay, .brushes, .deeds) button")) {
+    expect part.x + part.width <= F64(width) and part.y + part.height <= F64(height)
+  }
+
+  // This is the highest square.
+  tab.click(spot(9))
+  expect not tab.bounding_box(spot(9)).overlaps(tab.bounding_box(css(".overlay")))
+  before = tab.bounding_box(css(".plot"))
+  tab.click("Chimney")
+  for lane in 1..=3 { tab.click(spot(9, lane)) }
+  wait(1s)
+  expect tab.is_visible("Can't be grazed") and tab.bounding_box(css(".plot")) == before
+  expect not tab.overflows_horizontally(css("html"))
+}
+
+test "random clicks in the builder break nothing" {
+  set_time_limit(5m)
+  tab = open_tab("/")
+  build(tab)
+  tab.click("Keep")
+  tab.run_random_steps(120)
 }

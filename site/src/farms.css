@@ -11,14 +11,17 @@ small { color: var(--pale) }
 h3 { display: flex; align-items: baseline; justify-content: space-between; font-size: 1.2rem; font-style: italic; font-weight: 900; text-transform: uppercase }
 h3 small { font-size: 0.8rem; font-style: normal; font-weight: 400; text-transform: none }
 .kept { border-radius: 4px; background: var(--panel) }
+.summary { padding-block: 0.3rem; background: none }
 .summary span { justify-items: start; gap: 2px; overflow-wrap: anywhere }
 .summary b { white-space: pre-wrap }
 .deeds { display: flex; flex-wrap: wrap; justify-content: end; gap: 2px; padding: 0 0.4rem 0.4rem }
 .damaged { display: flex; align-items: center; justify-content: space-between; margin: 0; padding: 0.4rem 0.4rem 0.4rem 0.8rem; border-radius: 4px; background: var(--panel); color: var(--pale) }
 
 @media (max-width: 499px) {
-  .fixture, .summary { gap: 0.4rem; padding-right: 0.4rem }
-  .thumbnail { width: 19vw }
-  .best { width: min-content; text-align: center }
+  .fixtures { margin-inline: -0.9rem }
+  .fixture, .summary { gap: 0.3rem; padding-right: 0.3rem; font-size: 0.85rem; overflow-wrap: anywhere }
+  .thumbnail { width: calc(42vw - 5.8rem) }
+  .best { flex: none; width: 2.3rem; font-size: 0.7rem; text-align: center }
+  .deeds button { flex: auto; padding-inline: 0 }
   .deeds :global(svg) { display: none }
 }

@@ -1,4 +1,5 @@
-.inspector { display: grid; grid-template-columns: 3.1rem 1fr; align-items: center; gap: 0.75rem; min-height: 4.4rem }
+/* There's room for his longest finding, so that the farm doesn't jump under the brush. */
+.inspector { display: grid; grid-template-columns: 3.1rem 1fr; align-items: center; gap: 0.75rem; min-height: 4.9rem }
 p { margin: 0 }
 .speaker { color: var(--gold); font-size: 0.72rem; font-weight: 800; letter-spacing: 0.06em; text-transform: uppercase }
 .finding { margin-top: 0.25rem; font: 1.15rem/1.25 Georgia, "Liberation Serif", serif }

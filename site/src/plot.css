@@ -4,7 +4,7 @@
 /* As on television, the squares stay big enough to tap. A farm that's then too wide is scrolled. */
 .site {
   --unit: min(
-    max(100cqw / var(--frame-width), 0.66px),
+    max(100cqw / var(--frame-width), 0.56px),
     (100cqh - 2.6rem) / var(--frame-height),
     1.5px
   );

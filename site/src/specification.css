@@ -6,7 +6,7 @@ input { background: var(--panel); font-size: 1rem }
 .fault { margin-top: 0.2rem; color: #ffb0b0 }
 
 .weathers { display: grid; grid-template-columns: repeat(5, minmax(0, 1fr)); gap: 4px }
-.weathers button { display: grid; gap: 2px; padding: 3px; border-radius: 4px; background: var(--panel); font-size: 0.68rem; text-align: center; text-transform: capitalize }
+.weathers button { display: grid; grid-template-columns: 100%; gap: 2px; padding: 3px; border-radius: 4px; background: var(--panel); font-size: 0.68rem; text-align: center; text-transform: capitalize }
 .weathers button[aria-pressed="true"] { color: var(--gold); box-shadow: inset 0 0 0 2px var(--gold) }
 .weathers i {
   height: 1.9rem;
