@@ -1,0 +1,91 @@
+#!/usr/bin/env node
+// Times the built page in Chromium, on the biggest farms that the limits allow. A page test can't,
+// since its clock is simulated and it has no real workers.
+import assert from "node:assert";
+import { spawn } from "node:child_process";
+import { once } from "node:events";
+import { mkdtemp, readFile, rm } from "node:fs/promises";
+import { createServer } from "node:http";
+import { tmpdir } from "node:os";
+import { extname, join } from "node:path";
+import { setTimeout as sleep } from "node:timers/promises";
+
+// It's as wide and as deep as a farm can be, and has 249,968 positions.
+const biggest = {
+  roofs: [2, 5, 3, 2],
+  map: ["w.._w........_w..*w_w..", "..w_.....w.ww_...w._wwS", "..._.....www._w...w_.w."],
+};
+
+const types = { ".html": "text/html", ".js": "text/javascript", ".wasm": "application/wasm" };
+const server = createServer(async ({ url }, reply) => {
+  const path = url === "/" ? "/index.html" : url;
+  const body = await readFile(join(process.env.SITE, path)).catch(() => null);
+  reply.writeHead(body ? 200 : 404, { "content-type": types[extname(path)] ?? "" }).end(body);
+}).listen(process.env.PORT, "127.0.0.1");
+
+const profile = await mkdtemp(join(tmpdir(), "sheep-"));
+const flags = ["--headless", "--no-sandbox", "--remote-debugging-pipe", "--window-size=1366,800"];
+const chromium = spawn(process.env.CHROME_PATH ?? "chromium", [...flags, `--user-data-dir=${profile}`], {
+  stdio: ["ignore", "ignore", "ignore", "pipe", "pipe"],
+  timeout: 120_000,
+});
+const ended = once(chromium, "exit").finally(() => server.close().closeAllConnections());
+
+const waiting = [];
+let unread = "";
+chromium.stdio[4].setEncoding("utf8").on("data", (piece) => {
+  const messages = (unread + piece).split("\0");
+  unread = messages.pop();
+  for (const { id, result } of messages.map((text) => JSON.parse(text))) waiting[id]?.(result);
+});
+
+function send(method, params, sessionId) {
+  return new Promise((resolve) => {
+    const id = waiting.push(resolve) - 1;
+    chromium.stdio[3].write(JSON.stringify({ id, method, params, sessionId }) + "\0");
+  });
+}
+
+const { targetId } = await send("Target.createTarget", { url: "about:blank" });
+const { sessionId } = await send("Target.attachToTarget", { targetId, flatten: true });
+const run = async (expression) => (await send("Runtime.evaluate", { expression }, sessionId))?.result.value;
+const shown = (selector) => run(`[...document.querySelectorAll('${selector}')].map(it => it.textContent).join()`);
+const click = (selector) => run(`document.querySelector('${selector}').dispatchEvent(new MouseEvent("click", { bubbles: true }))`);
+const press = (key) => send("Input.dispatchKeyEvent", { type: "keyDown", key }, sessionId);
+
+// Takes a step, and expects the elements that match to come to show this text within the limit.
+async function within(limit, name, step, selector, text) {
+  const start = performance.now();
+  await step();
+  while ((await shown(selector)) !== text && performance.now() - start < limit) await sleep(5);
+  const time = Math.round(performance.now() - start);
+  console.log(`${name}: ${time} ms`);
+  assert.equal(await shown(selector), text);
+  assert(time <= limit, `${name} took over ${limit} ms`);
+}
+
+try {
+  const code = Buffer.from(JSON.stringify({ name: "Big", weather: "noon", plan: biggest })).toString("base64url");
+  const open = () => send("Page.navigate", { url: `${process.env.URL}/#farm=${code}` }, sessionId);
+  const figures = ".scoreboard dl div:not(:first-child) dd";
+  await within(20_000, "the link", open, figures, "0,26");
+
+  const keys = [["ArrowLeft", 1], ["ArrowDown", 2], ["z", 1], ["r", 0], ["ArrowUp", 1], ["h", 1]];
+  for (const [key, moves] of keys) await within(500, key, () => press(key), figures, `${moves},26`);
+
+  await within(5000, "keeping", () => click(".billing button"), ".billing button", "");
+  await within(5000, "the list", () => click("[aria-label=Farms]"), ".stamp", "Approved");
+  await within(5000, "the builder", () => click('[aria-label="Edit Big"]'), ".tally b", "19/32");
+
+  // Each square is painted while he's still at work on the one before.
+  for (let i = 0; i < 9; i++) {
+    const square = ["0-1", "0-2", "0-5", "0-6", "0-7", "0-8", "0-9", "0-10", "0-11"][i];
+    await within(500, "painting", () => click(`#spot-${square}`), ".tally b", `${20 + i}/32`);
+  }
+
+  await within(3000, "too open", () => click("#spot-0-12"), ".stamp", "Too open to judge");
+} finally {
+  send("Browser.close");
+  await ended;
+  await rm(profile, { recursive: true, force: true, maxRetries: 5 });
+}
