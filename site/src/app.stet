@@ -16,7 +16,10 @@ import ./workshop
 const config = site.Config { wasm: ["site/src/rules/solver"] }
 
 view Page() {
-  <main class="dark" on.keydown={if workshop.is_open { builder.press(event) } else { controls.press(event) }}>
+  <main
+    class="dark"
+    on.keydown={if workshop.is_open { builder.press(event) } else { controls.press(event) }}
+  >
     <header>
       <h1>"Sheep " <small>"on the"</small> " Gables"</h1>
       <Ticker/>

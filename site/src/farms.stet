@@ -57,8 +57,6 @@ fn choose(venue: Venue) {
 }
 
 fn delete(id: Text, name: Text) {
-  claim before shelf.remove(_) { dialog.confirm returned true }
-
   is_sure = await dialog.confirm(
     "Delete {name}?",
     detail: "Any best score and medal go with it.",

@@ -75,7 +75,10 @@ task follow_kept_farm {
     return
   }
 
-  if not workshop.is_open { toasts.show("{before.design.name} is no longer standing as it was.") }
+  if not workshop.is_open {
+    toasts.show("{before.design.name} is no longer standing as it was.")
+  }
+
   return_to_season()
 }
 

@@ -81,7 +81,9 @@ pub view Plot(rings: [Square], children: view()) {
             <circle class="ring" cx={center.x} cy={center.y} r="20"/>
           }
         </g>
-        for square in @farm.squares() key (square.lane, square.row) { <Spot square={square} is_ringed={rings.has(square)}/> }
+        for square in @farm.squares() key (square.lane, square.row) {
+          <Spot square={square} is_ringed={rings.has(square)}/>
+        }
       </svg>
     </div>
     children()

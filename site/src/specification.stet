@@ -49,7 +49,9 @@ view Shape() {
   live plan = workshop.draft.plan
 
   <div class="shape" role="group" aria-label="Shape" tabindex="-1">
-    <p class="heading">"Shape " <small>"{@plan.map[0].size} squares across, of 23 at most"</small></p>
+    <p class="heading">
+      "Shape " <small>"{@plan.map[0].size} squares across, of 23 at most"</small>
+    </p>
     <div class="measure">
       <span>"Lanes"</span>
       <Alter label="Remove the back lane" change={:remove_lane}><Icon name={icons.minus}/></Alter>
@@ -59,7 +61,9 @@ view Shape() {
     for roof, ridge in @plan.roofs key roof {
       <div class="measure">
         <span>"Roof {roof + 1}"</span>
-        <Alter label="Lower roof {roof + 1}" change={:lower(roof)}><Icon name={icons.minus}/></Alter>
+        <Alter label="Lower roof {roof + 1}" change={:lower(roof)}>
+          <Icon name={icons.minus}/>
+        </Alter>
         <b>"{ridge} high"</b>
         <Alter label="Raise roof {roof + 1}" change={:raise(roof)}><Icon name={icons.plus}/></Alter>
         <Alter label="Remove roof {roof + 1}" change={:remove_roof(roof)}>
@@ -72,7 +76,11 @@ view Shape() {
 }
 
 view Alter(label: Str, change: Edit, children: view()) {
-  <button aria-label={label} disabled={not workshop.allows(change)} on.click={workshop.make(change)}>
+  <button
+    aria-label={label}
+    disabled={not workshop.allows(change)}
+    on.click={workshop.make(change)}
+  >
     children()
   </button>
 }

@@ -26,7 +26,9 @@ live original = if @id is some(id) { shelf.get(id) } else { none }
 
 pub live can_undo = @history.can_undo()
 pub live is_kept = @original is some(farm) and farm.design == @draft
-pub live costs_medal = @original is some(farm) and farm.best is not none and farm.design.plan != @draft.plan
+
+pub live costs_medal =
+  @original is some(farm) and farm.best is not none and farm.design.plan != @draft.plan
 
 pub fn open(first: Design, kept_as: Text?) {
   @is_open = true
@@ -62,7 +64,8 @@ pub fn keep(design: Design) -> Text? {
   @id
 }
 
-// The farm is kept too, so that her score has somewhere to go. If there's no room, she plays anyway.
+// The farm is kept too, so that her score has somewhere to go. If there's no room, she plays
+// anyway.
 pub fn play(farm: Approved) {
   kept_as = await keep(farm.design)
   @is_open = false

@@ -67,7 +67,12 @@ pub fn wide_shot(farm: Farm) -> Frame {
 // The same without the crowd, and with just enough sky for a chimney.
 pub fn close_shot(farm: Farm) -> Frame {
   wide = wide_shot(farm)
-  Frame { x: wide.x + 20.0, y: wide.y + 65.0, width: wide.width - 40.0, height: wide.height - 128.0 }
+  Frame {
+    x: wide.x + 20.0,
+    y: wide.y + 65.0,
+    width: wide.width - 40.0,
+    height: wide.height - 128.0,
+  }
 }
 
 pub fn line_through(points: [Point]) -> Text { "M " + points.map(point => point.svg()).join(" L ") }

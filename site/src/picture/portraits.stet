@@ -21,7 +21,10 @@ pub view Thordis() {
 
 pub view Inspector() {
   <Portrait>
-    <path class="hard-hat" d="M 13 22 v -4 h 3 q 1 -14 16 -14 t 16 14 h 3 v 4 Z M 29 5 v 11 m 6 0 v -11"/>
+    <path
+      class="hard-hat"
+      d="M 13 22 v -4 h 3 q 1 -14 16 -14 t 16 14 h 3 v 4 Z M 29 5 v 11 m 6 0 v -11"
+    />
     <path class="silver" d="M 22 39 q 2 -8 10 -6 q 8 -2 10 6 q -6 0 -10 -3 q -4 3 -10 3"/>
   </Portrait>
 }

@@ -58,10 +58,7 @@ view Texture(surface: Surface) {
     :grass => for (x, y) in [(-14, 14), (13, 15), (0, 3), (-9, -10), (18, -8)] key x {
       <path class="blades" d="M {x} {y} q -1 -5 -5 -8 m 5 8 v -11 m 0 11 q 1 -5 5 -8"/>
     }
-    :mud => <path
-      class="shine"
-      d="M -12 -11 h 22 m 5 0 h 3 M -18 1 h 4 m 5 0 h 25 M -19 13 h 20"
-    />
+    :mud => <path class="shine" d="M -12 -11 h 22 m 5 0 h 3 M -18 1 h 4 m 5 0 h 25 M -19 13 h 20"/>
     :dry => <path
       class="stubble"
       d="M -13 15 v -3 M 9 17 v -3 M 0 3 v -3 M -8 -10 v -3 M 16 -7 v -3"
@@ -76,9 +73,9 @@ view Texture(surface: Surface) {
 
 table surface_under(mark: Mark) -> Surface {
   :grass or :buttercup => :grass
-  :path => :path
-  :stream => :water
-  else => :mud
+  :path                => :path
+  :stream              => :water
+  else                 => :mud
 }
 
 // One square by itself, to show what a brush paints.

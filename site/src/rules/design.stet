@@ -38,6 +38,13 @@ pub fn Draft.broken_limit(self) -> Limit? {
 
 // A plan from a link or a save may hold anything at all.
 pub fn limit_broken_by(plan: Plan) -> Limit? {
+  claim if result is none {
+    1 <= plan.map.size <= 3
+      and 2 <= plan.roofs.size <= 4
+      and (every ridge in plan.roofs { 2 <= ridge <= 5 })
+      and every line in plan.map { line.size <= 23 }
+  }
+
   if plan.map.size is not 1..=3 { return :lanes }
   if plan.roofs.size is not 2..=4 { return :roofs }
   if plan.roofs.any(ridge => ridge is not 2..=5) { return :height }

@@ -20,7 +20,11 @@ pub fn Holding.revise(edit self, design: Design) {
 // A score counts only if it was made on the farm as it now stands.
 pub fn Holding.count_finish(edit self, played: Plan, moves: Size) {
   claim @design == old @design
-  claim if played == @design.plan { @best == min(moves, old @best else moves) } else { @best == old @best }
+  claim if played == @design.plan {
+    @best == min(moves, old @best else moves)
+  } else {
+    @best == old @best
+  }
 
   if played == @design.plan { @best = min(moves, @best else moves) }
 }

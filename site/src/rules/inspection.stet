@@ -70,3 +70,13 @@ fn judge(plan: Plan) -> Verdict {
   route = solver.find_route(plan, opening_position(plan.farm())) else return :ungrazable(rings)
   :approved(route.size)
 }
+
+// He never condemns a farm that some route cleans, or rings a square that some route leaves bare.
+pub proof fn never_condemns_wrongly(farm: Farm, rings: List<Square>, route: Route) {
+  require is_true_of_farm(farm, :ungrazable(rings))
+
+  claim not search.wins(farm, opening_position(farm), route.steps)
+  claim if reach.end_of(farm, route.steps) is some(end) {
+    every square in rings { end.has_grass(farm, square) }
+  }
+}

@@ -3,6 +3,8 @@ import ./farm { Farm, Square }
 import ./moves { Direction, Position, opening_position, step }
 import ./search { Route }
 
+part proofs/reach
+
 // Where a series of moves leaves her. It's none if one is refused, or comes after she has finished.
 pub spec fn end_of(farm: Farm, route: [Direction]) -> Position? {
   direction = route.last() else return opening_position(farm)
@@ -52,16 +54,38 @@ fn positions(farm: Farm, limit: u32) -> List<Position>? {
 
   var seen = Set<Position>(), queue: List<Position> = [opening_position(farm)], next = 0
   seen.add(queue[0])
+  proof a_route_reaches(farm, Route { steps: [] }, queue[0])
   while next < queue.size and queue.size <= limit {
+    invariant 0 <= next and is_explored(farm, queue, next) and queue.has(opening_position(farm))
+    invariant are_reached(farm, queue) and queue.all_distinct(other => other)
+    invariant every other: Position { seen.has(other) == queue.has(other) }
+
     position = copy queue[next]
-    for direction in Direction.all {
+    for tried, direction in Direction.all {
+      invariant next < queue.size and queue[next] == position
+      invariant is_explored(farm, queue, next) and queue.has(opening_position(farm))
+      invariant are_reached(farm, queue) and queue.all_distinct(other => other)
+      invariant every other: Position { seen.has(other) == queue.has(other) }
+      invariant every way: Direction {
+        if Int(way) < tried { leads_into(farm, position, way, queue) }
+      }
+
       move = step(farm, position, direction) else continue
-      if not position.is_clean() and seen.add(move.to) { queue.push(move.to) }
+      if not position.is_clean() and seen.add(move.to) {
+        proof a_move_reaches(farm, position, direction, move)
+        queue.push(move.to)
+      }
     }
 
     next += 1
   }
 
-  if queue.size > limit { return none }
+  if queue.size > limit {
+    proof too_many(farm, Positions { all: queue }, limit)
+    return none
+  }
+
+  proof none_is_missed(farm, queue)
+  proof few_enough(farm, queue, limit)
   queue
 }

@@ -23,7 +23,10 @@ pub fn Approved.carried_to(self, design: Design) -> Approved? {
 }
 
 // A farm that isn't kept carries her best score with it, in case it's kept later.
-pub type Venue = season(Round) | kept(farm: Approved, id: Text) | unkept(farm: Approved, best: Size?)
+pub type Venue =
+  | season(Round)
+  | kept(farm: Approved, id: Text)
+  | unkept(farm: Approved, best: Size?)
 
 fn Venue.design(self) -> Design {
   match self {
@@ -38,7 +41,9 @@ pub fn Venue.weather(self) -> Weather { @design().weather }
 
 pub fn Venue.place(self) -> Text { @design().name }
 
-pub fn Venue.stage(self) -> Text { if self is :season(round) { round.stage } else { "Exhibition" } }
+pub fn Venue.stage(self) -> Text {
+  if self is :season(round) { round.stage } else { "Exhibition" }
+}
 
 pub fn Venue.perfect_score(self) -> Int {
   match self {
@@ -49,6 +54,9 @@ pub fn Venue.perfect_score(self) -> Int {
 
 pub fn Venue.new_attempt(self) -> Attempt {
   claim result.plan == @plan() and result.turns.is_empty()
+
+  // The perfect score that's shown for a built farm is that of the very farm that she's put on.
+  claim self is :season(_) or @perfect_score() == result.best_route.size
 
   attempt.begin(@plan()) else panic("a venue has been shown to have a way to be grazed clean")
 }
