@@ -29,6 +29,7 @@ test "the keys paint and undo, and don't move her" {
   tab = open_tab("/")
   play(tab, "r")
   build(tab)
+  expect tab.is_focused(spot(1))
   for key in ["left", "up", "right", "right", "3", "space", "right", "7", "enter"] {
     tab.press(key)
   }

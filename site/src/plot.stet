@@ -37,8 +37,10 @@ pub fn pick_up(mark: Mark) {
   @is_misplaced = false
 }
 
-pub fn move_cursor(direction: Direction) {
-  @aim = nearest(moves.neighbor(@cursor, direction))
+pub fn move_cursor(direction: Direction) { aim_at(moves.neighbor(@cursor, direction)) }
+
+fn aim_at(square: Square) {
+  @aim = nearest(square)
   Window.focus("spot-{@aim.lane}-{@aim.row}")
 }
 
@@ -57,6 +59,9 @@ task end_stroke {
 
 pub view Plot(rings: [Square], children: view()) {
   live frame = layout.close_shot(@farm)
+
+  // Otherwise the first Space would press the button that opened Farms.
+  task take_focus { aim_at(Square { row: 0, lane: 0 }) }
 
   <div class="plot {workshop.draft.weather.name}">
     <Backdrop weather={workshop.draft.weather}/>
