@@ -86,7 +86,7 @@ pub fn keep_farm() {
   :unkept(guest, best) = @venue else return
   id = await shelf.add(Holding(guest.design, best)) else return
   if @venue is :unkept(current, _) and current == guest { @venue = :kept(guest, id) }
-  toasts.show("It's kept, below the season in Farms.")
+  if await shelf.finish_saving() { toasts.show("It's kept, below the season in Farms.") }
 }
 
 pub fn go(direction: Direction) {

@@ -100,3 +100,12 @@ test "a bad link gets a sentence and the season, and changes nothing that's save
     expect kept_farms(tab) == farms and tab.stored(:local, "career") == career
   }
 }
+
+test "a link's farm is said to be kept only if it could be saved" {
+  friend = follow(forged("[3,3]", ["Swwww~C*www"]))
+  is_full = each(false, true)
+  friend.set_storage_full(is_full)
+  friend.click("Keep this farm")
+  wait(1s)
+  expect friend.is_visible("It's kept, below the season in Farms.") == not is_full
+}

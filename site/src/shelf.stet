@@ -13,6 +13,7 @@ live saved = storage.records<Holding>("farms")
 // The oldest is first.
 pub live ids = @saved.all.keys().sorted()
 pub live damaged_ids = @saved.unreadable
+pub live has_failed = @saved.has_failed
 
 pub fn get(id: Str) -> Holding? { @saved.all.get(id) }
 
@@ -30,6 +31,12 @@ pub fn add(farm: Holding) -> Text? {
   id = "{Clock.now().ms().zero_pad(15)}-{page.uuid()}"
   @saved.set(id, farm)
   id
+}
+
+// Waits for the browser to save the latest change, and returns false if it couldn't.
+pub fn finish_saving() -> Bool {
+  await until @saved.is_saved or @has_failed
+  not @has_failed
 }
 
 // Returns false if that farm is no longer kept.

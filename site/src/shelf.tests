@@ -1,4 +1,4 @@
-import test_tabs { BrowserTab, becomes_true, css, open_tab, wait }
+import test_tabs { BrowserTab, becomes_true, css, open_tab, role, wait }
 import ./viewer {
   banner, build, build_gables, gables_route, heard, kept_farms, paint, play, play_draft, rush,
   score, verdict, visit_farm,
@@ -129,10 +129,14 @@ test "a saved farm that can't be grazed has no Play and no medal, whatever score
   expect tab.texts(css(".kept button")) == ["Edit", "Copy", "Delete"]
 }
 
-test "a built farm can be played when nothing can be saved" {
+test "a built farm can be played when nothing can be saved, and isn't said to be kept" {
   tab = open_tab("/")
   tab.set_storage_full(true)
   build_gables(tab, "Swwww~C*www")
+  tab.click("Keep")
+  wait(1s)
+  expect tab.texts(css(".deeds button")) == ["Keep", "Share", "Play"]
+  expect tab.has_text(role(:alert), "save")
   play_draft(tab)
   wait(5s)
   play(tab, gables_route)

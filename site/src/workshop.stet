@@ -25,7 +25,7 @@ var id: Text? = none
 live original = if @id is some(id) { shelf.get(id) } else { none }
 
 pub live can_undo = @history.can_undo()
-pub live is_kept = @original is some(farm) and farm.design == @draft
+pub live is_kept = @original is some(farm) and farm.design == @draft and not shelf.has_failed
 
 pub live costs_medal =
   @original is some(farm) and farm.best is not none and farm.design.plan != @draft.plan
