@@ -54,16 +54,14 @@ fn positions(farm: Farm, limit: u32) -> List<Position>? {
 
   var seen = Set<Position>(), queue: List<Position> = [opening_position(farm)], next = 0
   seen.add(queue[0])
-  proof a_route_reaches(farm, Route { steps: [] }, queue[0])
   while next < queue.size and queue.size <= limit {
+    // Every move from a position before `next` leads to one that's in the queue.
     invariant 0 <= next and is_explored(farm, queue, next) and queue.has(opening_position(farm))
     invariant are_reached(farm, queue) and queue.all_distinct(other => other)
     invariant every other: Position { seen.has(other) == queue.has(other) }
 
     position = copy queue[next]
     for tried, direction in Direction.all {
-      invariant next < queue.size and queue[next] == position
-      invariant is_explored(farm, queue, next) and queue.has(opening_position(farm))
       invariant are_reached(farm, queue) and queue.all_distinct(other => other)
       invariant every other: Position { seen.has(other) == queue.has(other) }
       invariant every way: Direction {
@@ -80,10 +78,7 @@ fn positions(farm: Farm, limit: u32) -> List<Position>? {
     next += 1
   }
 
-  if queue.size > limit {
-    proof too_many(farm, Positions { all: queue }, limit)
-    return none
-  }
+  if queue.size > limit { return none }
 
   proof none_is_missed(farm, queue)
   proof few_enough(farm, queue, limit)

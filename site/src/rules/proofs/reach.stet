@@ -56,13 +56,6 @@ proof fn none_is_missed(farm: Farm, list: [Position]) {
   }
 }
 
-proof fn too_many(farm: Farm, reached: Positions, limit: Int) {
-  require reached.all.size > limit and are_reached(farm, reached.all)
-  require reached.all.all_distinct(position => position)
-
-  claim reaches_over(farm, limit)
-}
-
 proof fn few_enough(farm: Farm, list: [Position], limit: Int) {
   require list.size <= limit
   require every position: Position { list.has(position) or not can_reach(farm, position) }
