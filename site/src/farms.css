@@ -6,7 +6,7 @@
 [aria-current="true"] { box-shadow: inset 0 0 0 2px var(--gold) }
 .fixture span, .summary span { display: grid; flex: 1 }
 small { color: var(--pale) }
-.thumbnail { flex: none; width: min(9.5rem, 24vw); height: 4rem; content-visibility: auto }
+.thumbnail { flex: none; width: min(9.5rem, 24vw); height: 4rem }
 
 h3 { display: flex; align-items: baseline; justify-content: space-between; font-size: 1.2rem; font-style: italic; font-weight: 900; text-transform: uppercase }
 h3 small { font-size: 0.8rem; font-style: normal; font-weight: 400; text-transform: none }
