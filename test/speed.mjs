@@ -21,7 +21,9 @@ const server = createServer(async ({ url }, reply) => {
   const path = url === "/" ? "/index.html" : url;
   const body = await readFile(join(process.env.SITE, path)).catch(() => null);
   reply.writeHead(body ? 200 : 404, { "content-type": types[extname(path)] ?? "" }).end(body);
-}).listen(process.env.PORT, "127.0.0.1");
+}).listen(0, "127.0.0.1");
+await once(server, "listening");
+const origin = `http://127.0.0.1:${server.address().port}`;
 
 const profile = await mkdtemp(join(tmpdir(), "sheep-"));
 const flags = ["--headless", "--no-sandbox", "--remote-debugging-pipe", "--window-size=1366,800"];
@@ -66,7 +68,7 @@ async function within(limit, name, step, selector, text) {
 
 try {
   const code = Buffer.from(JSON.stringify({ name: "Big", weather: "noon", plan: biggest })).toString("base64url");
-  const open = () => send("Page.navigate", { url: `${process.env.URL}/#farm=${code}` }, sessionId);
+  const open = () => send("Page.navigate", { url: `${origin}/#farm=${code}` }, sessionId);
   const figures = ".scoreboard dl div:not(:first-child) dd";
   await within(20_000, "the link", open, figures, "0,26");
 
