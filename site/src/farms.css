@@ -25,3 +25,6 @@ h3 small { font-size: 0.8rem; font-style: normal; font-weight: 400; text-transfo
   .deeds button { flex: auto; padding-inline: 0 }
   .deeds :global(svg) { display: none }
 }
+@media (max-width: 359px) {
+  .thumbnail { width: 0 }
+}
