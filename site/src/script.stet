@@ -110,6 +110,7 @@ fn call(play: Play, move: Move, cue: Int) -> Exchange {
       ("Over the chimney. Oh, that is magnificent.", "Lightly smoked, and still in the contest.")
     :clears_rival => ("Clean over the ram, and he never stirred.", "He'll read about it tomorrow.")
     :buttercup => ("The buttercup. She has the buttercup.", pick(buttercup_verdicts, cue))
+    :carried => ("The farmer. Under one arm, and back where she stood.", pick(farmer_verdicts, cue))
   }
 
   (his + weigh(move), hers)
@@ -261,6 +262,12 @@ const buttercup_verdicts = [
   "Mildly poisonous, of course. But what a moment.",
   "She's named after it, you know.",
   "Eleven months it grew there.",
+]
+
+const farmer_verdicts = [
+  "I knitted that sweater. He has never thanked me.",
+  "He only does it once. He has a back.",
+  "Not a word between them. There never is.",
 ]
 
 const consolations = [

@@ -1,11 +1,11 @@
 // One try at a farm: the moves so far, and whether she can still finish.
 import ./farm { Farm, Square }
-import ./moves { Direction, Move, Position, opening_position, step }
+import ./moves { Direction, Move, Position, lift_after, opening_position, step }
 import ./plan { Plan }
 import ./search { can_finish, is_shortest_win, is_true_verdict }
 import ./solver { find_route }
 
-// `route` is a way to finish after this move, or none if there isn't one.
+// `route` is a way to finish on foot after this move, or none if there isn't one.
 pub data Turn { move: Move, route: List<Direction>? }
 
 pub type Attempt {
@@ -23,10 +23,26 @@ pub type Attempt {
   claim is_shortest_win(@farm, @opening, @best_route)
   // The moves are all legal, and each begins where the one before it ended.
   claim every turn in @turns {
-    step(@farm, turn.move.from, turn.move.direction) == turn.move
+    turn.move.is_lift() or step(@farm, turn.move.from, turn.move.direction) == turn.move
   }
   claim every i, turn in @turns {
     turn.move.from == if i == 0 { @opening } else { @turns[i - 1].move.to }
+  }
+  // The farmer lifts her only when she's stuck. He puts her exactly where she stood before the
+  // crash, and changes no grass.
+  claim every i, turn in @turns {
+    if turn.move.is_lift() {
+      @farm.is_blocked(turn.move.from.square)
+        and i > 0
+        and turn.move.to == @turns[i - 1].move.from
+        and turn.move.to.tufts == turn.move.from.tufts
+    }
+  }
+  // At most one lift stands.
+  claim every later, turn in @turns {
+    if turn.move.is_lift() {
+      every earlier in 0..later { not @turns[earlier].move.is_lift() }
+    }
   }
   // What's recorded about her chances is true.
   claim every turn in @turns { is_true_verdict(@farm, turn.move.to, turn.route) }
@@ -52,8 +68,12 @@ pub fn Attempt.position(self) -> Position {
 pub fn Attempt.route(self) -> List<Direction>? {
   claim is_true_verdict(@farm, @position(), result)
 
-  turn = @turns.last() else return @best_route
-  turn.route
+  @steps_after(@turns.size)
+}
+
+// A shortest way to finish on foot, from where she was after this many moves.
+fn Attempt.steps_after(self, count: Size) -> List<Direction>? {
+  if count == 0 { @best_route } else { @turns[count - 1].route }
 }
 
 pub fn Attempt.moves(self) -> List<Move> {
@@ -69,6 +89,12 @@ pub fn Attempt.is_won(self) -> Bool {
 
   proof moves.clean_means_no_grass(@farm, @position())
   @position().is_clean()
+}
+
+pub fn Attempt.is_stuck(self) -> Bool { @farm.is_blocked(@position().square) }
+
+pub fn Attempt.can_call_farmer(self) -> Bool {
+  @last_move() is not none and @is_stuck() and not @turns.any(turn => turn.move.is_lift())
 }
 
 pub fn Attempt.is_lost(self) -> Bool {
@@ -126,6 +152,25 @@ pub fn Attempt.play(edit self, direction: Direction) -> Move? {
   move = try step(@farm, @position(), direction)
   @turns.push(Turn { move, route: find_route(@plan, move.to) })
   move
+}
+
+// Returns none, and changes nothing, unless she's stuck and he hasn't come yet.
+pub fn Attempt.call_farmer(edit self) -> Move? {
+  claim @farm == old @farm
+  claim (result is not none) == old @can_call_farmer()
+  claim match result {
+    some(lift) => lift.is_lift()
+      and @turns.size == old @turns.size + 1
+      and (old @turns).is_prefix_of(@turns)
+      and @turns[@turns.size - 1].move == lift
+    none => identical(self, old self)
+  }
+
+  if not @can_call_farmer() { return none }
+  before_crash = @turns.size - 1
+  lift = lift_after(@turns[before_crash].move)
+  @turns.push(Turn { move: lift, route: @steps_after(before_crash) })
+  lift
 }
 
 // Takes back the last move, and returns it.

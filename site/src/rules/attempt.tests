@@ -34,3 +34,28 @@ test "taking back a move restores everything" (directions: List<Direction>, next
   if attempt.play(next) is some(move) { expect attempt.take_back() == move }
   expect attempt == before
 }
+
+// Her first step to the right is a drop of two, from the bare slope that she's on into the chimney.
+fn below_the_ridge() -> Attempt {
+  begin(Plan([4, 3], ["...wS..~.C*.."])) else panic("this farm can be grazed clean")
+}
+
+test "the farmer puts her back where she stood, and comes only once, when she's stuck" {
+  var attempt = below_the_ridge()
+  expect attempt.call_farmer() is none
+  _ = attempt.play(:right)
+  expect attempt.is_stuck() and attempt.call_farmer() is not none
+  expect attempt.position() == attempt.opening and attempt.turns.size == 2
+  expect attempt.call_farmer() is none
+  _ = attempt.play(:right)
+  expect attempt.is_stuck() and attempt.call_farmer() is none and attempt.turns.size == 3
+}
+
+test "taking back a lift leaves her stuck, and he can be called again" {
+  var attempt = below_the_ridge()
+  _ = attempt.play(:right)
+  stuck = copy attempt
+  lift = attempt.call_farmer()
+  expect attempt.take_back() == lift and attempt == stuck
+  expect lift is not none and attempt.call_farmer() == lift
+}

@@ -12,9 +12,10 @@ pub table Direction | rows: Int | lanes: Int {
 pub data Position { square: Square, tufts: u32 }
 
 // A slide goes through the valley. A skid is stopped on the way down, and so carries her nowhere.
-pub type Travel = walk | skid | slide(drop: Int)
+// In a lift, the farmer does the walking.
+pub type Travel = walk | skid | slide(drop: Int) | lift
 
-// `entry` is the square that she steps onto, before any sliding.
+// `entry` is the square that she steps onto, before any sliding, or that she's put down on.
 pub data Move { from: Position, direction: Direction, entry: Square, travel: Travel, to: Position }
 
 pub fn opening_position(farm: Farm) -> Position {
@@ -40,6 +41,8 @@ pub fn Position.is_bare(self, farm: Farm, square: Square) -> Bool {
 
 pub fn Move.is_mouthful(self) -> Bool { @to.tufts != @from.tufts }
 
+pub fn Move.is_lift(self) -> Bool { @travel == :lift }
+
 // Returns none if an obstacle is in her way, or if she has landed on one and is stuck there.
 pub fn step(farm: Farm, from: Position, direction: Direction) -> Move? {
   claim never panics
@@ -59,6 +62,17 @@ pub fn step(farm: Farm, from: Position, direction: Direction) -> Move? {
   if farm.is_blocked(entry) { return none }
   (travel, stop) = travel_from(farm, from, entry)
   Move { from, direction, entry, travel, to: graze(farm, from, stop) }
+}
+
+// The farmer carries her back, to the left or the right, to where she stood before the crash.
+pub fn lift_after(crash: Move) -> Move {
+  Move {
+    from: crash.to,
+    direction: if crash.from.square.row < crash.to.square.row { :left } else { :right },
+    entry: crash.from.square,
+    travel: :lift,
+    to: crash.from,
+  }
 }
 
 pub fn neighbor(square: Square, direction: Direction) -> Square {
@@ -120,6 +134,7 @@ pub spec fn stops_by_the_rules(farm: Farm, move: Move) -> Bool {
     :walk => move.to.square == move.entry
     :skid => not has_open_run(farm, move) and carry < 0 and skids_by_the_rules(farm, move)
     :slide(drop) => has_open_run(farm, move) and drop == slope.height and carry == drop
+    :lift => false
   }
 }
 

@@ -22,6 +22,7 @@ pub type Play =
   | clears_chimney
   | clears_rival
   | buttercup
+  | carried
 
 pub fn topic(attempt: Attempt) -> Topic {
   // They say that her chances are gone when no route of any length finishes, and only then.
@@ -65,6 +66,7 @@ pub fn describe(farm: Farm, move: Move) -> Play {
     :slide(_) => if feats.is_big_slide(move) { :big_slide } else { :small_slide }
     :skid => if move.is_mouthful() { :caught } else { :skid }
     :walk => describe_walk(farm, move)
+    :lift => :carried
   }
 }
 
