@@ -4,13 +4,14 @@ import widgets/shortcuts { Command }
 import ./game
 import ./rules/moves { Direction }
 
-pub type Order = go(Direction) | review | review_mistake | hint | restart
+pub type Order = go(Direction) | call_farmer | review | review_mistake | hint | restart
 
 pub const commands: List<Command<Order>> = [
   Command { id: :go(:left), label: "Step left", keys: "left" },
   Command { id: :go(:right), label: "Step right", keys: "right" },
   Command { id: :go(:up), label: "Step to the lane behind", keys: "up" },
   Command { id: :go(:down), label: "Step to the lane in front", keys: "down" },
+  Command { id: :call_farmer, label: "Call the farmer, when she's stuck", keys: "f" },
   Command { id: :review, label: "Undo, by video review", keys: "z" },
   Command { id: :review_mistake, label: "Review back to the mistake", keys: "b" },
   Command { id: :hint, label: "Ask Þórdís for a hint", keys: "h" },
@@ -26,6 +27,7 @@ pub fn press(event: KeyEvent) {
   if event.repeat { return }
   match order {
     :go(direction) => game.go(direction)
+    :call_farmer => game.call_farmer()
     :review => game.review_last_move()
     :review_mistake => game.review_mistake()
     :hint => game.ask_for_hint()

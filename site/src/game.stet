@@ -100,6 +100,12 @@ pub fn go(direction: Direction) {
   }
 }
 
+pub fn call_farmer() {
+  lift = @attempt.call_farmer() else return
+  records.note_move(@venue, @farm, lift, @attempt.turns.size)
+  show(:move(lift))
+}
+
 fn note_exhibition_score(count: Size) {
   match @venue {
     :season(_) => return

@@ -57,6 +57,7 @@ dd { margin: 0; font-size: 1.25rem; font-weight: 800; font-variant-numeric: tabu
 .banner b { background: var(--gold); font-weight: 900; letter-spacing: 0.05em; text-transform: uppercase }
 .banner button { border: 0; border-radius: 0; background: none; color: inherit; font: inherit; text-decoration: underline; outline-offset: -4px }
 .banner button:hover { background: var(--gold) }
+.banner .call { background: var(--gold); font-weight: 900 }
 .solemn b { background: #15151a; color: white }
 .grave b { background: var(--red); color: white }
 
@@ -69,6 +70,11 @@ dd { margin: 0; font-size: 1.25rem; font-weight: 800; font-variant-numeric: tabu
   .speed-gun { top: 4.1rem; right: 0.5rem; padding: 0 0.5rem }
   .speed-gun small { display: inline; margin-right: 0.4rem }
   .speed-gun b { font-size: 1.25rem }
-  .banner { bottom: 0; font-size: clamp(0.8rem, 2.4cqw, 1.25rem) }
+  .banner { bottom: 0; font-size: clamp(min(0.8rem, 4cqw), 2.4cqw, 1.25rem) }
   .banner > * { padding: 0.4em 0.6em }
+}
+
+/* The banner keeps to one line, since a second would cover the roofs. */
+@container (max-width: 460px) {
+  .call + button .rest { display: none }
 }

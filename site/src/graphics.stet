@@ -53,13 +53,19 @@ pub view Banner() {
     _ if game.attempt.is_won() => <p class="banner">
       <b>"Grazed clean"</b><button autofocus on.click={game.open_result()}>"See the result"</button>
     </p>
-    _ if game.attempt.is_lost() => <p class="banner grave">
-      <b>"Chances gone"</b>
-      <button on.click={game.review_mistake()}>"Review back to the mistake"</button>
-    </p>
+    _ if game.attempt.is_lost() => <p class="banner grave"><b>"Chances gone"</b><WaysOut/></p>
     :overturned(struck) => <p class="banner solemn">
       <b>"Decision"</b><span>{script.ruling(struck)}</span>
     </p>
     else => return
   }
+}
+
+view WaysOut() {
+  if game.attempt.can_call_farmer() {
+    <button class="call" on.click={game.call_farmer()}>"Call the farmer"</button>
+  }
+  <button aria-label="Review back to the mistake" on.click={game.review_mistake()}>
+    <span>"Review" <span class="rest">" back to the mistake"</span></span>
+  </button>
 }

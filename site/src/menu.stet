@@ -86,6 +86,10 @@ view Laws() {
       <b>"She won't walk into a stream, a chimney or a ram."</b>
       " If a slide ends on one, or in the hay, she's stuck. A red ring warns of that."
     </li>
+    <li>
+      <b>"When she's stuck, call the farmer."</b>
+      " He comes once in an attempt, and puts her back where she stood. The crash and the lift each count as a move."
+    </li>
   </ol>
   <shortcuts.Sheet commands={controls.commands}/>
 }

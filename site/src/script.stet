@@ -127,6 +127,8 @@ fn lament(defeat: Defeat, cue: Int, weight: Str) -> Exchange {
       "I've been through every route. It has to go to review.",
     )
     :earlier => ("Her chances are gone, but she carries on.{weight}", pick(consolations, cue))
+    :lifted_in_vain =>
+      ("The farmer lifts her out, but her chances are gone.", "Lovely sweater, all the same.")
     :stuck(:chimney) => ("She's in the chimney. Her chances are gone.", "So is the family's lunch.")
     :stuck(:rival) => (
       "She has landed on a former champion. Her chances are gone.",
@@ -173,7 +175,11 @@ fn highlight(farm: Farm, number: Int, move: Move) -> Exchange {
 // The video referee's decision on the moves that were taken back.
 pub fn ruling(struck: [Move]) -> Text {
   [move] = struck else return "{struck.size} moves struck out"
-  if move.travel != :walk { "No slide" } else if move.is_mouthful() { "No bite" } else { "No step" }
+  match move.travel {
+    :walk => if move.is_mouthful() { "No bite" } else { "No step" }
+    :skid | :slide(_) => "No slide"
+    :lift => "No lift"
+  }
 }
 
 table refusal(obstacle: Obstacle) -> Exchange {

@@ -22,7 +22,8 @@ test "every lament says that her chances are gone, and no other line mentions th
   weight = weigh(run.moves()[0])
   var others =
     Round.all.map(welcome) + Obstacle.all.map(refusal) + [ovation(weight), guest_welcome("Hóll")]
-  defeats = Obstacle.all.map(obstacle => Defeat.stuck(obstacle)) + [:just_now, :earlier]
+  defeats =
+    Obstacle.all.map(obstacle => Defeat.stuck(obstacle)) + [:just_now, :earlier, :lifted_in_vain]
 
   // This is more cues than the longest list has lines.
   for cue in 0..40 {

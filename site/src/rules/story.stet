@@ -6,7 +6,7 @@ import ./moves { Direction, Move, Position }
 import ./search { can_finish }
 
 pub type Topic = welcome | play(Play) | clean | chances_gone(Defeat)
-pub type Defeat = stuck(Obstacle) | just_now | earlier
+pub type Defeat = stuck(Obstacle) | just_now | earlier | lifted_in_vain
 
 pub type Play =
   | bite
@@ -53,6 +53,7 @@ pub fn topic(attempt: Attempt) -> Topic {
 
 fn defeat(attempt: Attempt) -> Defeat {
   if attempt.farm.obstacle(attempt.position().square) is some(obstacle) { return :stuck(obstacle) }
+  if attempt.last_move() is some(move) and move.is_lift() { return :lifted_in_vain }
   if attempt.moves_before_mistake() == attempt.turns.size - 1 { :just_now } else { :earlier }
 }
 

@@ -1,0 +1,122 @@
+import codec
+import test_tabs { BrowserTab, css, open_tab, wait }
+import ./viewer { banner, drawn_map, ewe_place, heard, play, rush, score, visit_farm }
+
+with test_tabs
+
+fn at_farm(name: Str) -> BrowserTab {
+  tab = open_tab("/")
+  tab.set_frame_rate(10)
+  visit_farm(tab, name)
+  tab
+}
+
+// Presses a key, and waits for its film to end.
+fn press(tab: BrowserTab, key: Str) {
+  tab.press(key)
+  wait(10s)
+}
+
+fn is_on(tab: BrowserTab, square: Int, lane: Int) -> Bool {
+  tab.name_of(css(".scene")) == "Sóley is on square {square} of lane {lane}"
+}
+
+fn is_stuck(tab: BrowserTab) -> Bool { tab.count(css(".ewe .upended")) == 1 }
+
+fn is_offered(tab: BrowserTab) -> Bool { tab.is_visible("Call the farmer") }
+
+test "he lifts her out of the hay, and she stays on the bare slope until her next step" {
+  tab = at_farm("final")
+  play(tab, "l")
+  (map, place) = (drawn_map(tab), ewe_place(tab))
+  play(tab, "r")
+  expect is_stuck(tab) and heard(tab).contains("into the hay")
+  press(tab, "f")
+  expect is_on(tab, 7, 2) and score(tab) == ["1/24", "3", "29"] and not is_stuck(tab)
+  expect drawn_map(tab) == map and ewe_place(tab) == place and heard(tab).contains("The farmer")
+  play(tab, "l")
+  expect is_on(tab, 2, 2) and score(tab) == ["2/24", "4", "29"]
+}
+
+test "he comes once, until she starts over" {
+  tab = at_farm("final")
+  play(tab, "lr")
+  expect is_offered(tab)
+  press(tab, "f")
+  play(tab, "r")
+  expect is_stuck(tab) and score(tab)[1] == "4" and not is_offered(tab)
+  before = tab.screen()
+  press(tab, "f")
+  expect tab.screen() == before and banner(tab) == ["Chances gone", "Review back to the mistake"]
+  tab.press("r")
+  play(tab, "lr")
+  expect is_offered(tab)
+}
+
+test "a review takes back the lift, and he can be called again" {
+  tab = at_farm("final")
+  play(tab, "lr")
+  place = ewe_place(tab)
+  press(tab, "f")
+  press(tab, "z")
+  expect is_stuck(tab) and ewe_place(tab) == place and score(tab)[1] == "2" and is_offered(tab)
+  press(tab, "f")
+  expect is_on(tab, 7, 2) and score(tab)[1] == "3"
+}
+
+test "on a phone, upright or on its side, a tap gets her out of the chimney" {
+  set_time_limit(120s)
+  (width, height) = each((390, 844), (844, 390), (320, 568), (568, 320))
+  tab = test_tabs.open_blank_tab()
+  tab.add_touch_screen()
+  tab.visit("/")
+  tab.set_frame_rate(2)
+  tab.resize(width, height)
+  visit_farm(tab, "smokehouse")
+  play(tab, "urrrrrdrl")
+  wait(1s)
+  expect heard(tab).starts_with("She's in the chimney.")
+  picture = tab.bounding_box(css(".screen"))
+  for box in tab.bounding_boxes(css(".banner > *")) + [tab.bounding_box("Call the farmer")] {
+    expect 0.0 <= box.x and box.x + box.width <= picture.width <= F64(width)
+    expect 0.0 <= box.y and box.y + box.height <= F64(height)
+  }
+
+  expect not tab.overflows_horizontally(css(".banner"))
+  tab.tap("Call the farmer")
+  wait(5s)
+  expect is_on(tab, 7, 2) and score(tab) == ["7/19", "10", "20"]
+
+  // The button has gone, and the keys still work.
+  press(tab, "z")
+  expect is_stuck(tab)
+}
+
+test "he isn't offered until she's on the ram, and puts her in the lane that she stepped from" {
+  tab = at_farm("rivals")
+  play(tab, "rrrull")
+  expect not is_offered(tab)
+  press(tab, "f")
+  expect score(tab)[1] == "6"
+  play(tab, "d")
+  expect is_stuck(tab) and heard(tab).contains("former champion") and is_offered(tab)
+  press(tab, "f")
+  expect is_on(tab, 5, 1) and score(tab) == ["5/23", "8", "25"]
+}
+
+test "on a built farm, he carries her out of the stream and past the buttercup" {
+  design = `{"name":"Lækur","weather":"noon","plan":{"roofs":[5,2,2],"map":["....wSw.._.*w~w.w"]}}`
+  tab = open_tab("/#farm={codec.base64_url(design)}")
+  wait(1s)
+  play(tab, "rl")
+  expect is_on(tab, 14, 1) and heard(tab).starts_with("She's in the stream.")
+  press(tab, "f")
+  expect is_on(tab, 7, 1) and score(tab) == ["1/6", "3", "8"]
+  expect drawn_map(tab) == "....w...._.ww~w.w" and tab.count(css(".scene .buttercup")) == 1
+}
+
+test "the Rules card tells of him" {
+  tab = open_tab("/")
+  tab.click("Rules")
+  expect tab.is_visible("When she's stuck, call the farmer.")
+}
