@@ -63,9 +63,10 @@ test "however the keys are timed, the page ends up showing the true state" (
     tab.press(key.name)
     wait(4ms * pause)
     if Direction.from_name(key.name) is some(direction) { _ = model.play(direction) }
+    if key == :f { _ = model.call_farmer() }
     if key == :z { _ = model.take_back() }
     if key == :r { model = Round.smokehouse.new_attempt() }
-    while key == :b and model.is_lost() { _ = model.take_back() }
+    while key == :b and (model.is_lost() or model.is_stuck()) { _ = model.take_back() }
   }
 
   wait(5s)
@@ -76,6 +77,7 @@ test "however the keys are timed, the page ends up showing the true state" (
   expect score(tab)[1] == "{model.turns.size}"
   expect heard(tab).contains("chances are gone") == model.is_lost()
   expect banner(tab).has("Chances gone") == model.is_lost()
+  expect banner(tab).has("Call the farmer") == model.can_call_farmer()
 }
 
 test "the game goes on when nothing can be saved" {

@@ -60,8 +60,16 @@ fn is_truthful(tab: BrowserTab, model: Attempt) -> Bool {
 
   if words.contains("chances") or banner(tab).has("Chances gone") { return false }
   if words.contains("I'd step") {
-    return route.first() is some(way)
+    return route.first() is some(:step(way))
       and words.contains("step {way.name}. It can be done in {route.size} more")
+  }
+
+  if words.contains("I'd call the farmer") {
+    return route.first() == :call_farmer and words.contains("It can be done in {route.size} more")
+  }
+
+  if words.contains("calls the farmer") or words.contains("could still save") {
+    return route.first() == :call_farmer
   }
 
   if words.contains("can still eat the lot") { return not route.is_empty() }
@@ -72,8 +80,9 @@ fn is_truthful(tab: BrowserTab, model: Attempt) -> Bool {
 fn press_and_listen(tab: BrowserTab, edit model: Attempt, key: Str, pause: Duration) {
   tab.press(key)
   if Direction.from_name(key) is some(direction) { _ = model.play(direction) }
+  if key == "f" { _ = model.call_farmer() }
   if key == "z" and not model.is_won() { _ = model.take_back() }
-  while key == "b" and model.is_lost() { _ = model.take_back() }
+  while key == "b" and (model.is_lost() or model.is_stuck()) { _ = model.take_back() }
   while key == "r" and not model.turns.is_empty() { _ = model.take_back() }
   always(() => is_truthful(tab, model), () => wait(pause))
 }
@@ -107,18 +116,29 @@ fn would_lose(take model: Attempt, way: Direction) -> Bool {
   model.play(way) is not none and model.is_lost()
 }
 
+fn would_crash(take model: Attempt, way: Direction) -> Bool {
+  model.play(way) is not none and model.is_stuck()
+}
+
 test "on every farm, they're truthful through hints, refusals, mistakes, reviews and highlights" {
   set_time_limit(240s)
   round = Round.all[each(0..Round.all.size)]
   tab = open_tab("/")
   tab.set_frame_rate(4)
   visit_farm(tab, round.name)
-  var model = round.new_attempt(), refusals = 0, mistakes = 0
+  var model = round.new_attempt(), refusals = 0, mistakes = 0, crashes = 0
   for best in copy model.best_route {
     for way in Direction.all {
       if moves.step(model.farm, model.position(), way) is none {
         press_and_listen(tab, edit model, way.name, 0s)
         refusals += 1
+      } else if crashes < 2 and would_crash(model, way) {
+        // She's lifted out, crashes again with nobody left to call, and has it all struck out.
+        for key in [way.name, "h", "f", way.name] { press_and_listen(tab, edit model, key, 3s) }
+        expect heard(tab).contains("chances are gone") and banner(tab).has("Chances gone")
+        for key in ["b", "z", "z"] { press_and_listen(tab, edit model, key, 5s) }
+        expect heard(tab).contains("can still eat the lot")
+        crashes += 1
       } else if mistakes < 3 and would_lose(model, way) {
         press_and_listen(tab, edit model, way.name, 3s)
         expect heard(tab).contains("chances are gone") and banner(tab).has("Chances gone")

@@ -115,6 +115,58 @@ test "on a built farm, he carries her out of the stream and past the buttercup" 
   expect drawn_map(tab) == "....w...._.ww~w.w" and tab.count(css(".scene .buttercup")) == 1
 }
 
+// In Heat 3, this ends in the chimney, from a square where she could still have finished.
+const sound_until_the_crash = "urrdrrrrl"
+
+test "nobody gives up on her while the farmer could save the round, and a hint says to call him" {
+  tab = at_farm("smokehouse")
+  always(
+    () => not heard(tab).contains("chances") and not banner(tab).has("Chances gone"),
+    () => {
+      play(tab, sound_until_the_crash)
+      expect banner(tab) == ["Stuck", "Call the farmer", "Review back to the mistake"]
+
+      // The hay is in front of her, but she isn't refusing it.
+      words = heard(tab)
+      play(tab, "lrud")
+      expect heard(tab) == words and score(tab)[1] == "9"
+      tab.press("h")
+      expect heard(tab).ends_with("I'd call the farmer. It can be done in 13 more moves.")
+      press(tab, "f")
+      expect heard(tab).starts_with("The farmer.") and banner(tab).is_empty()
+      tab.press("h")
+      expect heard(tab).ends_with("It can be done in 12 more moves.")
+      press(tab, "z")
+      expect heard(tab) == words and is_offered(tab)
+    },
+  )
+}
+
+test "if the farm was lost before the crash, he still comes, and the mistake is the earlier move" {
+  tab = at_farm("final")
+  play(tab, "lr")
+  expect banner(tab) == ["Chances gone", "Call the farmer", "Review back to the mistake"]
+  press(tab, "f")
+  expect heard(tab).starts_with("The farmer lifts her out, but her chances are gone.")
+  press(tab, "b")
+  expect banner(tab) == ["Decision", "3 moves struck out"] and score(tab)[1] == "0"
+}
+
+test "a review back to the mistake leaves a crash that she was lifted out of" {
+  tab = at_farm("smokehouse")
+  rush(tab, sound_until_the_crash)
+  press(tab, "b")
+  expect score(tab)[1] == "8"
+  rush(tab, "l")
+  tab.press("f")
+  press(tab, "b")
+  expect score(tab)[1] == "10"
+  play(tab, "l")
+  expect heard(tab).starts_with("She's in the chimney. Her chances are gone.")
+  press(tab, "b")
+  expect score(tab)[1] == "10" and not is_stuck(tab)
+}
+
 test "the Rules card tells of him" {
   tab = open_tab("/")
   tab.click("Rules")

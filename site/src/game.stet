@@ -94,7 +94,7 @@ pub fn go(direction: Direction) {
     records.note_move(@venue, @farm, move, @attempt.turns.size)
     if move.to.is_clean() { note_exhibition_score(@attempt.turns.size) }
     show(:move(move))
-  } else if @filmed is none and @is_in_contention {
+  } else if @filmed is none and @is_in_contention and not @attempt.is_stuck() {
     ahead = moves.neighbor(@attempt.position().square, direction)
     if @farm.obstacle(ahead) is some(obstacle) { cut_to(:refusing(obstacle)) }
   }
@@ -116,7 +116,7 @@ fn note_exhibition_score(count: Size) {
 
 pub fn ask_for_hint() {
   route = @attempt.route() else return
-  if route.first() is some(direction) { cut_to(:advising(direction)) }
+  if route.first() is some(choice) { cut_to(:advising(choice)) }
 }
 
 pub fn review_last_move() { review_back_to(@attempt.turns.size - 1) }

@@ -54,6 +54,7 @@ pub view Banner() {
       <b>"Grazed clean"</b><button autofocus on.click={game.open_result()}>"See the result"</button>
     </p>
     _ if game.attempt.is_lost() => <p class="banner grave"><b>"Chances gone"</b><WaysOut/></p>
+    _ if game.attempt.is_stuck() => <p class="banner solemn"><b>"Stuck"</b><WaysOut/></p>
     :overturned(struck) => <p class="banner solemn">
       <b>"Decision"</b><span>{script.ruling(struck)}</span>
     </p>

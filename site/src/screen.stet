@@ -59,7 +59,7 @@ view Scene() {
     <Hay farm={game.farm} row={game.farm.rows.size}/>
     <Crowd frame={@frame} is_cheering={game.shown_position.is_clean()}/>
     if game.analyzed is some(move) { <Scribbles farm={game.farm} move={move}/> }
-    if game.shot is :advising(direction) {
+    if game.shot is :advising(:step(direction)) {
       <Ring center={layout.center(game.farm, moves.neighbor(@square, direction))}/>
     }
     if not game.attempt.is_won() {

@@ -3,9 +3,9 @@
 // They speak only through `exchange`, and only the lines in `lament` may say that she can't finish.
 import ./rules/attempt { Attempt }
 import ./rules/farm { Farm, Obstacle }
+import ./rules/farmer { Choice, is_shortest_finish }
 import ./rules/feats
-import ./rules/moves { Direction, Move }
-import ./rules/search { can_finish, is_shortest_win }
+import ./rules/moves { Move }
 import ./rules/season { Round }
 import ./rules/story { Defeat, Play }
 import ./rules/venue { Venue }
@@ -15,7 +15,7 @@ import ./shots { Shot }
 pub type Exchange = (Text, Text)
 
 pub fn exchange(venue: Venue, attempt: Attempt, shot: Shot) -> Exchange {
-  spec has_chances = can_finish(attempt.farm, attempt.position())
+  spec has_chances = attempt.has_chances()
   spec is_in_suspense =
     shot is :reviewing(_) or (shot is :moving(move) and move.travel is :slide(_))
 
@@ -26,13 +26,14 @@ pub fn exchange(venue: Venue, attempt: Attempt, shot: Shot) -> Exchange {
     any lament(_, _, _) returned words { result == words }
   }
 
-  // They give no false hope, and a hint is the first step and the length of a shortest finish.
+  // They give no false hope, and a hint is the first move and the length of a shortest finish.
   claim before reprieve(_) { has_chances }
   claim before call(_, _, _) { has_chances }
-  claim before advice(direction, moves_left) {
+  claim before plea(_) { has_chances and attempt.can_call_farmer() }
+  claim before advice(choice, moves_left) {
     attempt.route() is some(route)
-      and is_shortest_win(attempt.farm, attempt.position(), route)
-      and route.first() == direction
+      and is_shortest_finish(attempt.farm, attempt.situation(), route)
+      and route.first() == choice
       and route.size == moves_left
   }
 
@@ -47,7 +48,7 @@ pub fn exchange(venue: Venue, attempt: Attempt, shot: Shot) -> Exchange {
     (:reviewing(_), _) => under_review(cue)
     (:refusing(obstacle), some(_)) => refusal(obstacle)
     (:advising(_), some(route)) if not route.is_empty() => advice(route[0], route.size)
-    (:overturned(_), some(route)) if not route.is_empty() => reprieve(cue)
+    (:overturned(_), some(route)) if route.first() is some(:step(_)) => reprieve(cue)
     (:replaying(number, move), _) if attempt.is_won() => highlight(attempt.farm, number, move)
     else => commentary(venue, attempt)
   }
@@ -61,6 +62,7 @@ fn commentary(venue: Venue, attempt: Attempt) -> Exchange {
   match story.topic(attempt) {
     :welcome => if venue is :season(round) { welcome(round) } else { guest_welcome(venue.place()) }
     :play(play) => call(play, attempt.turns[attempt.turns.size - 1].move, cue)
+    :needs_farmer(obstacle) => plea(obstacle)
     :clean => ovation(weight)
     :chances_gone(defeat) => lament(defeat, cue, weight)
   }
@@ -140,14 +142,22 @@ fn lament(defeat: Defeat, cue: Int, weight: Str) -> Exchange {
   }
 }
 
+table plea(obstacle: Obstacle) -> Exchange {
+  :chimney => ("She's in the chimney. It isn't over, if someone calls the farmer.", "He'll have noticed. The kitchen's full of smoke.")
+  :rival   => ("She has landed on a former champion. The farmer could still save this.", "If he can tell which wool is which.")
+  :stream  => ("She's in the stream. It isn't over, if someone calls the farmer.", "Quickly, before she shrinks.")
+  :hay     => ("Right off the farm and into the hay. The farmer could still save this.", "He's looking for his other boot.")
+}
+
 fn held_breath(cue: Int) -> Exchange {
   (pick(["There she goes…", "She's away…", "Oh, hello…", "The hooves have gone…"], cue), "…")
 }
 
-fn advice(direction: Direction, moves_left: Int) -> Exchange {
+fn advice(choice: Choice, moves_left: Int) -> Exchange {
+  deed = if choice is :step(direction) { "step {direction.name}" } else { "call the farmer" }
   (
     "What would you do here, Þórdís?",
-    "I'd step {direction.name}. It can be done in {moves_left.with_noun("more move", "more moves")}.",
+    "I'd {deed}. It can be done in {moves_left.with_noun("more move", "more moves")}.",
   )
 }
 

@@ -1,3 +1,5 @@
+import ./rules/moves { Direction }
+
 test "the words give up on her exactly when no route is left" (
   round: Round,
   lead_in: u8,
@@ -22,6 +24,7 @@ test "every lament says that her chances are gone, and no other line mentions th
   weight = weigh(run.moves()[0])
   var others =
     Round.all.map(welcome) + Obstacle.all.map(refusal) + [ovation(weight), guest_welcome("Hóll")]
+  others += Obstacle.all.map(plea)
   defeats =
     Obstacle.all.map(obstacle => Defeat.stuck(obstacle)) + [:just_now, :earlier, :lifted_in_vain]
 
@@ -32,7 +35,8 @@ test "every lament says that her chances are gone, and no other line mentions th
     }
 
     others += [held_breath(cue), under_review(cue), reprieve(cue)]
-    others += Direction.all.map(direction => advice(direction, cue))
+    others += Direction.all.map(direction => advice(:step(direction), cue))
+      + [advice(:call_farmer, cue)]
     for move in run.moves() {
       others += Play.all.map(play => call(play, move, cue)) + [highlight(run.farm, cue, move)]
     }

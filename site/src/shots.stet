@@ -1,12 +1,13 @@
 // What can be on air.
 import ./rules/farm { Obstacle }
-import ./rules/moves { Direction, Move }
+import ./rules/farmer { Choice }
+import ./rules/moves { Move }
 
 pub type Shot =
   | waiting
   | moving(Move)
   | refusing(Obstacle)
-  | advising(Direction)
+  | advising(Choice)
   | reviewing(Move)
   | overturned(List<Move>)
   | replaying(number: Int, move: Move)

@@ -3,7 +3,7 @@ import test_tabs { BrowserTab, css, wait }
 import ./rules/plan { Mark }
 
 // The keys that the game takes.
-pub type Press = left | right | up | down | z | b | h | r
+pub type Press = left | right | up | down | f | z | b | h | r
 
 // The squares as they're drawn, in the marks of a farm's map, lane after lane.
 pub fn drawn_map(tab: BrowserTab) -> Text {

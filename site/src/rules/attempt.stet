@@ -1,5 +1,6 @@
 // One try at a farm: the moves so far, and whether she can still finish.
 import ./farm { Farm, Square }
+import ./farmer { Choice, Situation, is_shortest_finish, on_foot }
 import ./moves { Direction, Move, Position, lift_after, opening_position, step }
 import ./plan { Plan }
 import ./search { can_finish, is_shortest_win, is_true_verdict }
@@ -64,11 +65,25 @@ pub fn Attempt.position(self) -> Position {
   turn.move.to
 }
 
-// A shortest way to finish from where she is now.
-pub fn Attempt.route(self) -> List<Direction>? {
-  claim is_true_verdict(@farm, @position(), result)
+pub spec fn Attempt.situation(self) -> Situation {
+  turn = @turns.last()
+    else return Situation { position: @opening, before: @opening, is_farmer_free: true }
 
-  @steps_after(@turns.size)
+  is_farmer_free = every other in @turns { other.move.travel != :lift }
+  Situation { position: turn.move.to, before: turn.move.from, is_farmer_free }
+}
+
+// Whether she can still finish, with the farmer's help if he hasn't come yet.
+pub spec fn Attempt.has_chances(self) -> Bool { farmer.has_chances(@farm, @situation()) }
+
+// A shortest way to finish from where she is now.
+pub fn Attempt.route(self) -> List<Choice>? {
+  claim (result is not none) == @has_chances()
+  claim if result is some(choices) { is_shortest_finish(@farm, @situation(), choices) }
+
+  if @steps_after(@turns.size) is some(steps) { return on_foot(steps) }
+  if not @can_call_farmer() { return none }
+  [Choice.call_farmer] + on_foot(try @steps_after(@turns.size - 1))
 }
 
 // A shortest way to finish on foot, from where she was after this many moves.
@@ -98,43 +113,36 @@ pub fn Attempt.can_call_farmer(self) -> Bool {
 }
 
 pub fn Attempt.is_lost(self) -> Bool {
-  claim result == not can_finish(@farm, @position())
+  claim result == not @has_chances()
 
   @route() is none
 }
 
-// How many moves she made before the one that ended her chances.
+// A move is sound if she could finish on foot after it, or after the lift that followed it.
+spec fn Attempt.is_sound(self, index: Size) -> Bool {
+  (@turns.get(index) is some(turn) and can_finish(@farm, turn.move.to))
+    or (@turns.get(index + 1) is some(next)
+      and next.move.is_lift()
+      and can_finish(@farm, next.move.to))
+}
+
+// How many moves she made before the one that has left her unable to finish on foot.
 pub fn Attempt.moves_before_mistake(self) -> Size? {
+  claim (result is none) == can_finish(@farm, @position())
   claim match result {
     some(count) => @turns.get(count) is some(mistake)
       and can_finish(@farm, mistake.move.from)
       and not can_finish(@farm, mistake.move.to)
-    none => every turn in @turns { can_finish(@farm, turn.move.to) }
+    none => every i in 0..@turns.size { @is_sound(i) }
   }
 
   // It's the only such move, so a review back to it strikes out no move that was sound.
   claim if result is some(count) {
-    every i, turn in @turns { can_finish(@farm, turn.move.to) == (i < count) }
+    every i in 0..@turns.size { @is_sound(i) == (i < count) }
   }
 
-  count = try @turns.find_where(turn => turn.route is none)
-  prove every later in count..@turns.size { not can_finish(@farm, @turns[later].move.to) } by {
-    stays_lost(self, count, later)
-  }
-
-  count
-}
-
-proof fn stays_lost(attempt: Attempt, mistake: Size, later: Size) {
-  require mistake <= later < attempt.turns.size
-  require not can_finish(attempt.farm, attempt.turns[mistake].move.to)
-
-  claim not can_finish(attempt.farm, attempt.turns[later].move.to)
-
-  if later > mistake {
-    stays_lost(attempt, mistake, later - 1)
-    search.lost_for_good(attempt.farm, attempt.turns[later].move)
-  }
+  count = @turns.find_last_where(turn => turn.route is not none).map(last => last + 1) else 0
+  if count < @turns.size { count } else { none }
 }
 
 // Returns none, and changes nothing, if she can't go that way or has already finished.

@@ -59,3 +59,15 @@ test "taking back a lift leaves her stuck, and he can be called again" {
   expect attempt.take_back() == lift and attempt == stuck
   expect lift is not none and attempt.call_farmer() == lift
 }
+
+test "a crash is her mistake until she's lifted, and the next one loses the farm" {
+  var attempt = below_the_ridge()
+  _ = attempt.play(:right)
+  expect attempt.route() is some(route)
+    and route == [Choice.call_farmer] + on_foot(attempt.best_route)
+  expect not attempt.is_lost() and attempt.moves_before_mistake() == 0
+  _ = attempt.call_farmer()
+  expect not attempt.is_lost() and attempt.moves_before_mistake() is none
+  _ = attempt.play(:right)
+  expect attempt.is_lost() and attempt.moves_before_mistake() == 2
+}

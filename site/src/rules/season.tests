@@ -1,4 +1,6 @@
+import random
 import ./farm { Square }
+import ./farmer { Choice }
 import ./inspection { Verdict }
 
 test "the perfect scores are those that a separate solver found" {
@@ -7,7 +9,13 @@ test "the perfect scores are those that a separate solver found" {
 
 // A second ewe, written from the rules alone. She keeps her grass in a list, and slides one square
 // at a time, gaining a row of momentum on the way down and spending one after the valley.
-type Model { farm: Farm, at: Square, grass: List<Square> }
+type Model {
+  farm: Farm,
+  at: Square,
+  grass: List<Square>,
+  stepped_from: Square? = none,
+  has_been_carried: Bool = false,
+}
 
 fn Model.new(farm: Farm) -> Model {
   var grass = List<Square>()
@@ -29,6 +37,7 @@ fn Model.go(edit self, direction: Direction) {
   }
 
   if @grass.is_empty() or @farm.is_blocked(@at) or @farm.is_blocked(next) { return }
+  @stepped_from = @at
   @at = next
   tilt = Int(@farm.row(next.row - 1).height) - @farm.row(next.row + 1).height
   if tilt != 0 and not @grass.has(next) { @slide(tilt / 2) }
@@ -46,6 +55,37 @@ fn Model.slide(edit self, way: Int) {
   }
 
   @at.row += way * momentum
+}
+
+fn Model.choose(edit self, choice: Choice) {
+  if choice is :step(direction) {
+    @go(direction)
+  } else if @farm.is_blocked(@at) and not @has_been_carried and @stepped_from is some(square) {
+    @at = square
+    @has_been_carried = true
+  }
+}
+
+// Tries every step and every call from where she is, which is too slow for the big farms.
+fn Model.fewest_with_farmer(self) -> Int? {
+  choices = Direction.all.map(direction => Choice.step(direction)) + [:call_farmer]
+  var seen = Set<(Square, List<Square>, Square?, Bool)>(), models: List<Model> = [self]
+  var moves_made = 0
+  while not models.is_empty() {
+    if models.any(model => model.grass.is_empty()) { return moves_made }
+    moves_made += 1
+    for model in replace(edit models, []) {
+      for choice in choices {
+        var next = copy model
+        next.choose(choice)
+        if seen.add((next.at, next.grass, next.stepped_from, next.has_been_carried)) {
+          models.push(next)
+        }
+      }
+    }
+  }
+
+  none
 }
 
 // Takes every step from every state that the model can be in, until one has no grass.
@@ -107,6 +147,37 @@ test "the rules agree with the model ewe" (round: Round, lead_in: u8, wander: Li
     expect position.square == model.at and position.tufts_left() == model.grass.size
     expect model.grass.all(square => position.has_grass(attempt.farm, square))
   }
+}
+
+// Between them these have every obstacle to crash into, both before and after the farm is lost.
+const treacherous = [
+  Plan([5, 2, 2], ["....wSw.._.*w~w.w"]),
+  Plan([4, 3], ["...w...~.R.w.", "..w.S..~.C*.."]),
+  Plan([2, 5], ["*w._...wS...."]),
+]
+
+test "her place and her chances are the model ewe's, who may call the farmer at any time" {
+  set_time_limit(120s)
+  plan = treacherous[each(0..treacherous.size)]
+  var rng = random.new(1), lifts = 0
+  for _ in 0..60 {
+    var run = attempt.begin(plan) else panic("this farm can be grazed clean")
+    var model = Model(run.farm)
+    for _ in 0..12 {
+      if Direction.all.get(rng.below(6)) is some(direction) {
+        _ = run.play(direction)
+        model.choose(:step(direction))
+      } else {
+        if run.call_farmer() is not none { lifts += 1 }
+        model.choose(:call_farmer)
+      }
+
+      expect run.position().square == model.at and run.position().tufts_left() == model.grass.size
+      expect run.route()?.size == model.fewest_with_farmer()
+    }
+  }
+
+  expect lifts > 5
 }
 
 test "valleys have only paths and streams, and streams are only in valleys" {

@@ -5,7 +5,7 @@ import ./feats
 import ./moves { Direction, Move, Position }
 import ./search { can_finish }
 
-pub type Topic = welcome | play(Play) | clean | chances_gone(Defeat)
+pub type Topic = welcome | play(Play) | needs_farmer(Obstacle) | clean | chances_gone(Defeat)
 pub type Defeat = stuck(Obstacle) | just_now | earlier | lifted_in_vain
 
 pub type Play =
@@ -25,8 +25,9 @@ pub type Play =
   | carried
 
 pub fn topic(attempt: Attempt) -> Topic {
-  // They say that her chances are gone when no route of any length finishes, and only then.
-  claim (result is :chances_gone(_)) == not can_finish(attempt.farm, attempt.position())
+  // They say that her chances are gone when no route of any length finishes, even with the
+  // farmer's help, and only then.
+  claim (result is :chances_gone(_)) == not attempt.has_chances()
 
   // Nobody is congratulated while there's grass left, and nobody who finishes is ignored.
   claim (result == :clean) == (attempt.position().tufts == 0)
@@ -38,16 +39,24 @@ pub fn topic(attempt: Attempt) -> Topic {
 
   // If they say that she was already lost, she was. If they say what she's stuck in, she's in it.
   claim if result == :chances_gone(:earlier) {
-    attempt.turns.last() is some(turn) and not can_finish(attempt.farm, turn.move.from)
+    attempt.turns.last() is some(turn)
+      and not turn.move.is_lift()
+      and not can_finish(attempt.farm, turn.move.from)
   }
 
-  claim if result is :chances_gone(:stuck(obstacle)) {
+  claim if result is :chances_gone(:stuck(obstacle)) | :needs_farmer(obstacle) {
     attempt.farm.ground(attempt.position().square) == :obstacle(obstacle)
   }
+
+  // They look to the farmer only if he can come, and have a word for him exactly when he has.
+  claim if result is :needs_farmer(_) { attempt.can_call_farmer() }
+  claim (result is :play(:carried) | :chances_gone(:lifted_in_vain))
+    == (attempt.turns.last() is some(turn) and turn.move.is_lift())
 
   if attempt.is_lost() { return :chances_gone(defeat(attempt)) }
   if attempt.is_won() { return :clean }
   turn = attempt.turns.last() else return :welcome
+  if attempt.farm.obstacle(turn.move.to.square) is some(obstacle) { return :needs_farmer(obstacle) }
   :play(describe(attempt.farm, turn.move))
 }
 

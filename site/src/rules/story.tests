@@ -27,5 +27,15 @@ test "the story of a loss" {
 test "obstacles are named when she clears them, and when she doesn't" {
   expect topics([4, 3], "....S..~.C*w.", [:left, :right]).last() == :play(:clears_chimney)
   expect topics([4, 3], "...S...~.R.*.", [:right]).last() == :play(:clears_rival)
-  expect topics([4, 3], "....S..~.C*..", [:right]).last() == :chances_gone(:stuck(:chimney))
+  expect topics([4, 3], "....S..~.C*..", [:right]).last() == :needs_farmer(:chimney)
+}
+
+test "a crash ends her chances only once the farmer has been" {
+  var run =
+    attempt.begin(Plan([4, 3], ["....S..~.C*.."])) else panic("this farm can be grazed clean")
+  _ = run.play(:right)
+  _ = run.call_farmer()
+  expect topic(run) == :play(:carried)
+  _ = run.play(:right)
+  expect topic(run) == :chances_gone(:stuck(:chimney))
 }
