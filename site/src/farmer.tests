@@ -1,6 +1,6 @@
 import codec
 import test_tabs { BrowserTab, css, open_tab, wait }
-import ./viewer { banner, drawn_map, ewe_place, heard, play, rush, score, visit_farm }
+import ./viewer { banner, drawn_map, ewe_place, ewe_x, heard, play, rush, score, visit_farm }
 
 with test_tabs
 
@@ -165,6 +165,42 @@ test "a review back to the mistake leaves a crash that she was lifted out of" {
   expect heard(tab).starts_with("She's in the chimney. Her chances are gone.")
   press(tab, "b")
   expect score(tab)[1] == "10" and not is_stuck(tab)
+}
+
+fn is_carried(tab: BrowserTab) -> Bool {
+  tab.count(css(".farmer .sweater")) == 1 and tab.count(css(".ewe .carried")) == 1
+}
+
+test "he comes, carries her back with no speed shown, and goes, and a review runs that backward" {
+  tab = at_farm("smokehouse")
+  play(tab, sound_until_the_crash)
+  expect tab.count(css(".farmer")) == 0 and tab.count(css(".speed-gun")) == 1
+
+  // The chimney is at 529.5, and she stepped from 355.5.
+  tab.press("f")
+  wait(400ms)
+  expect tab.count(css(".farmer")) == 1 and is_stuck(tab) and ewe_x(tab) == 529.5
+  wait(1s)
+  expect is_carried(tab) and 355.5 < ewe_x(tab) < 529.5
+  expect tab.count(css(".speed-gun")) == 0 and tab.count(css(".scribbles")) == 0
+  wait(2s)
+  expect tab.count(css(".farmer")) == 0 and ewe_x(tab) == 355.5
+  expect tab.count(css(".speed-gun")) == 0 and tab.count(css(".scribbles")) == 0
+  tab.press("z")
+  wait(1700ms)
+  expect is_carried(tab) and banner(tab).has("Video review")
+  wait(1700ms)
+  expect tab.count(css(".farmer")) == 0 and is_stuck(tab) and ewe_x(tab) == 529.5
+}
+
+test "he can be called in the middle of the slide, and a step cuts his film short" {
+  tab = at_farm("final")
+  rush(tab, "lr")
+  tab.press("f")
+  wait(1500ms)
+  expect is_carried(tab)
+  play(tab, "l")
+  expect tab.count(css(".farmer")) == 0 and is_on(tab, 2, 2) and score(tab) == ["2/24", "4", "29"]
 }
 
 test "the Rules card tells of him" {

@@ -3,7 +3,7 @@
 // A move counts as soon as it's made, and its film follows. So any film can be cut short by the
 // next key, and nothing is lost but the view.
 import widgets/toasts
-import ./picture/motion
+import ./picture/motion { FarmerPose }
 import ./records
 import ./rules/attempt { Attempt }
 import ./rules/feats
@@ -53,6 +53,11 @@ pub live pose = match (@filmed, @attempt.last_move()) {
   (some(move), _) => motion.pose_at(@farm, move, @progress)
   (none, some(move)) => motion.pose_after(@farm, move)
   (none, none) => motion.resting(@farm, @farm.start, 1)
+}
+
+pub live farmer_pose: FarmerPose? = match @filmed {
+  some(move) if move.is_lift() => motion.farmer_at(@farm, move, @progress)
+  else => none
 }
 
 pub fn start(next: Venue) {
@@ -185,14 +190,14 @@ fn replay_move(number: Int, move: Move) {
   if feats.is_big_slide(move) { await sleep(1500ms) }
 }
 
-// A single move is run back at a solemn pace, and a long series faster.
+// A single move is run back at a solemn pace, and a long series faster. So is a lift, which is long.
 fn run_backward(struck: List<Move>) {
   @shot = :reviewing(struck[0])
   @progress = 1.0
   await sleep(450ms)
   for move in struck {
     @shot = :reviewing(move)
-    await roll(move, -0.2 - 0.35 * F64(struck.size))
+    await roll(move, (-0.2 - 0.35 * F64(struck.size)) * if move.is_lift() { 2.0 } else { 1.0 })
   }
 
   @shot = :overturned(struck)

@@ -2,6 +2,7 @@
 import ./game
 import ./graphics { Banner, Scoreboard, SpeedGun }
 import ./picture/choices { Choices }
+import ./picture/farmer { Farmer }
 import ./picture/gables { Gables, Hay, Patterns }
 import ./picture/landscape { Backdrop, Crowd }
 import ./picture/layout
@@ -70,7 +71,7 @@ view Scene() {
         on.choose={game.go(value)}
       />
     }
-    <Competitor/>
+    <Farmer pose={game.farmer_pose}><Competitor/></Farmer>
   </svg>
 }
 

@@ -153,6 +153,24 @@ test "in any window, she stays in the picture through play, reviews and the high
   expect_in_shot_during(tab, "Highlights")
 }
 
+test "in any window, she stays in the picture while she's carried, and no caption covers a square" {
+  set_time_limit(5m)
+  (width, height) = windows[each(0..windows.size)]
+  tab = tune_in(width, height, "final")
+  play(tab, "lr")
+  wait(1s)
+  expect banner(tab).has("Call the farmer") and covered_squares(tab) == []
+  tab.press("f")
+  expect tab.count(css(".farmer")) == 1
+  while tab.count(css(".farmer")) == 1 {
+    expect is_in_shot(tab)
+    wait(500ms)
+  }
+
+  tab.press("z")
+  expect_in_shot_during(tab, "Video review")
+}
+
 fn overlaps(a: BoundingBox, b: BoundingBox) -> Bool {
   a.x < b.x + b.width and b.x < a.x + a.width and a.y < b.y + b.height and b.y < a.y + a.height
 }

@@ -16,6 +16,11 @@ pub data Frame { x: F64, y: F64, width: F64, height: F64 }
 
 pub fn Point.moved(self, right: F64, down: F64) -> Point { Point { x: @x + right, y: @y + down } }
 
+// The point that's this part of the way to another.
+pub fn Point.toward(self, other: Point, part: F64) -> Point {
+  @moved((other.x - @x) * part, (other.y - @y) * part)
+}
+
 // The point as an SVG path or transform spells it.
 pub fn Point.svg(self) -> Text { "{@x.to_fixed(1)} {@y.to_fixed(1)}" }
 

@@ -21,7 +21,7 @@
 .sliding .eye, .upended .eye { stroke: white; stroke-width: 2 }
 .clod { fill: #3d2718; animation: spatter 0.33s ease-out infinite }
 .upended { transform: translateY(-38px) scaleY(-1) }
-.upended .legs path { animation: stride 0.25s linear infinite alternate }
+.upended .legs path, .carried .legs path { animation: stride 0.25s linear infinite alternate }
 .cheering { animation: hop 0.32s ease-out infinite alternate }
 
 .ram .wool { fill: #8d8f9c }
