@@ -1,5 +1,7 @@
-import codec
-import test_tabs { BrowserTab, css, open_tab, wait }
+import test_tabs { BrowserTab, becomes_true, css, open_tab, wait }
+import ./rules/design { Draft }
+import ./rules/link
+import ./rules/plan { Plan }
 import ./viewer { banner, drawn_map, ewe_place, ewe_x, heard, play, rush, score, visit_farm }
 
 with test_tabs
@@ -8,6 +10,14 @@ fn at_farm(name: Str) -> BrowserTab {
   tab = open_tab("/")
   tab.set_frame_rate(10)
   visit_farm(tab, name)
+  tab
+}
+
+// A link's farm is started only once it's approved.
+fn at_built_farm(plan: Plan) -> BrowserTab {
+  tab = open_tab("/#farm={link.write(Draft { name: "Lækur", weather: :noon, plan })}")
+  tab.set_frame_rate(10)
+  wait(1s)
   tab
 }
 
@@ -105,9 +115,7 @@ test "he isn't offered until she's on the ram, and puts her in the lane that she
 }
 
 test "on a built farm, he carries her out of the stream and past the buttercup" {
-  design = `{"name":"Lækur","weather":"noon","plan":{"roofs":[5,2,2],"map":["....wSw.._.*w~w.w"]}}`
-  tab = open_tab("/#farm={codec.base64_url(design)}")
-  wait(1s)
+  tab = at_built_farm(Plan([5, 2, 2], ["....wSw.._.*w~w.w"]))
   play(tab, "rl")
   expect is_on(tab, 14, 1) and heard(tab).starts_with("She's in the stream.")
   press(tab, "f")
@@ -119,6 +127,7 @@ test "on a built farm, he carries her out of the stream and past the buttercup" 
 const sound_until_the_crash = "urrdrrrrl"
 
 test "nobody gives up on her while the farmer could save the round, and a hint says to call him" {
+  set_time_limit(120s)
   tab = at_farm("smokehouse")
   always(
     () => not heard(tab).contains("chances") and not banner(tab).has("Chances gone"),
@@ -143,6 +152,7 @@ test "nobody gives up on her while the farmer could save the round, and a hint s
 }
 
 test "if the farm was lost before the crash, he still comes, and the mistake is the earlier move" {
+  set_time_limit(120s)
   tab = at_farm("final")
   play(tab, "lr")
   expect banner(tab) == ["Chances gone", "Call the farmer", "Review back to the mistake"]
@@ -153,6 +163,7 @@ test "if the farm was lost before the crash, he still comes, and the mistake is 
 }
 
 test "a review back to the mistake leaves a crash that she was lifted out of" {
+  set_time_limit(120s)
   tab = at_farm("smokehouse")
   rush(tab, sound_until_the_crash)
   press(tab, "b")
@@ -201,6 +212,37 @@ test "he can be called in the middle of the slide, and a step cuts his film shor
   expect is_carried(tab)
   play(tab, "l")
   expect tab.count(css(".farmer")) == 0 and is_on(tab, 2, 2) and score(tab) == ["2/24", "4", "29"]
+}
+
+test "the highlights show the crash and then the lift, and the result counts both as moves" {
+  set_time_limit(120s)
+  tab = at_farm("smokehouse")
+  rush(tab, sound_until_the_crash)
+  for key in ["f", "z", "f"] { tab.press(key) }
+  play(tab, "udurllldrrul")
+  expect becomes_true(20s, () => banner(tab).has("9 of 22"))
+  expect heard(tab).starts_with("Move 9, in slow motion.")
+  wait(2500ms)
+  expect banner(tab).has("9 of 22") and is_stuck(tab) and ewe_x(tab) == 529.5
+  expect becomes_true(5s, () => is_carried(tab))
+  expect banner(tab).has("10 of 22") and heard(tab).contains("the farmer")
+  expect tab.count(css(".speed-gun")) == 0
+  expect becomes_true(5s, () => banner(tab).has("11 of 22")) and tab.count(css(".farmer")) == 0
+  tab.click("Skip")
+
+  // She ties with Móra. She falls two rows in the crash, and then one, one and three.
+  expect tab.is_visible("Gold for Sóley") and tab.is_visible("2 over perfect")
+  expect tab.texts(css(".figures dd")) == ["4", "7", "27.6"]
+}
+
+test "the highlights linger on a crash of one row too" {
+  tab = at_built_farm(Plan([3, 2], ["..wS._C*."]))
+  rush(tab, "r")
+  tab.press("f")
+  play(tab, "lr")
+  expect becomes_true(5s, () => banner(tab).has("1 of 4"))
+  wait(2500ms)
+  expect banner(tab).has("1 of 4") and is_stuck(tab) and tab.count(css(".close-up")) == 1
 }
 
 test "the Rules card tells of him" {

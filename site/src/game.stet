@@ -183,11 +183,12 @@ fn replay(played: Attempt) {
   @shot = :result
 }
 
-// A big slide is shown in slow motion, and then held.
+// A big slide or a crash is shown in slow motion, and then held.
 fn replay_move(number: Int, move: Move) {
   @shot = :replaying(number, move)
-  await roll(move, if feats.is_big_slide(move) { 0.5 } else { 1.2 })
-  if feats.is_big_slide(move) { await sleep(1500ms) }
+  is_showpiece = feats.is_showpiece(@farm, move)
+  await roll(move, if is_showpiece { 0.5 } else { 1.2 })
+  if is_showpiece { await sleep(1500ms) }
 }
 
 // A single move is run back at a solemn pace, and a long series faster. So is a lift, which is long.

@@ -41,7 +41,7 @@ view Scene() {
 
   <svg
     class="scene"
-    class.close-up={game.shot is :replaying(_, move) and feats.is_big_slide(move)}
+    class.close-up={game.shot is :replaying(_, move) and feats.is_showpiece(game.farm, move)}
     style.--frame-width={@frame.width}
     style.--frame-height={@frame.height}
     style.--ewe-x={game.pose.at.x - @frame.x}

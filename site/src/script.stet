@@ -171,6 +171,17 @@ fn reprieve(cue: Int) -> Exchange {
 
 // Ordinary moves go by too fast to talk about, so they share one line.
 fn highlight(farm: Farm, number: Int, move: Move) -> Exchange {
+  if move.is_lift() {
+    return ("Move {number}, and here's the farmer.", "Textbook. Bends at the knees.")
+  }
+
+  if feats.is_crash(farm, move) {
+    return (
+      "Move {number}, in slow motion. Some viewers may wish to look away.",
+      "She's owned up to it. That takes character.",
+    )
+  }
+
   if not feats.is_big_slide(move) {
     return (
       "Let's see that meal again, bite for bite.",

@@ -19,9 +19,12 @@ fn mentions(words: Exchange, phrase: Str) -> Bool {
 }
 
 test "every lament says that her chances are gone, and no other line mentions them" {
+  // This round begins with a crash and a lift.
   var run = Round.final.new_attempt()
+  _ = run.play(:up)
+  expect run.call_farmer() is not none
   for direction in copy run.best_route { _ = run.play(direction) }
-  weight = weigh(run.moves()[0])
+  weight = weigh(run.moves()[2])
   var others =
     Round.all.map(welcome) + Obstacle.all.map(refusal) + [ovation(weight), guest_welcome("Hóll")]
   others += Obstacle.all.map(plea)

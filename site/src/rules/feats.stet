@@ -9,6 +9,11 @@ pub fn drop_of(move: Move) -> Int {
 
 pub fn is_big_slide(move: Move) -> Bool { drop_of(move) >= 2 }
 
+pub fn is_crash(farm: Farm, move: Move) -> Bool { farm.is_blocked(move.to.square) }
+
+// Whether the highlights linger on a move.
+pub fn is_showpiece(farm: Farm, move: Move) -> Bool { is_big_slide(move) or is_crash(farm, move) }
+
 // Whether a slide carried her past a ridge, so that she ended lower than she began.
 pub fn overshoots(farm: Farm, move: Move) -> Bool {
   farm.row(move.to.square.row).height < drop_of(move)
