@@ -41,6 +41,7 @@ dialog h2 { font-size: 1.6rem; font-style: italic; font-weight: 900; text-transf
 /* A grid of numbers, each with its name below it. */
 .figures { display: grid; grid-template-columns: repeat(3, minmax(0, 1fr)); gap: 0.5rem }
 .figures div { display: flex; flex-direction: column-reverse; justify-content: start; padding: 0.5rem 0.7rem; border-radius: 4px; background: var(--panel) }
+.figures div:last-child:nth-child(3n + 1) { grid-column: 1 / -1 }
 .figures dt { color: var(--pale); font-size: 0.78rem; line-height: 1.25 }
 .figures dd { margin: 0; font-size: 1.4rem; font-weight: 800 }
 

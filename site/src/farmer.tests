@@ -35,6 +35,14 @@ fn is_stuck(tab: BrowserTab) -> Bool { tab.count(css(".ewe .upended")) == 1 }
 
 fn is_offered(tab: BrowserTab) -> Bool { tab.is_visible("Call the farmer") }
 
+// The figures of these names on her career card.
+fn career(tab: BrowserTab, names: [Str]) -> List<Text> {
+  tab.click("Career")
+  (shown, figures) = (tab.texts(css(".figures dt")), tab.texts(css(".figures dd")))
+  tab.click("Close")
+  names.map(name => figures[shown.find(name) else panic("her career has no such figure")])
+}
+
 test "he lifts her out of the hay, and she stays on the bare slope until her next step" {
   tab = at_farm("final")
   play(tab, "l")
@@ -72,6 +80,12 @@ test "a review takes back the lift, and he can be called again" {
   expect is_stuck(tab) and ewe_place(tab) == place and score(tab)[1] == "2" and is_offered(tab)
   press(tab, "f")
   expect is_on(tab, 7, 2) and score(tab)[1] == "3"
+
+  // The lift that was struck out is still counted.
+  names = ["Times carried", "Career mouthfuls", "Rows fallen"]
+  expect career(tab, names) == ["2", "1", "4"]
+  tab.reload()
+  expect career(tab, names) == ["2", "1", "4"]
 }
 
 test "on a phone, upright or on its side, a tap gets her out of the chimney" {
@@ -100,6 +114,45 @@ test "on a phone, upright or on its side, a tap gets her out of the chimney" {
   // The button has gone, and the keys still work.
   press(tab, "z")
   expect is_stuck(tab)
+}
+
+test "her record against chimneys is the same before the lift and after it" {
+  tab = at_farm("smokehouse")
+  play(tab, "urrrrrdrl")
+  expect career(tab, ["Record against chimneys", "Times carried"]) == ["0–1", "0"]
+  tab.click("Call the farmer")
+
+  // This second call is refused, and isn't counted.
+  tab.press("f")
+  expect career(tab, ["Record against chimneys", "Times carried"]) == ["0–1", "1"]
+}
+
+test "a career that was saved before there was a farmer keeps all that it has" {
+  tab = open_tab("/")
+  counts = `"mouthfuls":40,"rows_fallen":9,"buttercups":2,"chimneys_cleared":3,"chimneys_entered":5`
+  tab.store(:local, "career", `{"best_scores":{"brook":19},` + counts + `,"reviews":6}`)
+  tab.reload()
+  tab.click("Career")
+  expect tab.texts(css(".figures dd"))
+    == ["40", "10.00", "74,000", "9", "2", "3–5", "0", "6 of 6", "2,440", "0"]
+  tab.click("Close")
+  visit_farm(tab, "final")
+  rush(tab, "u")
+  tab.press("f")
+  tab.reload()
+  expect career(tab, ["Times carried", "Career mouthfuls", "Rows fallen"]) == ["1", "40", "13"]
+  tab.click("Farms")
+  expect tab.texts(css(".fixture .best")) == ["19 moves"]
+}
+
+test "two tabs each have a farmer, and add their lifts to the same career" {
+  (first, second) = (at_farm("final"), at_farm("final"))
+  for key in ["up", "f"] {
+    first.press(key)
+    second.press(key)
+  }
+
+  expect career(first, ["Times carried"]) == ["2"]
 }
 
 test "he isn't offered until she's on the ram, and puts her in the lane that she stepped from" {

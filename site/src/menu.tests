@@ -38,7 +38,7 @@ test "her career counts what she did, even what was struck out" {
   tab.press("z")
   tab.click("Career")
   expect tab.texts(css(".figures dd"))
-    == ["8", "2.00", "14,800", "2", "0", "0–1", "1 of 1", "488", "0"]
+    == ["8", "2.00", "14,800", "2", "0", "0–1", "0", "1 of 1", "488", "0"]
 }
 
 test "two tabs add to the same career" {
@@ -103,14 +103,15 @@ test "with any one count saved at its limit, she can still do everything that's 
     "chimneys_cleared",
     "chimneys_entered",
     "reviews",
+    "times_carried",
   )
   tab = open_tab("/")
   tab.store(:local, "career", "\{\"{count}\":{Size.largest()}}")
   visit_farm(tab, "smokehouse")
 
-  // She lands in the chimney, and after a review she clears it and takes the buttercup.
+  // She's lifted out of the chimney, and after two reviews she clears it and takes the buttercup.
   rush(tab, "urrdrrrrl")
-  tab.press("z")
+  for key in ["f", "z", "z"] { tab.press(key) }
   play(tab, "ulld")
   expect score(tab) == ["12/19", "12", "20"]
 }

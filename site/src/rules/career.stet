@@ -15,12 +15,22 @@ pub data Career {
   chimneys_cleared: Size = 0,
   chimneys_entered: Size = 0,
   reviews: Size = 0,
+  times_carried: Size = 0,
 }
 
 pub Career is Json
 
 // A save can be edited by hand, so a count may already be at its limit.
 pub fn Career.count_move(edit self, farm: Farm, move: Move) {
+  claim @times_carried == old @times_carried + if move.is_lift() { 1 } else { 0 }
+    or @times_carried == old @times_carried == Size.largest()
+
+  // A lift that changes no grass and ends on her feet is counted as nothing else.
+  claim if move.is_lift() and not move.is_mouthful() and not farm.is_blocked(move.to.square) {
+    identical(self, Career { ..old self, times_carried: @times_carried })
+  }
+
+  if move.is_lift() { @times_carried.increment_capped() }
   if move.is_mouthful() { @mouthfuls.increment_capped() }
   @rows_fallen.add_capped(feats.drop_of(move))
   if feats.takes_buttercup(farm, move) { @buttercups.increment_capped() }
@@ -65,6 +75,7 @@ pub fn Career.statistics(self) -> List<(Text, Text)> {
     ("Rows fallen", @rows_fallen.with_commas()),
     ("Buttercups", @buttercups.with_commas()),
     ("Record against chimneys", "{@chimneys_cleared}–{@chimneys_entered}"),
+    ("Times carried", @times_carried.with_commas()),
     ("Video reviews won", "{@reviews} of {@reviews}"),
     ("Chews, all clockwise", @total(61)),
     ("Regrets", "0"),
