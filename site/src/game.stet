@@ -191,7 +191,8 @@ fn replay_move(number: Int, move: Move) {
   if is_showpiece { await sleep(1500ms) }
 }
 
-// A single move is run back at a solemn pace, and a long series faster. So is a lift, which is long.
+// A single move is run back at a solemn pace, and a long series faster. So is a lift, which is
+// long.
 fn run_backward(struck: List<Move>) {
   @shot = :reviewing(struck[0])
   @progress = 1.0

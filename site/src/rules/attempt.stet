@@ -29,6 +29,8 @@ pub type Attempt {
   claim every i, turn in @turns {
     turn.move.from == if i == 0 { @opening } else { @turns[i - 1].move.to }
   }
+  // No move is made once the farm is clean.
+  claim every turn in @turns { turn.move.from.tufts != 0 }
   // The farmer lifts her only when she's stuck. He puts her exactly where she stood before the
   // crash, and changes no grass.
   claim every i, turn in @turns {
@@ -81,9 +83,36 @@ pub fn Attempt.route(self) -> List<Choice>? {
   claim (result is not none) == @has_chances()
   claim if result is some(choices) { is_shortest_finish(@farm, @situation(), choices) }
 
+  proof chances_follow_the_search(self)
   if @steps_after(@turns.size) is some(steps) { return on_foot(steps) }
   if not @can_call_farmer() { return none }
   [Choice.call_farmer] + on_foot(try @steps_after(@turns.size - 1))
+}
+
+proof fn chances_follow_the_search(attempt: Attempt) {
+  spec now = attempt.situation()
+  spec is_waiting = farmer.is_waiting(attempt.farm, now)
+  spec verdict = attempt.steps_after(attempt.turns.size - if is_waiting { 1 } else { 0 })
+  claim is_waiting == (attempt.can_call_farmer() and not can_finish(attempt.farm, now.position))
+  claim attempt.has_chances() == can_finish(attempt.farm, farmer.footing(attempt.farm, now))
+  claim if verdict is some(steps) {
+    if is_waiting {
+      is_shortest_finish(attempt.farm, now, [Choice.call_farmer] + on_foot(steps))
+    } else {
+      is_shortest_finish(attempt.farm, now, on_foot(steps))
+    }
+  }
+
+  farmer.verdict_stands(attempt.farm, now, verdict)
+}
+
+// A perfect score can't be beaten by calling the farmer.
+pub proof fn perfect_stays_perfect(attempt: Attempt) {
+  require attempt.turns.is_empty()
+
+  claim is_shortest_finish(attempt.farm, attempt.situation(), on_foot(attempt.best_route))
+
+  chances_follow_the_search(attempt)
 }
 
 // A shortest way to finish on foot, from where she was after this many moves.
@@ -142,7 +171,26 @@ pub fn Attempt.moves_before_mistake(self) -> Size? {
   }
 
   count = @turns.find_last_where(turn => turn.route is not none).map(last => last + 1) else 0
+  prove every i in 0..count { @is_sound(i) } by {
+    if not @is_sound(i) { stays_lost(self, i, count - 1) }
+  }
+
   if count < @turns.size { count } else { none }
+}
+
+proof fn stays_lost(attempt: Attempt, mistake: Size, later: Size) {
+  require mistake <= later < attempt.turns.size
+  require not attempt.is_sound(mistake)
+
+  claim not can_finish(attempt.farm, attempt.turns[later].move.to)
+
+  move = attempt.turns[later].move
+  if move.is_lift() {
+    if later > mistake + 1 { stays_lost(attempt, mistake, later - 2) }
+  } else if later > mistake {
+    stays_lost(attempt, mistake, later - 1)
+    search.lost_for_good(attempt.farm, move)
+  }
 }
 
 // Returns none, and changes nothing, if she can't go that way or has already finished.
@@ -156,15 +204,23 @@ pub fn Attempt.play(edit self, direction: Direction) -> Move? {
     none => identical(self, old self)
   }
 
+  // No step brings back chances that have gone.
+  claim if @has_chances() { old @has_chances() }
+
   if @is_won() { return none }
   move = try step(@farm, @position(), direction)
+  proof chances_follow_the_search(self)
+  proof search.lost_for_good(@farm, move)
   @turns.push(Turn { move, route: find_route(@plan, move.to) })
+  proof chances_follow_the_search(self)
   move
 }
 
 // Returns none, and changes nothing, unless she's stuck and he hasn't come yet.
 pub fn Attempt.call_farmer(edit self) -> Move? {
   claim @farm == old @farm
+  claim (result is not none)
+    == (old @turns.size > 0 and old @is_stuck() and old @situation().is_farmer_free)
   claim (result is not none) == old @can_call_farmer()
   claim match result {
     some(lift) => lift.is_lift()
@@ -174,10 +230,15 @@ pub fn Attempt.call_farmer(edit self) -> Move? {
     none => identical(self, old self)
   }
 
+  // Calling him neither costs her her chances nor brings them back.
+  claim @has_chances() == old @has_chances()
+
   if not @can_call_farmer() { return none }
+  proof chances_follow_the_search(self)
   before_crash = @turns.size - 1
   lift = lift_after(@turns[before_crash].move)
   @turns.push(Turn { move: lift, route: @steps_after(before_crash) })
+  proof chances_follow_the_search(self)
   lift
 }
 

@@ -2,6 +2,9 @@
 // needn't, since he only ever puts her back where she has already been.
 import ./farm { Farm }
 import ./moves { Direction, Position, step }
+import ./search { Route, wins }
+
+part proofs/farmer
 
 pub type Choice = step(Direction) | call_farmer
 
@@ -36,5 +39,52 @@ pub spec fn has_chances(farm: Farm, now: Situation) -> Bool {
 pub spec fn is_shortest_finish(farm: Farm, now: Situation, choices: [Choice]) -> Bool {
   finishes(farm, now, choices) and every other: Course {
     if finishes(farm, now, other.choices) { choices.size <= other.choices.size }
+  }
+}
+
+// She's stuck with grass left to eat, and he can come.
+pub spec fn is_waiting(farm: Farm, now: Situation) -> Bool {
+  now.is_farmer_free and farm.is_blocked(now.position.square) and now.position.tufts != 0
+}
+
+// Where her next step will be taken from.
+pub spec fn footing(farm: Farm, now: Situation) -> Position {
+  if is_waiting(farm, now) { now.before } else { now.position }
+}
+
+// The search's verdict on her footing is the whole truth, once any call is put in front of it.
+pub proof fn verdict_stands(farm: Farm, now: Situation, verdict: List<Direction>?) {
+  require search.is_true_verdict(farm, footing(farm, now), verdict)
+
+  claim has_chances(farm, now) == (verdict is not none)
+  claim if verdict is some(steps) {
+    if is_waiting(farm, now) {
+      is_shortest_finish(farm, now, [Choice.call_farmer] + on_foot(steps))
+    } else {
+      is_shortest_finish(farm, now, on_foot(steps))
+    }
+  }
+
+  if verdict is some(steps) {
+    prove every other: Course {
+      if finishes(farm, now, other.choices) {
+        steps.size + (if is_waiting(farm, now) { 1 } else { 0 }) <= other.choices.size
+      }
+    } by {
+      no_shortcut(farm, now, steps.size, other.choices)
+    }
+
+    if is_waiting(farm, now) {
+      next = Situation { position: now.before, before: now.position, is_farmer_free: false }
+      steps_still_win(farm, next, steps, on_foot(steps))
+      a_finish_is_a_chance(farm, now, Course { choices: [Choice.call_farmer] + on_foot(steps) })
+    } else {
+      steps_still_win(farm, now, steps, on_foot(steps))
+      a_finish_is_a_chance(farm, now, Course { choices: on_foot(steps) })
+    }
+  } else {
+    prove every other: Course { not finishes(farm, now, other.choices) } by {
+      no_shortcut(farm, now, other.choices.size + 1, other.choices)
+    }
   }
 }
