@@ -11,9 +11,7 @@ pub proof fn no_shortcut(farm: Farm, now: Situation, least: Int, choices: [Choic
     least + (if is_waiting(farm, now) { 1 } else { 0 }) <= choices.size
   }
 
-  if now.position.tufts == 0 {
-    prove wins(farm, now.position, Route { steps: [] }.steps)
-  } else if choices.first() == :call_farmer and is_waiting(farm, now) {
+  if choices.first() == :call_farmer and is_waiting(farm, now) {
     next = Situation { position: now.before, before: now.position, is_farmer_free: false }
     no_shortcut(farm, next, least, choices[1..])
   } else if choices.first() is some(:step(way)) and step(farm, now.position, way) is some(move) {
