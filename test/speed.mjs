@@ -75,6 +75,14 @@ try {
   const keys = [["ArrowLeft", 1], ["ArrowDown", 2], ["z", 1], ["r", 0], ["ArrowUp", 1], ["h", 1]];
   for (const [key, moves] of keys) await within(500, key, () => press(key), figures, `${moves},26`);
 
+  // These steps end in the hay. She's lifted out, and again once that has been reviewed.
+  await within(500, "r", () => press("r"), figures, "0,26");
+  const arrows = { l: "ArrowLeft", r: "ArrowRight", d: "ArrowDown" };
+  const crash = [..."lllrllldllll"].map((letter, i) => [arrows[letter], i + 1]);
+  for (const [key, moves] of [...crash, ["f", 13], ["z", 12], ["f", 13]]) {
+    await within(500, key, () => press(key), figures, `${moves},26`);
+  }
+
   await within(5000, "keeping", () => click(".billing button"), ".billing button", "");
   await within(5000, "the list", () => click("[aria-label=Farms]"), ".stamp", "Approved");
   await within(5000, "the builder", () => click('[aria-label="Edit Big"]'), ".tally b", "19/32");
