@@ -75,6 +75,6 @@ dd { margin: 0; font-size: 1.25rem; font-weight: 800; font-variant-numeric: tabu
 }
 
 /* The banner keeps to one line, since a second would cover the roofs. */
-@container (max-width: 460px) {
+@media (max-width: 460px), (max-height: 520px) and (max-width: 770px) {
   .call + button .rest { display: none }
 }
