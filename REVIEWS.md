@@ -51,3 +51,44 @@ All of it was on the released page in Chromium, with real storage and workers, a
 - Five built farms with 30-letter names, in 15 windows from 320 to 1366 wide, at rest and stuck.
 
 Not tried: other browsers, a real phone, and a tab that's still running an older build.
+
+## 2027-01-08, of commit d59a8d8
+
+A second review of the same code, which looked where the first didn't. **It found no new bug.** The one
+above is still open.
+
+### For the owner to decide
+
+- **Should a farm that couldn't be saved still look kept?** With storage blocked or failing, Farms lists
+  it among the kept ones, Leave doesn't ask, and "Keep this farm" takes its link out of the address. A
+  reload then loses it. She is warned, by "Your changes couldn't be saved on this device" and by the
+  browser before the reload.
+- **Should a tab that's left open across a release be told to reload?** Once a newer tab had saved her
+  career, a tab from before the farmer could no longer save it, and a medal won there was gone after a
+  reload. It said only that changes couldn't be saved. It overwrote nothing, and could still keep farms.
+- **Is "no key waits over half a second" meant for slow phones?** On the farm of 249,968 positions, the
+  first steps and R took 0.1 to 0.2 s, where README.md says about 50 ms. With the processor slowed four
+  times they took up to 0.6 s, and slowed six times, up to 1 s.
+
+### What was tried
+
+All of it was on the released page in Chromium, but for the older tab, a development build of 9dfe10a.
+
+- Saves: a browser that's closed or crashed, a reload straight after Keep, blocked storage and failing
+  writes. A tab that's frozen, or brought back by Back, after another has won a medal and kept a farm.
+  Deleting a farm while another tab edits it or shows its highlights.
+- 806 taps and reviews on 31 random built farms in four phone windows, against a new model. At rest,
+  she and the center of each step and red ring were in view and uncovered. One more tap, just after a
+  link was opened on a busy machine, did nothing, and that didn't happen again in four tries.
+- Her place at every frame of four-row slides, reviews, lifts and highlights, in the back lane of the
+  tallest roofs, in five windows.
+- 24 built farms with 40 hurried keys each. The drawing always ended the same as in a new tab that made
+  only the moves that stood.
+- The builder: that each of 69 squares can be hit in eight windows, drags that leave the farm, and
+  building, playing and finishing by keyboard alone.
+- Keys while a dialog is open or its focused button has gone, and with Ctrl, Alt, Shift or Meta. Double
+  clicks on Edit, Play and Delete. Reduced motion and forced colors. An attempt of 4,002 moves.
+- A link through the real clipboard, with a query before it, and by Back and Forward. Keeping its farm
+  and score from the result, with 20 kept already and after making room.
+
+Not tried: other browsers, a real phone, and a screen reader.
