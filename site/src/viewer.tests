@@ -128,3 +128,20 @@ pub fn play_draft(tab: BrowserTab) {
 
 // The perfect route for "Swwww~C*www".
 pub const gables_route = "rrrrlrrr"
+
+// The farm that "Build a farm" begins with, and its perfect route.
+pub const starter_map = "Swwww~w*w"
+pub const starter_route = "rrrrllrr"
+
+// Makes Hóll of that farm.
+pub fn make_holl(tab: BrowserTab) {
+  tab.click("Add a lane")
+  for square in [3, 4] { tab.click(spot(square)) }
+  tab.type("Name", "Hóll")
+}
+
+pub const holl_map: List<Text> = ["..ww._...", starter_map]
+pub const holl_route = "rrurdrllrr"
+
+// The question that's being asked, or "" if there's none.
+pub fn question(tab: BrowserTab) -> Text { tab.texts(css("dialog[role=alertdialog]")).join(" ") }
