@@ -1,7 +1,7 @@
 import test_tabs { BrowserTab, css, open_tab, wait }
 import ./viewer {
-  build, holl_route, kept_farms, make_holl, planned_map, play_draft, question, rush, starter_map,
-  starter_route,
+  build, holl_route, kept_farms, make_holl, planned_map, play_draft, question, rush, spot,
+  starter_map, starter_route,
 }
 
 with test_tabs
@@ -100,4 +100,107 @@ test "nothing asks about a score that's made in another tab, or a farm that's de
   wait(1s)
   second.click("Keep")
   expect question(second) == "" and kept_farms(second) == ["Bakki Approved"]
+}
+
+type Change = nothing | name | weather | shape | square
+type Deed = keep | play_and_win | delete
+data Step { is_first_tab: Bool, change: Change, deed: Deed, is_agreed: Bool }
+
+// Neither a back lane of earth nor a path for the stream gets in the way of the starter's route.
+data Version { name: Text, weather: Text, map: List<Text> }
+data ModelFarm { number: Int, version: Version, has_score: Bool = false }
+data ModelBuilder { number: Int, seen: Version }
+
+fn version_in(tab: BrowserTab) -> Version {
+  Version {
+    name: tab.value("Name"),
+    weather: tab.texts(css(".weathers [aria-pressed=true]"))[0],
+    map: planned_map(tab),
+  }
+}
+
+fn alter(tab: BrowserTab, change: Change) {
+  now = version_in(tab)
+  match change {
+    :nothing => return
+    :name => tab.type("Name", if now.name == "Bakki" { "Vík" } else { "Bakki" })
+    :weather => tab.click(if now.weather == "noon" { "aurora" } else { "noon" })
+    :shape => tab.click(if now.map.size == 1 { "Add a lane" } else { "Remove the back lane" })
+    :square => {
+      tab.click(if now.map[0].has('~') { "Path" } else { "Stream" })
+      tab.click(spot(6))
+    }
+  }
+}
+
+fn listed(index: Int, button: Str) -> Text {
+  css(".kept:nth-child({index + 1}) button", text: button)
+}
+
+test "whatever two builders do, each replaces only the version that it has seen" (
+  steps: [Step; 5],
+) {
+  set_time_limit(120s)
+  (first, second) = two_builders()
+  starter = version_in(first)
+  var farms: List<ModelFarm> = [ModelFarm { number: -1, version: starter }]
+  var builders = List.filled(2, ModelBuilder { number: -1, seen: starter })
+  for number, step in steps {
+    (tab, side) = if step.is_first_tab { (first, 0) } else { (second, 1) }
+    edit mine = builders[side]
+    found = farms.find_where(farm => farm.number == mine.number)
+    alter(tab, step.change)
+    built = version_in(tab)
+    if step.deed == :delete {
+      index = found else continue
+      for button in ["Farms", listed(index, "Delete"), "Delete it", "Close"] { tab.click(button) }
+      _ = farms.remove(index)
+      wait(100ms)
+      continue
+    }
+
+    is_behind = found is some(index) and farms[index].version != mine.seen
+    if step.deed == :play_and_win {
+      play_draft(tab)
+    } else if tab.is_visible("Keep") {
+      tab.click("Keep")
+    }
+
+    expect (question(tab) != "") == is_behind
+    if is_behind and found is some(index) {
+      expect question(tab).contains(farms[index].version.name) and tab.count(css(".caution")) == 0
+      tab.click(if step.is_agreed { "Keep as a new farm" } else { "Go on building" })
+      if not step.is_agreed {
+        expect version_in(tab) == built
+        continue
+      }
+    }
+
+    if found is none or is_behind {
+      farms.push(ModelFarm { number, version: built })
+      mine.number = number
+    }
+
+    index = farms.find_where(farm => farm.number == mine.number) else panic("it has been kept")
+    if farms[index].version.map != built.map { farms[index].has_score = false }
+    farms[index].version = built
+    mine.seen = built
+    if step.deed == :play_and_win {
+      rush(tab, starter_route)
+      farms[index].has_score = true
+      build(tab, listed(index, "Edit"))
+    }
+
+    wait(100ms)
+  }
+
+  first.reload()
+  for index, farm in farms {
+    first.click("Farms")
+    wait(100ms)
+    expect first.count(css(".kept")) == farms.size
+    expect first.count(css(".kept:nth-child({index + 1}) .best")) == Int(farm.has_score)
+    first.click(listed(index, "Edit"))
+    expect version_in(first) == farm.version
+  }
 }
