@@ -6,23 +6,29 @@ import ./rules/design { Design, Draft }
 import ./rules/edits { Edit }
 import ./rules/holding { Holding }
 import ./rules/season { Weather }
-import ./rules/venue { Approved }
+import ./rules/venue { Approved, Venue }
 import ./shelf
 
 // The edits of one gesture are undone together.
 pub type Gesture = single | typing | stroke(number: Int)
 
+pub type Keeping = kept(id: Text) | declined | no_room
+
 pub var is_open = false
 pub var draft: Draft = design.starter
 
-// The draft has changes to lose if it differs from this.
+// The farm as this builder opened it or last kept it. The draft has changes to lose if it differs.
 var unchanged: Draft = design.starter
 var history = undo.History<Draft>.new(max_steps: Size.largest())
 var last_gesture = Gesture.single
 
 // The kept farm that's being edited, if it isn't a new one.
 var id: Text? = none
-live original = if @id is some(id) { shelf.get(id) } else { none }
+live on_shelf = if @id is some(id) { shelf.get(id) } else { none }
+
+// Once another tab has changed that farm, it's no longer this builder's to replace.
+live is_stale = @on_shelf is some(farm) and farm.design != @unchanged
+live original = if @is_stale { none } else { @on_shelf }
 
 pub live can_undo = @history.can_undo()
 pub live is_kept = @original is some(farm) and farm.design == @draft and not shelf.has_failed
@@ -56,20 +62,37 @@ pub fn leave() -> Bool {
   true
 }
 
-// Returns the farm's id, or none if there's no room for it.
-pub fn keep(design: Design) -> Text? {
-  is_revised = @id is some(known) and shelf.revise(known, design)
-  if not is_revised { @id = try await shelf.add(Holding(design)) }
+pub fn keep(design: Design) -> Keeping {
+  if @is_stale and @on_shelf is some(newer) {
+    is_sure = await dialog.confirm(
+      "Keep this version as a new farm?",
+      detail: "This farm has been changed in another tab, and is now kept as {newer.design.name}. That version and any medal of its own stay either way.",
+      accept: "Keep as a new farm",
+      decline: "Go on building",
+    )
+    if not is_sure { return :declined }
+  } else if @id is some(known) and shelf.revise(known, design) {
+    @unchanged = design
+    return :kept(known)
+  }
+
+  added = await shelf.add(Holding(design)) else return :no_room
+  @id = added
   @unchanged = design
-  @id
+  :kept(added)
 }
 
 // The farm is kept too, so that her score has somewhere to go. If there's no room, she plays
 // anyway.
 pub fn play(farm: Approved) {
-  kept_as = await keep(farm.design)
+  next: Venue = match await keep(farm.design) {
+    :kept(known) => :kept(farm, known)
+    :declined => return
+    :no_room => :unkept(farm, none)
+  }
+
   @is_open = false
-  game.start(if kept_as is some(known) { :kept(farm, known) } else { :unkept(farm, none) })
+  game.start(next)
 }
 
 pub fn allows(change: Edit) -> Bool { edits.apply(@draft.plan, change) is not none }
