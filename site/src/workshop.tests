@@ -1,3 +1,4 @@
+import random
 import test_tabs { BrowserTab, css, open_tab, wait }
 import ./viewer {
   build, holl_route, kept_farms, make_holl, planned_map, play_draft, question, rush, spot,
@@ -104,7 +105,6 @@ test "nothing asks about a score that's made in another tab, or a farm that's de
 
 type Change = nothing | name | weather | shape | square
 type Deed = keep | play_and_win | delete
-data Step { is_first_tab: Bool, change: Change, deed: Deed, is_agreed: Bool }
 
 // Neither a back lane of earth nor a path for the stream gets in the way of the starter's route.
 data Version { name: Text, weather: Text, map: List<Text> }
@@ -137,21 +137,34 @@ fn listed(index: Int, button: Str) -> Text {
   css(".kept:nth-child({index + 1}) button", text: button)
 }
 
-test "whatever two builders do, each replaces only the version that it has seen" (
-  steps: [Step; 5],
-) {
-  set_time_limit(120s)
+// Opening two tabs is slow, so there are a few long sessions with fixed seeds.
+test "whatever two builders do, each replaces only the version that it has seen" {
+  set_time_limit(240s)
+  var rng = random.new(each(0..8))
   (first, second) = two_builders()
   starter = version_in(first)
   var farms: List<ModelFarm> = [ModelFarm { number: -1, version: starter }]
   var builders = List.filled(2, ModelBuilder { number: -1, seen: starter })
-  for number, step in steps {
-    (tab, side) = if step.is_first_tab { (first, 0) } else { (second, 1) }
+  for number in 0..16 {
+    (tab, side) = if rng.chance(0.5) { (first, 0) } else { (second, 1) }
+    deed = if rng.chance(0.1) { Deed.delete } else { [Deed.keep, :play_and_win][rng.below(2)] }
+    theirs = builders[1 - side].number
     edit mine = builders[side]
+
+    // Once a new farm has parted the builders, the second opens the first's farm again.
+    if side == 1
+        and mine.number != theirs
+        and farms.find_where(farm => farm.number == theirs) is some(index) {
+      has_changes = version_in(tab) != mine.seen
+      build(tab, listed(index, "Edit"))
+      if has_changes { tab.click("Discard") }
+      mine = ModelBuilder { number: theirs, seen: farms[index].version }
+    }
+
     found = farms.find_where(farm => farm.number == mine.number)
-    alter(tab, step.change)
+    alter(tab, Change.all[rng.below(Change.all.size)])
     built = version_in(tab)
-    if step.deed == :delete {
+    if deed == :delete {
       index = found else continue
       for button in ["Farms", listed(index, "Delete"), "Delete it", "Close"] { tab.click(button) }
       _ = farms.remove(index)
@@ -160,7 +173,7 @@ test "whatever two builders do, each replaces only the version that it has seen"
     }
 
     is_behind = found is some(index) and farms[index].version != mine.seen
-    if step.deed == :play_and_win {
+    if deed == :play_and_win {
       play_draft(tab)
     } else if tab.is_visible("Keep") {
       tab.click("Keep")
@@ -169,8 +182,9 @@ test "whatever two builders do, each replaces only the version that it has seen"
     expect (question(tab) != "") == is_behind
     if is_behind and found is some(index) {
       expect question(tab).contains(farms[index].version.name) and tab.count(css(".caution")) == 0
-      tab.click(if step.is_agreed { "Keep as a new farm" } else { "Go on building" })
-      if not step.is_agreed {
+      is_agreed = rng.chance(0.5)
+      tab.click(if is_agreed { "Keep as a new farm" } else { "Go on building" })
+      if not is_agreed {
         expect version_in(tab) == built
         continue
       }
@@ -185,7 +199,7 @@ test "whatever two builders do, each replaces only the version that it has seen"
     if farms[index].version.map != built.map { farms[index].has_score = false }
     farms[index].version = built
     mine.seen = built
-    if step.deed == :play_and_win {
+    if deed == :play_and_win {
       rush(tab, starter_route)
       farms[index].has_score = true
       build(tab, listed(index, "Edit"))
