@@ -145,3 +145,14 @@ pub const holl_route = "rrurdrllrr"
 
 // The question that's being asked, or "" if there's none.
 pub fn question(tab: BrowserTab) -> Text { tab.texts(css("dialog[role=alertdialog]")).join(" ") }
+
+// Saves farms named "Old 1", "Old 2" and so on, as another tab would.
+pub fn store_farms(tab: BrowserTab, count: Int) {
+  rest = `"weather":"noon","plan":{"roofs":[2,2],"map":["Sw._..*"]}}}`
+  for number in 1..=count {
+    farm = "\{\"design\":\{\"name\":\"Old {number}\",{rest}"
+    tab.store_file("farms/0-{number.zero_pad(2)}", farm.bytes)
+  }
+
+  wait(1s)
+}

@@ -1,8 +1,8 @@
 import random
 import test_tabs { BrowserTab, css, open_tab, wait }
 import ./viewer {
-  build, holl_route, kept_farms, make_holl, planned_map, play_draft, question, rush, spot,
-  starter_map, starter_route,
+  build, holl_map, store_farms, holl_route, kept_farms, make_holl, planned_map, play_draft,
+  question, rush, spot, starter_map, starter_route,
 }
 
 with test_tabs
@@ -101,6 +101,66 @@ test "nothing asks about a score that's made in another tab, or a farm that's de
   wait(1s)
   second.click("Keep")
   expect question(second) == "" and kept_farms(second) == ["Bakki Approved"]
+}
+
+// Twenty farms are kept, and she has pressed Play on a 21st.
+fn playing_a_21st() -> BrowserTab {
+  tab = open_tab("/")
+  store_farms(tab, 20)
+  build(tab)
+  make_holl(tab)
+  play_draft(tab)
+  expect question(tab).contains("isn't kept") and question(tab).contains("lost when she goes")
+  tab
+}
+
+test "with no room, Play asks, and declining leaves the builder as it was" {
+  set_time_limit(120s)
+  tab = playing_a_21st()
+  tab.press("z")
+  tab.click("Go on building")
+  expect planned_map(tab) == holl_map and tab.value("Name") == "Hóll"
+  for _ in 0..4 { tab.click("Undo") }
+  expect planned_map(tab) == [starter_map] and tab.value("Name") == "Nýibær"
+  make_holl(tab)
+  for button in ["Farms", "Delete Old 7", "Delete it", "Close"] { tab.click(button) }
+  play_draft(tab)
+  expect question(tab) == "" and place(tab) == ["Exhibition Hóll"]
+  expect kept_farms(tab)[19..] == ["Hóll Approved"]
+}
+
+test "with no room, accepting plays the farm unkept" {
+  set_time_limit(120s)
+  tab = playing_a_21st()
+  tab.click("Play it unkept")
+  expect place(tab) == ["Exhibition Hóll"] and tab.is_visible("Keep this farm")
+  farms = kept_farms(tab)
+  expect farms.size == 20 and farms.all(farm => farm.starts_with("Old"))
+}
+
+test "with no room, no answer in a builder that's out of date changes the 20" {
+  set_time_limit(120s)
+  (first, second) = two_builders()
+  store_farms(first, 19)
+  make_holl(first)
+  first.click("Keep")
+  before = kept_farms(first)
+  expect before[19..] == ["Hóll Approved"]
+  for buttons in [
+    ["Keep", "Go on building"][..],
+    ["Keep", "Keep as a new farm"][..],
+    ["Play", "Go on building"][..],
+    ["Play", "Keep as a new farm", "Go on building"][..],
+  ] {
+    for button in buttons { second.click(button) }
+    expect question(second) == "" and planned_map(second) == [starter_map]
+    expect second.value("Name") == "Nýibær" and second.is_enabled("Keep")
+  }
+
+  for button in ["Play", "Keep as a new farm", "Play it unkept"] { second.click(button) }
+  expect place(second) == ["Exhibition Nýibær"] and second.is_visible("Keep this farm")
+  second.reload()
+  expect kept_farms(second) == before
 }
 
 type Change = nothing | name | weather | shape | square
