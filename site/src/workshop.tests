@@ -163,6 +163,48 @@ test "with no room, no answer in a builder that's out of date changes the 20" {
   expect kept_farms(second) == before
 }
 
+type Origin = new_farm | kept_farm | deleted_elsewhere | changed_elsewhere
+
+test "every way out of the builder keeps her changes or asks, however full the list is" {
+  set_time_limit(240s)
+  (first, tab) = two_builders()
+  match each(Origin.all) {
+    :new_farm => build(tab)
+    :kept_farm => wait(1s)
+    :deleted_elsewhere => for button in ["Farms", "Delete Nýibær", "Delete it", "Close"] {
+      first.click(button)
+    }
+    :changed_elsewhere => for button in ["noon", "Keep"] { first.click(button) }
+  }
+
+  store_farms(first, each(19, 20) - kept_farms(first).size)
+  first.close()
+  make_holl(tab)
+  ways: List<List<Text>> = [
+    ["Leave"],
+    ["Farms", css(".fixture.brook")],
+    ["Farms", "Build a farm"],
+    ["Farms", "Edit Old 1"],
+    ["Farms", "Copy your Old 1"],
+    ["Farms", "Play Old 1"],
+    ["Play"],
+  ]
+  for way in ways {
+    for button in way {
+      wait(100ms)
+      tab.click(button)
+    }
+
+    if question(tab) == "" {
+      expect kept_farms(open_tab("/")).has("Hóll Approved")
+      return
+    }
+
+    tab.press("escape")
+    expect planned_map(tab) == holl_map and tab.value("Name") == "Hóll" and tab.is_enabled("Undo")
+  }
+}
+
 type Change = nothing | name | weather | shape | square
 type Deed = keep | play_and_win | delete
 
