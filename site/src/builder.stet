@@ -89,7 +89,7 @@ view Deeds() {
   <div class="deeds">
     <button
       disabled={@named is none or workshop.is_kept}
-      on.click={_ = await workshop.keep(@named else return)}
+      on.click={await workshop.keep(@named else return)}
     >
       if workshop.is_kept {
         <Icon name={icons.check}/>"Kept"

@@ -67,6 +67,7 @@ test "a 21st farm is refused, even in another tab, but the 20th can still be edi
 
   // The farm that was refused can still be played, and have the place that's freed.
   play_draft(second)
+  second.click("Play it unkept")
   play(second, "rrrrlrll")
   second.click("Farms")
   second.click("Delete Last")

@@ -89,7 +89,7 @@ task follow_kept_farm {
 
 pub fn keep_farm() {
   :unkept(guest, best) = @venue else return
-  id = await shelf.add(Holding(guest.design, best)) else return
+  id = await shelf.add(Holding(guest.design, best)) else return shelf.say_there_is_no_room()
   if @venue is :unkept(current, _) and current == guest { @venue = :kept(guest, id) }
   if await shelf.finish_saving() { toasts.show("It's kept, below the season in Farms.") }
 }

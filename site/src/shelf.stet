@@ -17,20 +17,20 @@ pub live has_failed = @saved.has_failed
 
 pub fn get(id: Str) -> Holding? { @saved.all.get(id) }
 
-// Returns the new farm's id. If there's no room for it, this says so and returns none.
+// Returns the new farm's id. If there's no room for it, this returns none.
 pub fn add(farm: Holding) -> Text? {
   await until not @saved.is_loading
-  if @saved.all.size >= max_farms {
-    toasts.show(
-      "This farm isn't kept, since there are {max_farms} already. Delete one in Farms to make room.",
-      duration: 12s,
-    )
-    return none
-  }
-
+  if @saved.all.size >= max_farms { return none }
   id = "{Clock.now().ms().zero_pad(15)}-{page.uuid()}"
   @saved.set(id, farm)
   id
+}
+
+pub fn say_there_is_no_room() {
+  toasts.show(
+    "This farm isn't kept, since there are {max_farms} already. Delete one in Farms to make room.",
+    duration: 12s,
+  )
 }
 
 // Waits for the browser to save the latest change, and returns false if it couldn't.

@@ -12,7 +12,7 @@ import ./shelf
 // The edits of one gesture are undone together.
 pub type Gesture = single | typing | stroke(number: Int)
 
-pub type Keeping = kept(id: Text) | declined | no_room
+type Keeping = kept(id: Text) | declined | no_room
 
 pub var is_open = false
 pub var draft: Draft = design.starter
@@ -62,7 +62,11 @@ pub fn leave() -> Bool {
   true
 }
 
-pub fn keep(design: Design) -> Keeping {
+pub fn keep(design: Design) {
+  if await shelve(design) == :no_room { shelf.say_there_is_no_room() }
+}
+
+fn shelve(design: Design) -> Keeping {
   if @is_stale and @on_shelf is some(newer) {
     is_sure = await dialog.confirm(
       "Keep this version as a new farm?",
@@ -82,13 +86,22 @@ pub fn keep(design: Design) -> Keeping {
   :kept(added)
 }
 
-// The farm is kept too, so that her score has somewhere to go. If there's no room, she plays
-// anyway.
+// The farm is kept too, so that her score has somewhere to go.
 pub fn play(farm: Approved) {
-  next: Venue = match await keep(farm.design) {
+  next: Venue = match await shelve(farm.design) {
     :kept(known) => :kept(farm, known)
     :declined => return
-    :no_room => :unkept(farm, none)
+    :no_room => {
+      is_sure = await dialog.confirm(
+        "Play it without keeping it?",
+        detail: "This farm isn't kept, since there are {shelf.max_farms} already, and it will be lost when she goes to another. Delete one in Farms to make room.",
+        accept: "Play it unkept",
+        decline: "Go on building",
+        is_destructive: true,
+      )
+      if not is_sure { return }
+      :unkept(farm, none)
+    }
   }
 
   @is_open = false

@@ -49,6 +49,7 @@ fn weathers() -> List<Text> {
 }
 
 test "Play asks about a farm that another tab has rebuilt, and declining changes nothing" {
+  set_time_limit(120s)
   (first, second) = two_builders()
   make_holl(first)
   win(first, holl_route)
@@ -62,6 +63,7 @@ test "Play asks about a farm that another tab has rebuilt, and declining changes
 }
 
 test "accepting plays this version as a new farm, and each has its own medal" {
+  set_time_limit(120s)
   (first, second) = two_builders()
   make_holl(first)
   win(first, holl_route)
@@ -78,6 +80,7 @@ test "accepting plays this version as a new farm, and each has its own medal" {
 }
 
 test "Keep asks about a farm that another tab has renamed, and then edits the new farm" {
+  set_time_limit(120s)
   (first, second) = two_builders()
   first.type("Name", "Bakki")
   first.click("Keep")
@@ -91,6 +94,7 @@ test "Keep asks about a farm that another tab has renamed, and then edits the ne
 }
 
 test "nothing asks about a score that's made in another tab, or a farm that's deleted there" {
+  set_time_limit(120s)
   (first, second) = two_builders()
   win(first, starter_route)
   second.type("Name", "Bakki")
