@@ -1,8 +1,8 @@
 import codec
 import test_tabs { BrowserTab, css, open_tab, wait }
 import ./viewer {
-  build, build_gables, drawn_map, gables_route, heard, kept_farms, play, play_draft, rush, score,
-  verdict, visit_farm,
+  build, build_gables, drawn_map, gables_route, heard, kept_farms, make_holl, says_unsaved, play,
+  play_draft, rush, score, verdict, visit_farm,
 }
 
 with test_tabs
@@ -108,4 +108,38 @@ test "a link's farm is said to be kept only if it could be saved" {
   friend.click("Keep this farm")
   wait(1s)
   expect friend.is_visible("It's kept, below the season in Farms.") == not is_full
+}
+
+fn shared_holl() -> Text {
+  tab = open_tab("/")
+  build(tab)
+  make_holl(tab)
+  expect verdict(tab)[0] == "Approved"
+  tab.click("Share")
+  address = shown_link(tab)
+  tab.close()
+  address
+}
+
+test "a link stays in the address until its farm is saved, and Farms says what isn't" {
+  set_time_limit(120s)
+  address = shared_holl()
+  friend = follow(address)
+  friend.set_storage_full(true)
+  friend.click("Keep this farm")
+  wait(1s)
+  friend.click("Dismiss")
+  expect friend.address() == address and says_unsaved(friend)
+  expect kept_farms(friend) == ["Hóll Approved"]
+  for button in ["Farms", "Share Hóll"] { friend.click(button) }
+  expect shown_link(friend) == address
+  friend.click("Play Hóll")
+  expect friend.address() == address
+  friend.reload()
+  wait(1s)
+  expect friend.texts(css(".scoreboard h2")) == ["Exhibition Hóll"] and kept_farms(friend) == []
+  friend.set_storage_full(false)
+  friend.click("Keep this farm")
+  wait(1s)
+  expect friend.address() == "/" and not says_unsaved(friend)
 }

@@ -156,3 +156,11 @@ pub fn store_farms(tab: BrowserTab, count: Int) {
 
   wait(1s)
 }
+
+// Whether Farms says that the latest changes aren't saved.
+pub fn says_unsaved(tab: BrowserTab) -> Bool {
+  tab.click("Farms")
+  words = tab.texts(css("dialog .unsaved")).join(" ")
+  tab.click("Close")
+  ["aren't saved", "will go on a reload", "Share gives a link that lasts"].all(it => words.contains(it))
+}
