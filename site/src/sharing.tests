@@ -1,8 +1,9 @@
 import codec
+import random
 import test_tabs { BrowserTab, css, open_tab, wait }
 import ./viewer {
-  build, build_gables, drawn_map, gables_route, heard, kept_farms, make_holl, says_unsaved, play,
-  play_draft, rush, score, verdict, visit_farm,
+  build, build_gables, drawn_map, gables_route, heard, holl_route, kept_farms, make_holl,
+  says_unsaved, play, play_draft, rush, score, verdict, visit_farm,
 }
 
 with test_tabs
@@ -142,4 +143,69 @@ test "a link stays in the address until its farm is saved, and Farms says what i
   friend.click("Keep this farm")
   wait(1s)
   expect friend.address() == "/" and not says_unsaved(friend)
+}
+
+type Deed = keep_it | win_it | rename_it | keep_another | delete_another
+
+// Each leaves her on the link's farm. Returns false if the page doesn't offer it just now.
+fn take_step(tab: BrowserTab, deed: Deed, number: Int) -> Bool {
+  (hers, others) = (".kept[aria-current=true]", ".kept[aria-current=false]")
+  match deed {
+    :keep_it => {
+      if not tab.is_visible("Keep this farm") { return false }
+      tab.click("Keep this farm")
+    }
+    :win_it => {
+      tab.press("r")
+      rush(tab, holl_route)
+      tab.press("r")
+    }
+    :keep_another => {
+      build(tab)
+      for button in ["Keep", "Leave"] { tab.click(button) }
+    }
+    :rename_it | :delete_another => {
+      tab.click("Farms")
+      if tab.count(css(if deed == :rename_it { hers } else { others })) != 1 {
+        tab.click("Close")
+        return false
+      }
+
+      if deed == :rename_it {
+        tab.click(css("{hers} button", text: "Edit"))
+        tab.type("Name", "Hóll {number}")
+        for button in ["Keep", "Leave"] { tab.click(button) }
+      } else {
+        for button in [css("{others} button", text: "Delete"), "Delete it", "Close"] {
+          tab.click(button)
+        }
+      }
+    }
+  }
+
+  true
+}
+
+test "however storage fails and recovers, nothing that a reload would lose is passed off as saved" {
+  set_time_limit(240s)
+  var rng = random.new(each(0..6))
+  address = shared_holl()
+  (friend, witness) = (follow(address), follow("/"))
+  friend.set_frame_rate(5)
+  for number in 0..10 {
+    is_full = rng.chance(0.6)
+    friend.set_storage_full(is_full)
+    deed = Deed.all[rng.below(Deed.all.size)]
+    if not take_step(friend, deed, number) { continue }
+    (shown, saved) = (kept_farms(friend), kept_farms(witness))
+    expect friend.address()
+      == if saved.any(farm => farm.starts_with("Hóll")) { "/" } else { address }
+    if shown != saved {
+      expect says_unsaved(friend) and not friend.has_text(css("main"), "It's kept")
+    }
+
+    if not is_full and deed != :win_it { expect shown == saved and not says_unsaved(friend) }
+    expect shown.count(farm => farm.starts_with("Hóll")) <= 1
+    wait(5s)
+  }
 }
