@@ -15,6 +15,7 @@ h3 small { font-size: 0.8rem; font-style: normal; font-weight: 400; text-transfo
 .summary span { justify-items: start; gap: 2px; overflow-wrap: anywhere }
 .summary b { white-space: pre-wrap }
 .deeds { display: flex; flex-wrap: wrap; justify-content: end; gap: 2px; padding: 0 0.4rem 0.4rem }
+.unsaved { padding: 0.4rem 0.8rem; border-left: 4px solid var(--red); border-radius: 4px; background: var(--panel) }
 .damaged { display: flex; align-items: center; justify-content: space-between; margin: 0; padding: 0.4rem 0.4rem 0.4rem 0.8rem; border-radius: 4px; background: var(--panel); color: var(--pale) }
 
 @media (max-width: 499px) {

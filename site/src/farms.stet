@@ -27,6 +27,11 @@ pub view Farms() {
     for round in Round.all { <Fixture round={round}/> }
   </div>
   <h3>"Your farms " <small>"{shelf.ids.size} of {shelf.max_farms}"</small></h3>
+  if shelf.has_failed {
+    <p class="unsaved" role="status">
+      "The latest changes to your farms aren't saved, and will go on a reload. Share gives a link that lasts."
+    </p>
+  }
   <div class="fixtures" tabindex="-1">
     for id in shelf.ids key id {
       if shelf.get(id) is some(farm) { <Kept id={id} farm={farm}/> }

@@ -30,6 +30,13 @@ pub live is_in_contention = not @attempt.is_won() and not @attempt.is_lost()
 // A clean roof is official, and isn't open to review.
 pub live can_review = not @attempt.turns.is_empty() and not @attempt.is_won()
 
+// A farm that failed to save can be tried again.
+pub live can_keep_farm = match @venue {
+  :season(_) => false
+  :kept(_, id) => shelf.has_failed and not shelf.would_outlast_reload(id)
+  :unkept(_, _) => true
+}
+
 // The move that the picture is in the middle of.
 pub live filmed: Move? = match @shot {
   :moving(move) | :reviewing(move) | :replaying(_, move) => move
@@ -88,10 +95,22 @@ task follow_kept_farm {
 }
 
 pub fn keep_farm() {
-  :unkept(guest, best) = @venue else return
-  id = await shelf.add(Holding(guest.design, best)) else return shelf.say_there_is_no_room()
-  if @venue is :unkept(current, _) and current == guest { @venue = :kept(guest, id) }
-  if await shelf.finish_saving() { toasts.show("It's kept, below the season in Farms.") }
+  if @venue is :kept(_, id) {
+    toasts.show("Trying again to save it…", duration: 2s)
+    shelf.save_again(id)
+    announce_once_saved(id)
+  } else if @venue is :unkept(guest, best) {
+    id = await shelf.add(Holding(guest.design, best)) else return shelf.say_there_is_no_room()
+    if @venue is :unkept(current, _) and current == guest { @venue = :kept(guest, id) }
+    announce_once_saved(id)
+  }
+}
+
+action announce_once_saved(id: Text) {
+  restart if running
+
+  await until shelf.would_outlast_reload(id)
+  toasts.show("It's kept, below the season in Farms.")
 }
 
 pub fn go(direction: Direction) {

@@ -12,7 +12,7 @@ pub view Scoreboard() {
         <b>{game.venue.stage()}</b> " {game.venue.place()}"
         if game.venue is :season(round) { ": {round.title}" }
       </h2>
-      if game.venue is :unkept(_, _) {
+      if game.can_keep_farm {
         <button class="plain" on.click={await game.keep_farm()}>"Keep this farm"</button>
       }
     </div>

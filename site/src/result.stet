@@ -28,7 +28,7 @@ pub view ResultCard() {
     <footer>
       <button on.click={game.watch_highlights()}>"Watch again"</button>
       <button on.click={game.start(game.venue)}>"Graze again"</button>
-      if game.venue is :unkept(_, _) {
+      if game.can_keep_farm {
         <button on.click={await game.keep_farm()}>"Keep this farm"</button>
       }
       if game.venue is :season(round) and round.next() is some(next) {

@@ -9,6 +9,7 @@ import ./inspector
 import ./menu
 import ./rules/link
 import ./rules/venue { Approved }
+import ./shelf
 
 // The farm goes after a #, which a browser sends to no server.
 const prefix = "farm="
@@ -49,7 +50,7 @@ pub view ShareCard() {
   </dialog.Dialog>
 }
 
-// The link stays in the address while she's on its farm, so that a reload doesn't lose that.
+// The link stays in the address while she's on its farm and a reload would lose that.
 task open_link {
   restart on router.fragment()
 
@@ -58,12 +59,22 @@ task open_link {
   _ = await menu.make_way()
   if await admit(code) is some(farm) {
     game.start(:unkept(farm, none))
-    await until not (game.venue is :unkept(current, _) and current == farm)
+    await until not is_on_unsaved(farm)
   } else {
     game.return_to_season()
   }
 
   router.replace("/")
+}
+
+// It's still the link's farm under another name or weather.
+fn is_on_unsaved(farm: Approved) -> Bool {
+  match game.venue {
+    :season(_) => false
+    :kept(current, id) =>
+      current.design.plan == farm.design.plan and not shelf.would_outlast_reload(id)
+    :unkept(current, _) => current == farm
+  }
 }
 
 // Returns a link's farm once it's approved. Otherwise it says why not.

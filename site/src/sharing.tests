@@ -145,6 +145,27 @@ test "a link stays in the address until its farm is saved, and Farms says what i
   expect friend.address() == "/" and not says_unsaved(friend)
 }
 
+test "once storage works again, Keep this farm saves the farm that failed, and only once" {
+  set_time_limit(120s)
+  address = shared_holl()
+  friend = follow(address)
+  friend.set_storage_full(true)
+  friend.click("Keep this farm")
+  wait(1s)
+  friend.click("Dismiss")
+  friend.click("Keep this farm")
+  wait(1s)
+  expect friend.count(css(".toast")) == 1 and friend.has_text(css(".toast"), "Trying again")
+  expect friend.address() == address
+  friend.set_storage_full(false)
+  friend.click("Keep this farm")
+  wait(1s)
+  expect friend.is_visible("It's kept, below the season in Farms.") and friend.address() == "/"
+  expect not friend.is_visible("Keep this farm") and not says_unsaved(friend)
+  friend.reload()
+  expect kept_farms(friend) == ["Hóll Approved"]
+}
+
 type Deed = keep_it | win_it | rename_it | keep_another | delete_another
 
 // Each leaves her on the link's farm. Returns false if the page doesn't offer it just now.
@@ -197,6 +218,9 @@ test "however storage fails and recovers, nothing that a reload would lose is pa
     friend.set_storage_full(is_full)
     deed = Deed.all[rng.below(Deed.all.size)]
     if not take_step(friend, deed, number) { continue }
+
+    // While storage is full, a deletion can be saved but other tabs don't hear of it.
+    witness.reload()
     (shown, saved) = (kept_farms(friend), kept_farms(witness))
     expect friend.address()
       == if saved.any(farm => farm.starts_with("Hóll")) { "/" } else { address }

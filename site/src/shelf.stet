@@ -8,7 +8,11 @@ import ./rules/plan { Plan }
 
 pub const max_farms = 20
 
+// A change shows here at once. If it can't be saved, it's tried again along with the next one.
 live saved = storage.records<Holding>("farms")
+
+// These are the same records, but nothing is changed through them, so they're what a reload finds.
+live on_disk = storage.records<Holding>("farms")
 
 // The oldest is first.
 pub live ids = @saved.all.keys().sorted()
@@ -16,6 +20,10 @@ pub live damaged_ids = @saved.unreadable
 pub live has_failed = @saved.has_failed
 
 pub fn get(id: Str) -> Holding? { @saved.all.get(id) }
+
+pub fn would_outlast_reload(id: Str) -> Bool {
+  get(id) is some(farm) and @on_disk.all.get(id)?.design == farm.design
+}
 
 // Returns the new farm's id. If there's no room for it, this returns none.
 pub fn add(farm: Holding) -> Text? {
@@ -33,10 +41,8 @@ pub fn say_there_is_no_room() {
   )
 }
 
-// Waits for the browser to save the latest change, and returns false if it couldn't.
-pub fn finish_saving() -> Bool {
-  await until @saved.is_saved or @has_failed
-  not @has_failed
+pub fn save_again(id: Str) {
+  if get(id) is some(farm) { @saved.set(id, farm) }
 }
 
 // Returns false if that farm is no longer kept.
