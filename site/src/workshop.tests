@@ -107,6 +107,21 @@ test "nothing asks about a score that's made in another tab, or a farm that's de
   expect question(second) == "" and kept_farms(second) == ["Bakki Approved"]
 }
 
+test "a Keep that failed to save doesn't later replace what another tab has kept meanwhile" {
+  set_time_limit(120s)
+  (first, second) = two_builders()
+  second.set_storage_full(true)
+  for button in ["drizzle", "Keep"] { second.click(button) }
+  wait(1s)
+  second.set_storage_full(false)
+  make_holl(first)
+  win(first, holl_route)
+  second.click("Keep")
+  expect question(second).contains("Hóll")
+  second.click("Keep as a new farm")
+  expect kept_farms(first) == ["Hóll Approved", "10 moves", "Nýibær Approved"]
+}
+
 // Twenty farms are kept, and she has pressed Play on a 21st.
 fn playing_a_21st() -> BrowserTab {
   tab = open_tab("/")
