@@ -122,6 +122,68 @@ test "a Keep that failed to save doesn't later replace what another tab has kept
   expect kept_farms(first) == ["Hóll Approved", "10 moves", "Nýibær Approved"]
 }
 
+type Failed = new_name | new_shape | no_change | new_score | deletion
+type Meanwhile = renamed | rebuilt_and_won | won
+
+test "whatever failed to save, what another tab does meanwhile outlasts the next save" {
+  set_time_limit(120s)
+  (first, second) = two_builders()
+  (failed, meanwhile) = (each(Failed.all), each(Meanwhile.all))
+
+  // A deletion by itself would succeed, so another farm is waiting to be saved too.
+  second.set_storage_full(true)
+  build(second)
+  second.type("Name", "Annar")
+  second.click("Keep")
+  build(second, "Edit Nýibær")
+  match failed {
+    :new_name => second.type("Name", "Vík")
+    :new_shape => second.click("Add a lane")
+    :no_change => play_draft(second)
+    :new_score => win(second, starter_route)
+    :deletion => for button in ["Farms", "Delete Nýibær", "Delete it", "Close"] {
+      second.click(button)
+    }
+  }
+
+  if failed is :new_name | :new_shape {
+    for button in ["Keep", "Leave"] { second.click(button) }
+  }
+
+  wait(1s)
+  second.set_storage_full(false)
+  match meanwhile {
+    :renamed => {
+      first.type("Name", "Bakki")
+      first.click("Keep")
+    }
+    :rebuilt_and_won => {
+      make_holl(first)
+      win(first, holl_route)
+    }
+    :won => win(first, starter_route)
+  }
+
+  wait(1s)
+  build(second, "Edit Annar")
+  for button in ["noon", "Keep"] { second.click(button) }
+  wait(1s)
+  first.reload()
+
+  // A score made elsewhere doesn't stop a change, and goes only as it would have in one tab.
+  expected: List<Text> = match (meanwhile, failed) {
+    (:renamed, :new_score) => ["Bakki Approved", "8 moves"]
+    (:renamed, _) => ["Bakki Approved"]
+    (:rebuilt_and_won, _) => ["Hóll Approved", "10 moves"]
+    (:won, :new_name) => ["Vík Approved", "8 moves"]
+    (:won, :new_shape) => ["Nýibær Approved"]
+    (:won, :deletion) => []
+    (:won, _) => ["Nýibær Approved", "8 moves"]
+  }
+
+  expect kept_farms(first) == expected + ["Annar Approved"]
+}
+
 // Twenty farms are kept, and she has pressed Play on a 21st.
 fn playing_a_21st() -> BrowserTab {
   tab = open_tab("/")
