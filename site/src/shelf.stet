@@ -2,7 +2,7 @@
 import page
 import storage
 import widgets/toasts
-import ./rules/design { Design }
+import ./rules/design { Design, Draft }
 import ./rules/holding { Holding }
 import ./rules/plan { Plan }
 
@@ -13,6 +13,10 @@ live saved = storage.records<Holding>("farms")
 
 // These are the same records, but nothing is changed through them, so they're what a reload finds.
 live on_disk = storage.records<Holding>("farms")
+var last_on_disk = Map<Text, Holding>()
+
+// The versions that failed to save, and then lost their place to another tab's.
+pub var displaced: List<Draft> = []
 
 // The oldest is first.
 pub live ids = @saved.all.keys().sorted()
@@ -53,3 +57,42 @@ pub fn note_finish(id: Str, played: Plan, moves: Size) {
 }
 
 pub fn remove(id: Str) { @saved.remove(id) }
+
+// A change that failed to save would be written over whatever another tab has kept since. So it's
+// made again on that tab's version, as soon as that's heard of.
+task follow_other_tabs {
+  restart on @on_disk.all
+
+  before = replace(edit @last_on_disk, @on_disk.all)
+  if not @has_failed { return }
+  for id, seen in before {
+    if @on_disk.all.get(id) is some(newer) and newer != seen { redo_on(newer, id, seen.design) }
+  }
+}
+
+fn redo_on(newer: Holding, id: Str, seen: Design) {
+  late = get(id) else {
+    if newer.design != seen { @saved.set(id, newer) }
+    return
+  }
+
+  var farm = newer
+  farm.take_late_change(late, seen)
+  @saved.set(id, farm)
+  if late.design != seen and late.design != farm.design { offer_as_new(late) }
+}
+
+action offer_as_new(farm: Holding) {
+  overlap if running
+
+  @displaced.push(farm.design)
+  while await toasts.show_with_button(
+    "Your changes to {farm.design.name} weren't saved, and another tab has since kept its own.",
+    "Keep mine as a new farm",
+    kind: :warning,
+    duration: 0s,
+  ) {
+    if await add(farm) is not none { return }
+    say_there_is_no_room()
+  }
+}

@@ -47,7 +47,7 @@ pub fn open(first: Design, kept_as: Text?) {
 
 // Returns false if there are changes to lose, and the player would rather go on building.
 pub fn leave() -> Bool {
-  if @is_open and @draft != @unchanged {
+  if @is_open and (@draft != @unchanged or @is_stale and shelf.displaced.has(@draft)) {
     is_sure = await dialog.confirm(
       "Discard your changes?",
       detail: "They haven't been kept.",

@@ -122,6 +122,28 @@ test "a Keep that failed to save doesn't later replace what another tab has kept
   expect kept_farms(first) == ["Hóll Approved", "10 moves", "Nýibær Approved"]
 }
 
+test "a version that failed to save and then lost its place isn't dropped without asking" {
+  set_time_limit(120s)
+  (first, second) = two_builders()
+  second.set_storage_full(true)
+  for button in ["drizzle", "Keep"] { second.click(button) }
+  wait(1s)
+  second.set_storage_full(false)
+  first.type("Name", "Bakki")
+  first.click("Keep")
+  store_farms(first, 19)
+  wait(1m)
+  for button in ["Leave", "Discard", "Keep mine as a new farm"] { second.click(button) }
+  expect second.count(css(".toast"), showing: "there are 20 already") == 1
+  for button in ["Farms", "Delete Old 1", "Delete it", "Close", "Keep mine as a new farm"] {
+    second.click(button)
+  }
+
+  expect kept_farms(first)[18..] == ["Bakki Approved", "Nýibær Approved"]
+  build(first, "Edit Nýibær")
+  expect first.count(css(".plot.drizzle")) == 1
+}
+
 type Failed = new_name | new_shape | no_change | new_score | deletion
 type Meanwhile = renamed | rebuilt_and_won | won
 

@@ -28,3 +28,16 @@ pub fn Holding.count_finish(edit self, played: Plan, moves: Size) {
 
   if played == @design.plan { @best = min(moves, @best else moves) }
 }
+
+// Takes in a change that was made to the design `seen`, but couldn't be saved at the time.
+pub fn Holding.take_late_change(edit self, late: Holding, seen: Design) {
+  claim @design == if old @design == seen { late.design } else { old @design }
+
+  // A version that has been kept meanwhile isn't replaced, and its score doesn't go or get worse.
+  claim if old @design != seen and old @best is some(before) {
+    @best is some(now) and now <= before
+  }
+
+  if @design == seen { @revise(late.design) }
+  if late.best is some(moves) { @count_finish(late.design.plan, moves) }
+}
