@@ -34,3 +34,27 @@ test "a career that's cut short gets a sentence until a new one is saved, and co
   wait(1s)
   expect tab.count(css(".kept .gold")) == 1
 }
+
+test "whatever is saved as her career, and whenever, it's either read or said to be unreadable" {
+  set_time_limit(120s)
+  text = each(
+    `{"mouthfuls":7}`,
+    `{"mouthfuls":7,"from_a_later_release":1}`,
+    `{"mouthfuls":7`,
+    `{"mouthfuls":7,"reviews":-4}`,
+    `{"mouthfuls":7,"best_scores":{"brook":"gold"}}`,
+    "[7]",
+    "null",
+    "",
+  )
+  tab = open_tab("/")
+  is_while_open = each(false, true)
+  tab.store(:local, "career", text, is_heard: is_while_open)
+  if not is_while_open { tab.reload() }
+  wait(1m)
+  is_read = mouthfuls(tab) == "7"
+  expect tab.count(css(".toast"), showing: sentence) == Int(not is_read)
+  if not is_read { tab.click("Dismiss") }
+  play(tab, "r")
+  expect tab.count(css(".toast")) == 0
+}
