@@ -1,5 +1,6 @@
 // Keeps her career in the browser.
 import storage
+import widgets/toasts
 import ./rules/career { Career }
 import ./rules/farm { Farm }
 import ./rules/moves { Move }
@@ -7,6 +8,16 @@ import ./rules/venue { Venue }
 
 live saved = storage.slot("career", Career {})
 pub live lifetime = @saved.value
+
+task report_damage {
+  run while @saved.is_unreadable
+
+  toasts.show(
+    "Sóley's saved career can't be read, so a new one begins.",
+    kind: :warning,
+    duration: 0s,
+  )
+}
 
 // `number` is how many moves she has made in this attempt, with this one.
 pub fn note_move(venue: Venue, farm: Farm, move: Move, number: Size) {
