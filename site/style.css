@@ -25,6 +25,7 @@ dialog {
 }
 dialog.result tr { --row-background: var(--navy) }
 dialog.result :is(th, td) { background: var(--navy) }
+dialog[role="alertdialog"] p, .toast { overflow-wrap: anywhere }
 dialog h2 { font-size: 1.6rem; font-style: italic; font-weight: 900; text-transform: uppercase }
 
 /* A notice comes below the scoreboard, and well clear of the pad. */

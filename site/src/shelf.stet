@@ -87,8 +87,8 @@ action offer_as_new(farm: Holding) {
 
   @displaced.push(farm.design)
   while await toasts.show_with_button(
-    "Your changes to {farm.design.name} weren't saved, and another tab has since kept its own.",
-    "Keep mine as a new farm",
+    "Your changes to {farm.design.name} weren't saved, and another tab has since changed that farm. Yours can be kept as a new one.",
+    "Keep mine",
     kind: :warning,
     duration: 0s,
   ) {

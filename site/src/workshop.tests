@@ -133,9 +133,9 @@ test "a version that failed to save and then lost its place isn't dropped withou
   first.click("Keep")
   store_farms(first, 19)
   wait(1m)
-  for button in ["Leave", "Discard", "Keep mine as a new farm"] { second.click(button) }
+  for button in ["Leave", "Discard", "Keep mine"] { second.click(button) }
   expect second.count(css(".toast"), showing: "there are 20 already") == 1
-  for button in ["Farms", "Delete Old 1", "Delete it", "Close", "Keep mine as a new farm"] {
+  for button in ["Farms", "Delete Old 1", "Delete it", "Close", "Keep mine"] {
     second.click(button)
   }
 
