@@ -2,13 +2,8 @@
 // Times the built page in Chromium, on the biggest farms that the limits allow. A page test can't,
 // since its clock is simulated and it has no real workers.
 import assert from "node:assert";
-import { spawn } from "node:child_process";
-import { once } from "node:events";
-import { mkdtemp, readFile, rm } from "node:fs/promises";
-import { createServer } from "node:http";
-import { tmpdir } from "node:os";
-import { extname, join } from "node:path";
 import { setTimeout as sleep } from "node:timers/promises";
+import { openTab, quit } from "./support/chromium.mjs";
 
 // It's as wide and as deep as a farm can be, and has 249,968 positions.
 const biggest = {
@@ -16,44 +11,7 @@ const biggest = {
   map: ["w.._w........_w..*w_w..", "..w_.....w.ww_...w._wwS", "..._.....www._w...w_.w."],
 };
 
-const types = { ".html": "text/html", ".js": "text/javascript", ".wasm": "application/wasm" };
-const server = createServer(async ({ url }, reply) => {
-  const path = url === "/" ? "/index.html" : url;
-  const body = await readFile(join(process.env.SITE, path)).catch(() => null);
-  reply.writeHead(body ? 200 : 404, { "content-type": types[extname(path)] ?? "" }).end(body);
-}).listen(0, "127.0.0.1");
-await once(server, "listening");
-const origin = `http://127.0.0.1:${server.address().port}`;
-
-const profile = await mkdtemp(join(tmpdir(), "sheep-"));
-const flags = ["--headless", "--no-sandbox", "--remote-debugging-pipe", "--window-size=1366,800"];
-const chromium = spawn(process.env.CHROME_PATH ?? "chromium", [...flags, `--user-data-dir=${profile}`], {
-  stdio: ["ignore", "ignore", "ignore", "pipe", "pipe"],
-  timeout: 120_000,
-});
-const ended = once(chromium, "exit").finally(() => server.close().closeAllConnections());
-
-const waiting = [];
-let unread = "";
-chromium.stdio[4].setEncoding("utf8").on("data", (piece) => {
-  const messages = (unread + piece).split("\0");
-  unread = messages.pop();
-  for (const { id, result } of messages.map((text) => JSON.parse(text))) waiting[id]?.(result);
-});
-
-function send(method, params, sessionId) {
-  return new Promise((resolve) => {
-    const id = waiting.push(resolve) - 1;
-    chromium.stdio[3].write(JSON.stringify({ id, method, params, sessionId }) + "\0");
-  });
-}
-
-const { targetId } = await send("Target.createTarget", { url: "about:blank" });
-const { sessionId } = await send("Target.attachToTarget", { targetId, flatten: true });
-const run = async (expression) => (await send("Runtime.evaluate", { expression }, sessionId))?.result.value;
-const shown = (selector) => run(`[...document.querySelectorAll('${selector}')].map(it => it.textContent).join()`);
-const click = (selector) => run(`document.querySelector('${selector}').dispatchEvent(new MouseEvent("click", { bubbles: true }))`);
-const press = (key) => send("Input.dispatchKeyEvent", { type: "keyDown", key }, sessionId);
+const { shown, click, press, visit } = await openTab();
 
 // Takes a step, and expects the elements that match to come to show this text within the limit.
 async function within(limit, name, step, selector, text) {
@@ -68,7 +26,7 @@ async function within(limit, name, step, selector, text) {
 
 try {
   const code = Buffer.from(JSON.stringify({ name: "Big", weather: "noon", plan: biggest })).toString("base64url");
-  const open = () => send("Page.navigate", { url: `${origin}/#farm=${code}` }, sessionId);
+  const open = () => visit(`/#farm=${code}`);
   const figures = ".scoreboard dl div:not(:first-child) dd";
   await within(20_000, "the link", open, figures, "0,26");
 
@@ -95,7 +53,5 @@ try {
 
   await within(3000, "too open", () => click("#spot-0-12"), ".stamp", "Too open to judge");
 } finally {
-  send("Browser.close");
-  await ended;
-  await rm(profile, { recursive: true, force: true, maxRetries: 5 });
+  await quit();
 }
