@@ -41,12 +41,14 @@ function send(method, params, sessionId) {
 export async function openTab() {
   const { targetId } = await send("Target.createTarget", { url: "about:blank" });
   const { sessionId } = await send("Target.attachToTarget", { targetId, flatten: true });
-  const run = async (expression) => (await send("Runtime.evaluate", { expression }, sessionId))?.result.value;
+  const run = async (expression) => (await send("Runtime.evaluate", { expression }, sessionId))?.result?.value;
   const shown = (selector) => run(`[...document.querySelectorAll('${selector}')].map(it => it.textContent).join()`);
   const click = (selector) => run(`document.querySelector('${selector}').dispatchEvent(new MouseEvent("click", { bubbles: true }))`);
   const press = (key) => send("Input.dispatchKeyEvent", { type: "keyDown", key }, sessionId);
   const visit = (address) => send("Page.navigate", { url: origin + address }, sessionId);
-  return { run, shown, click, press, visit };
+  const show = () => send("Page.bringToFront", {}, sessionId);
+  const close = () => send("Target.closeTarget", { targetId });
+  return { run, shown, click, press, visit, show, close };
 }
 
 export async function quit() {
