@@ -24,12 +24,12 @@ async function choose(tab, ...labels) {
   }
 }
 
-async function win(tab, route) {
+const keys = { l: "ArrowLeft", r: "ArrowRight", u: "ArrowUp", d: "ArrowDown" };
+
+async function graze(tab, route) {
   await tab.show();
   await shows(tab, ".scoreboard h2", "Exhibition");
-  const arrows = { l: "ArrowLeft", r: "ArrowRight", u: "ArrowUp", d: "ArrowDown" };
-  for (const letter of route) await tab.press(arrows[letter]);
-  await shows(tab, ".banner", "Grazed clean");
+  for (const letter of route) await tab.press(keys[letter]);
 }
 
 const fill = `let text = "";
@@ -49,7 +49,8 @@ async function spares(name, prepare, act) {
   for (const square of ["0-2", "0-3"]) await first.click(`#spot-${square}`);
   await shows(first, ".finding", "The perfect score is 10.");
   await choose(first, "Play");
-  await win(first, "rrurdrllrr");
+  await graze(first, "rrurdrllrr");
+  await shows(first, ".banner", "Grazed clean");
   await act(second);
 
   await first.run("localStorage.clear()");
@@ -71,6 +72,11 @@ const asks = (button) => async (tab) => {
 
 try {
   await spares("Play", ["Edit Nýibær"], asks("Play"));
+  await spares("Keep", ["Edit Nýibær", "drizzle"], asks("Keep"));
+  await spares("A win", ["Play Nýibær"], async (tab) => {
+    await graze(tab, "rrrrllrr");
+    await shows(tab, ".toast", "no longer standing as it was");
+  });
 } finally {
   await quit();
 }
