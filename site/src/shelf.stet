@@ -1,4 +1,5 @@
 // Keeps built farms in the browser. Each is saved by itself, so damage to one costs no other.
+import json
 import page
 import storage
 import widgets/toasts
@@ -52,11 +53,23 @@ pub fn save_again(id: Str) {
 // Returns false if that farm is no longer kept.
 pub fn revise(id: Str, design: Design) -> Bool { @saved.change(id, it => it.revise(design)) }
 
-pub fn note_finish(id: Str, played: Plan, moves: Size) {
+pub action note_finish(id: Text, played: Plan, moves: Size) {
+  queue if running
+
+  await catch_up(id)
   @saved.change(id, it => it.count_finish(played, moves))
 }
 
 pub fn remove(id: Str) { @saved.remove(id) }
+
+// Tabs don't hear of each other's saves while local storage is full. So a farm is read afresh
+// before it's changed.
+pub fn catch_up(id: Text) {
+  :found(file) = await Storage.get_file("farms/{id}") else return
+  text = await Files.read_text(file) else return
+  newer = json.try_decode<Holding>(text) else return
+  if @last_on_disk.get(id) is some(seen) and newer != seen { redo_on(newer, id, seen.design) }
+}
 
 // A change that failed to save would be written over whatever another tab has kept since. So it's
 // made again on that tab's version, as soon as that's heard of.
@@ -70,6 +83,7 @@ task follow_other_tabs {
   }
 }
 
+// `seen` is the design that was on disk before `newer`. A deletion holds only for that design.
 fn redo_on(newer: Holding, id: Str, seen: Design) {
   late = get(id) else {
     if newer.design != seen { @saved.set(id, newer) }

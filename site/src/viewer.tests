@@ -162,5 +162,7 @@ pub fn says_unsaved(tab: BrowserTab) -> Bool {
   tab.click("Farms")
   words = tab.texts(css("dialog .unsaved")).join(" ")
   tab.click("Close")
-  ["aren't saved", "will go on a reload", "Share gives a link that lasts"].all(it => words.contains(it))
+  ["aren't saved", "will go on a reload", "Share gives a link that lasts"].all(
+    it => words.contains(it)
+  )
 }

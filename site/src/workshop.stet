@@ -67,6 +67,7 @@ pub fn keep(design: Design) {
 }
 
 fn shelve(design: Design) -> Keeping {
+  if @id is some(known) { await shelf.catch_up(known) }
   if @is_stale and @on_shelf is some(newer) {
     is_sure = await dialog.confirm(
       "Keep this version as a new farm?",
