@@ -1,5 +1,7 @@
 # Reviews
 
+The bug below has since been fixed, and the questions decided. README.md says what holds today.
+
 ## 2027-01-08, of commit 6f10596
 
 One bug, which loses a kept farm's edits. None was found in the moves, the farmer or the commentary.
