@@ -2,7 +2,7 @@ import test_tabs { css, open_tab, wait }
 import ./rules/moves { Direction }
 import ./rules/season { Round }
 import ./viewer {
-  Press, banner, brook_route, drawn_map, ewe_place, heard, play, rush, score, visit_farm,
+  Press, apply_key, at_farm, banner, brook_route, drawn_map, ewe_place, heard, play, rush, score,
 }
 
 with test_tabs
@@ -51,9 +51,7 @@ test "however the keys are timed, the page ends up showing the true state" (
   keys: [(Press, u8); 14],
 ) {
   set_time_limit(120s)
-  tab = open_tab("/")
-  tab.set_frame_rate(5)
-  visit_farm(tab, "smokehouse")
+  tab = at_farm("smokehouse", frame_rate: 5)
   var model = Round.smokehouse.new_attempt()
 
   // She begins just below the ridge, where there's more to go wrong.
@@ -62,11 +60,7 @@ test "however the keys are timed, the page ends up showing the true state" (
   for (key, pause) in keys {
     tab.press(key.name)
     wait(4ms * pause)
-    if Direction.from_name(key.name) is some(direction) { _ = model.play(direction) }
-    if key == :f { _ = model.call_farmer() }
-    if key == :z { _ = model.take_back() }
-    if key == :r { model = Round.smokehouse.new_attempt() }
-    while key == :b and (model.is_lost() or model.is_stuck()) { _ = model.take_back() }
+    apply_key(edit model, key.name)
   }
 
   wait(5s)

@@ -3,7 +3,7 @@ import test_tabs { BrowserTab, css, open_tab, wait }
 import ./rules/attempt { Attempt }
 import ./rules/moves { Direction }
 import ./rules/season { Round }
-import ./viewer { Press, banner, heard, play, rush, score, visit_farm }
+import ./viewer { Press, apply_key, at_farm, banner, heard, play, rush, score }
 
 with test_tabs
 
@@ -79,11 +79,7 @@ fn is_truthful(tab: BrowserTab, model: Attempt) -> Bool {
 // Presses a key for both the page and the model, and listens at every frame of the pause.
 fn press_and_listen(tab: BrowserTab, edit model: Attempt, key: Str, pause: Duration) {
   tab.press(key)
-  if Direction.from_name(key) is some(direction) { _ = model.play(direction) }
-  if key == "f" { _ = model.call_farmer() }
-  if key == "z" and not model.is_won() { _ = model.take_back() }
-  while key == "b" and (model.is_lost() or model.is_stuck()) { _ = model.take_back() }
-  while key == "r" and not model.turns.is_empty() { _ = model.take_back() }
+  apply_key(edit model, key)
   always(() => is_truthful(tab, model), () => wait(pause))
 }
 
@@ -93,9 +89,7 @@ test "on every farm, however the keys are timed, nothing false is said for even 
   round = Round.all[each(0..Round.all.size)]
   percent_done = each(0, 40, 80, 100)
   var rng = random.new(1000 * Int(round) + percent_done)
-  tab = open_tab("/")
-  tab.set_frame_rate(5)
-  visit_farm(tab, round.name)
+  tab = at_farm(round.name, frame_rate: 5)
   var model = round.new_attempt()
   route = copy model.best_route
   for way in route[..route.size * percent_done / 100] {
@@ -123,9 +117,7 @@ fn would_crash(take model: Attempt, way: Direction) -> Bool {
 test "on every farm, they're truthful through hints, refusals, mistakes, reviews and highlights" {
   set_time_limit(240s)
   round = Round.all[each(0..Round.all.size)]
-  tab = open_tab("/")
-  tab.set_frame_rate(4)
-  visit_farm(tab, round.name)
+  tab = at_farm(round.name, frame_rate: 4)
   var model = round.new_attempt(), refusals = 0, mistakes = 0, crashes = 0
   for best in copy model.best_route {
     for way in Direction.all {

@@ -2,16 +2,12 @@ import test_tabs { BrowserTab, becomes_true, css, open_tab, wait }
 import ./rules/design { Draft }
 import ./rules/link
 import ./rules/plan { Plan }
-import ./viewer { banner, drawn_map, ewe_place, ewe_x, heard, play, rush, score, visit_farm }
+import ./viewer {
+  at_farm, banner, career_card, career_figures, drawn_map, ewe_place, ewe_x, heard, play, rush,
+  score, visit_farm,
+}
 
 with test_tabs
-
-fn at_farm(name: Str) -> BrowserTab {
-  tab = open_tab("/")
-  tab.set_frame_rate(10)
-  visit_farm(tab, name)
-  tab
-}
 
 // A link's farm is started only once it's approved.
 fn at_built_farm(plan: Plan) -> BrowserTab {
@@ -34,14 +30,6 @@ fn is_on(tab: BrowserTab, square: Int, lane: Int) -> Bool {
 fn is_stuck(tab: BrowserTab) -> Bool { tab.count(css(".ewe .upended")) == 1 }
 
 fn is_offered(tab: BrowserTab) -> Bool { tab.is_visible("Call the farmer") }
-
-// The figures of these names on her career card.
-fn career(tab: BrowserTab, names: [Str]) -> List<Text> {
-  tab.click("Career")
-  (shown, figures) = (tab.texts(css(".figures dt")), tab.texts(css(".figures dd")))
-  tab.click("Close")
-  names.map(name => figures[shown.find(name) else panic("her career has no such figure")])
-}
 
 test "he lifts her out of the hay, and she stays on the bare slope until her next step" {
   tab = at_farm("final")
@@ -83,9 +71,9 @@ test "a review takes back the lift, and he can be called again" {
 
   // The lift that was struck out is still counted.
   names = ["Times carried", "Career mouthfuls", "Rows fallen"]
-  expect career(tab, names) == ["2", "1", "4"]
+  expect career_figures(tab, names) == ["2", "1", "4"]
   tab.reload()
-  expect career(tab, names) == ["2", "1", "4"]
+  expect career_figures(tab, names) == ["2", "1", "4"]
 }
 
 test "on a phone, upright or on its side, a tap gets her out of the chimney" {
@@ -119,12 +107,12 @@ test "on a phone, upright or on its side, a tap gets her out of the chimney" {
 test "her record against chimneys is the same before the lift and after it" {
   tab = at_farm("smokehouse")
   play(tab, "urrrrrdrl")
-  expect career(tab, ["Record against chimneys", "Times carried"]) == ["0–1", "0"]
+  expect career_figures(tab, ["Record against chimneys", "Times carried"]) == ["0–1", "0"]
   tab.click("Call the farmer")
 
   // This second call is refused, and isn't counted.
   tab.press("f")
-  expect career(tab, ["Record against chimneys", "Times carried"]) == ["0–1", "1"]
+  expect career_figures(tab, ["Record against chimneys", "Times carried"]) == ["0–1", "1"]
 }
 
 test "a career that was saved before there was a farmer keeps all that it has" {
@@ -132,15 +120,24 @@ test "a career that was saved before there was a farmer keeps all that it has" {
   counts = `"mouthfuls":40,"rows_fallen":9,"buttercups":2,"chimneys_cleared":3,"chimneys_entered":5`
   tab.store(:local, "career", `{"best_scores":{"brook":19},` + counts + `,"reviews":6}`)
   tab.reload()
-  tab.click("Career")
-  expect tab.texts(css(".figures dd"))
-    == ["40", "10.00", "74,000", "9", "2", "3–5", "0", "6 of 6", "2,440", "0"]
-  tab.click("Close")
+  expect career_card(tab) == [
+    ("Career mouthfuls", "40"),
+    ("Mouthfuls per stomach", "10.00"),
+    ("Roof damage, in krónur", "74,000"),
+    ("Rows fallen", "9"),
+    ("Buttercups", "2"),
+    ("Record against chimneys", "3–5"),
+    ("Times carried", "0"),
+    ("Video reviews won", "6 of 6"),
+    ("Chews, all clockwise", "2,440"),
+    ("Regrets", "0"),
+  ]
   visit_farm(tab, "final")
   rush(tab, "u")
   tab.press("f")
   tab.reload()
-  expect career(tab, ["Times carried", "Career mouthfuls", "Rows fallen"]) == ["1", "40", "13"]
+  expect career_figures(tab, ["Times carried", "Career mouthfuls", "Rows fallen"])
+    == ["1", "40", "13"]
   tab.click("Farms")
   expect tab.texts(css(".fixture .best")) == ["19 moves"]
 }
@@ -152,7 +149,7 @@ test "two tabs each have a farmer, and add their lifts to the same career" {
     second.press(key)
   }
 
-  expect career(first, ["Times carried"]) == ["2"]
+  expect career_figures(first, ["Times carried"]) == ["2"]
 }
 
 test "he isn't offered until she's on the ram, and puts her in the lane that she stepped from" {

@@ -1,5 +1,7 @@
 import test_tabs { BrowserTab, css, open_tab, wait }
-import ./viewer { build, build_gables, kept_farms, paint, planned_map, play, play_draft }
+import ./viewer {
+  build, build_gables, career_figures, kept_farms, paint, planned_map, play, play_draft, saved_farm,
+}
 
 with test_tabs
 
@@ -49,13 +51,12 @@ test "a farm is deleted only after confirming" {
   }
 }
 
-const saved_farm =
-  `{"design":{"name":"Old","weather":"noon","plan":{"roofs":[3,3],"map":["Swwww~C*www"]}}}`
+const old_farm = saved_farm("Old", "[3,3]", "Swwww~C*www")
 
 test "a 21st farm is refused, even in another tab, but the 20th can still be edited" {
   set_time_limit(120s)
   first = open_tab("/")
-  for number in 1..=19 { first.store_file("farms/0-{number}", saved_farm.bytes) }
+  for number in 1..=19 { first.store_file("farms/0-{number}", old_farm.bytes) }
   second = open_tab("/")
   build(second)
   keep(first, "Twentieth")
@@ -87,10 +88,10 @@ test "two tabs that keep a farm at the same moment keep both" {
 test "a damaged farm costs neither the others nor her career" {
   tab = open_tab("/")
   play(tab, "rr")
-  tab.store_file("farms/0-a", saved_farm.bytes)
+  tab.store_file("farms/0-a", old_farm.bytes)
   (sound, broken) =
     each(("}}}", ""), ("[3,3]", "[3,9]"), ("~C", "CC"), ("noon", "hail"), ("Old", ""))
-  tab.store_file("farms/0-b", saved_farm.replace(sound, broken).bytes)
+  tab.store_file("farms/0-b", old_farm.replace(sound, broken).bytes)
   tab.reload()
   keep(tab, "New")
   tab.reload()
@@ -98,6 +99,5 @@ test "a damaged farm costs neither the others nor her career" {
   tab.click("Farms")
   expect tab.count(css(".damaged")) == 1
   tab.click("Close")
-  tab.click("Career")
-  expect tab.texts(css(".figures dd"))[0] == "2"
+  expect career_figures(tab, ["Career mouthfuls"]) == ["2"]
 }

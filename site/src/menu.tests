@@ -1,15 +1,15 @@
 import test_tabs { css, open_tab, wait }
 import ./rules/season { Round }
-import ./viewer { brook_route, heard, play, rush, score, visit_farm }
+import ./viewer {
+  at_farm, brook_route, career_card, career_figures, heard, play, rush, score, visit_farm,
+}
 
 with test_tabs
 
 test "every farm can be chosen and grazed clean from the keyboard" {
   set_time_limit(120s)
   round = Round.all[each(0..Round.all.size)]
-  tab = open_tab("/")
-  tab.set_frame_rate(5)
-  visit_farm(tab, round.name)
+  tab = at_farm(round.name, frame_rate: 5)
   for direction in round.new_attempt().best_route { tab.press(direction.name) }
   wait(2500ms)
   tab.click("See the result")
@@ -36,9 +36,18 @@ test "her career counts what she did, even what was struck out" {
   play(tab, "urrdrrrrl")
   expect heard(tab).starts_with("She's in the chimney.") and tab.count(css(".upended")) == 1
   tab.press("z")
-  tab.click("Career")
-  expect tab.texts(css(".figures dd"))
-    == ["8", "2.00", "14,800", "2", "0", "0–1", "0", "1 of 1", "488", "0"]
+  expect career_card(tab) == [
+    ("Career mouthfuls", "8"),
+    ("Mouthfuls per stomach", "2.00"),
+    ("Roof damage, in krónur", "14,800"),
+    ("Rows fallen", "2"),
+    ("Buttercups", "0"),
+    ("Record against chimneys", "0–1"),
+    ("Times carried", "0"),
+    ("Video reviews won", "1 of 1"),
+    ("Chews, all clockwise", "488"),
+    ("Regrets", "0"),
+  ]
 }
 
 test "two tabs add to the same career" {
@@ -48,8 +57,7 @@ test "two tabs add to the same career" {
     second.press("right")
   }
 
-  first.click("Career")
-  expect first.texts(css(".figures dd"))[0] == "6"
+  expect career_figures(first, ["Career mouthfuls"]) == ["6"]
 }
 
 test "a damaged save starts a new career" {
@@ -57,8 +65,7 @@ test "a damaged save starts a new career" {
   tab.store(:local, "career", `{"mouthfuls":-4}`)
   tab.reload()
   play(tab, "r")
-  tab.click("Career")
-  expect tab.texts(css(".figures dd"))[0] == "1"
+  expect career_figures(tab, ["Career mouthfuls"]) == ["1"]
 }
 
 test "keys don't move her while the rules are open" {
@@ -82,8 +89,8 @@ test "clearing the chimney to reach the buttercup goes on her record" {
   tab = open_tab("/")
   visit_farm(tab, "smokehouse")
   play(tab, "urrdrrrrulld")
-  tab.click("Career")
-  expect tab.texts(css(".figures dd"))[3..6] == ["3", "1", "1–0"]
+  names = ["Rows fallen", "Buttercups", "Record against chimneys"]
+  expect career_figures(tab, names) == ["3", "1", "1–0"]
 }
 
 test "she can still play when her saved mouthfuls have been edited to an absurd number" {
@@ -91,8 +98,7 @@ test "she can still play when her saved mouthfuls have been edited to an absurd 
   tab.store(:local, "career", `{"mouthfuls":9000000000000000}`)
   tab.reload()
   play(tab, "r")
-  tab.click("Career")
-  expect tab.texts(css(".figures dd"))[0] == "9,000,000,000,000,001"
+  expect career_figures(tab, ["Career mouthfuls"]) == ["9,000,000,000,000,001"]
 }
 
 test "with any one count saved at its limit, she can still do everything that's counted" {

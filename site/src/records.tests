@@ -1,16 +1,9 @@
-import test_tabs { BrowserTab, css, open_tab, wait }
-import ./viewer { build, kept_farms, play, play_draft, starter_route }
+import test_tabs { css, open_tab, wait }
+import ./viewer { build, career_figures, kept_farms, play, play_draft, starter_route }
 
 with test_tabs
 
 const sentence = "Sóley's saved career can't be read, so a new one begins."
-
-fn mouthfuls(tab: BrowserTab) -> Text {
-  tab.click("Career")
-  count = tab.texts(css(".figures dd"))[0]
-  tab.click("Close")
-  count
-}
 
 test "a career that's cut short gets a sentence until a new one is saved, and costs no farm" {
   set_time_limit(120s)
@@ -29,7 +22,7 @@ test "a career that's cut short gets a sentence until a new one is saved, and co
   wait(1m)
   expect tab.is_visible(sentence)
   tab.reload()
-  expect tab.count(css(".toast")) == 0 and mouthfuls(tab) == "1"
+  expect tab.count(css(".toast")) == 0 and career_figures(tab, ["Career mouthfuls"]) == ["1"]
   tab.click("Farms")
   wait(1s)
   expect tab.count(css(".kept .gold")) == 1
@@ -52,7 +45,7 @@ test "whatever is saved as her career, and whenever, it's either read or said to
   tab.store(:local, "career", text, is_heard: is_while_open)
   if not is_while_open { tab.reload() }
   wait(1m)
-  is_read = mouthfuls(tab) == "7"
+  is_read = career_figures(tab, ["Career mouthfuls"]) == ["7"]
   expect tab.count(css(".toast"), showing: sentence) == Int(not is_read)
   if not is_read { tab.click("Dismiss") }
   play(tab, "r")

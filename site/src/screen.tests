@@ -1,7 +1,7 @@
 import test_tabs { BoundingBox, BrowserTab, becomes_true, css, open_tab, wait }
 import ./rules/feats
 import ./rules/season { Round }
-import ./viewer { banner, drawn_map, ewe_place, heard, play, score, visit_farm }
+import ./viewer { at_farm, banner, drawn_map, ewe_place, heard, play, score, visit_farm }
 
 with test_tabs
 
@@ -93,17 +93,9 @@ fn is_in_shot(tab: BrowserTab) -> Bool {
   is_inside(tab.bounding_box(css(".ewe")), tab.bounding_box(css(".screen")))
 }
 
-fn tune_in(width: Int, height: Int, farm_name: Str) -> BrowserTab {
-  tab = open_tab("/")
-  tab.set_frame_rate(2)
-  tab.resize(width, height)
-  visit_farm(tab, farm_name)
-  tab
-}
-
 test "on a phone, the review of a long slide begins with her in the picture" {
   set_time_limit(120s)
-  tab = tune_in(390, 664, "final")
+  tab = at_farm("final", frame_rate: 2, window: (390, 664))
   play(tab, "u")
   tab.press("z")
   wait(1s)
@@ -112,7 +104,7 @@ test "on a phone, the review of a long slide begins with her in the picture" {
 
 test "on an upright tablet, the close-up of a big slide has her in the picture" {
   set_time_limit(120s)
-  tab = tune_in(768, 1024, "final")
+  tab = at_farm("final", frame_rate: 2, window: (768, 1024))
   play(tab, "rdrlrulrullldlllullldluddruru")
   expect becomes_true(20s, () => banner(tab).has("5 of 29"))
   wait(2s)
@@ -135,7 +127,7 @@ fn expect_in_shot_during(tab: BrowserTab, heading: Str) {
 test "in any window, she stays in the picture through play, reviews and the highlights" {
   set_time_limit(10m)
   (width, height) = windows[each(0..windows.size)]
-  tab = tune_in(width, height, "final")
+  tab = at_farm("final", frame_rate: 2, window: (width, height))
   for mistake in ["u", "ludd"] {
     play(tab, mistake)
     tab.press("b")
@@ -156,7 +148,7 @@ test "in any window, she stays in the picture through play, reviews and the high
 test "in any window, she stays in the picture while she's carried, and no caption covers a square" {
   set_time_limit(5m)
   (width, height) = windows[each(0..windows.size)]
-  tab = tune_in(width, height, "final")
+  tab = at_farm("final", frame_rate: 2, window: (width, height))
   play(tab, "lr")
   wait(1s)
   expect banner(tab).has("Call the farmer") and covered_squares(tab) == []
@@ -171,20 +163,16 @@ test "in any window, she stays in the picture while she's carried, and no captio
   expect_in_shot_during(tab, "Video review")
 }
 
-fn overlaps(a: BoundingBox, b: BoundingBox) -> Bool {
-  a.x < b.x + b.width and b.x < a.x + a.width and a.y < b.y + b.height and b.y < a.y + a.height
-}
-
 test "on a phone, the scoreboard doesn't hide her on the highest ridge" {
   set_time_limit(120s)
-  tab = tune_in(390, 664, "final")
+  tab = at_farm("final", frame_rate: 2, window: (390, 664))
   play(tab, "ru")
-  expect not overlaps(tab.bounding_box(css(".ewe")), tab.bounding_box(css(".scoreboard")))
+  expect not tab.bounding_box(css(".ewe")).overlaps(tab.bounding_box(css(".scoreboard")))
 }
 
 test "on a small phone, the pad and the perfect score aren't cut off" {
   set_time_limit(120s)
-  tab = tune_in(320, 568, "brook")
+  tab = at_farm("brook", frame_rate: 2, window: (320, 568))
   expect is_inside(tab.bounding_box("Step right"), tab.bounding_box(css("main")))
   expect is_inside(
     tab.bounding_boxes(css(".scoreboard dd"))[2],
@@ -197,7 +185,7 @@ fn covered_squares(tab: BrowserTab) -> List<Int> {
   captions = tab.bounding_boxes(css(".screen > :not(svg)"))
   var covered = List<Int>()
   for number, square in tab.bounding_boxes(css(".scene .ground")) {
-    if captions.any(caption => overlaps(caption, square)) { covered.push(number) }
+    if captions.any(caption => caption.overlaps(square)) { covered.push(number) }
   }
 
   covered
@@ -211,7 +199,7 @@ fn all_fit(tab: BrowserTab, parts: Str, whole: Str) -> Bool {
 test "on every farm and in any window, no square is covered and no figure or button is cut off" {
   set_time_limit(5m)
   round = Round.all[each(0..Round.all.size)]
-  tab = tune_in(320, 568, round.name)
+  tab = at_farm(round.name, frame_rate: 2, window: (320, 568))
 
   // The speed gun is on after a big slide, and the banner is at the finish.
   var run = round.new_attempt(), has_seen_speed = false
@@ -236,7 +224,7 @@ test "on every farm and in any window, no square is covered and no figure or but
 }
 
 test "a slide over a low ridge and into the hay isn't marked as a climb" {
-  tab = tune_in(1366, 650, "final")
+  tab = at_farm("final", frame_rate: 2, window: (1366, 650))
   play(tab, "u")
   wait(1s)
   expect tab.texts(css(".scribbles text")) == ["4 down", "4 across!"]
@@ -245,7 +233,7 @@ test "a slide over a low ridge and into the hay isn't marked as a climb" {
 test "on every farm, a climb that's scribbled or spoken is the height at which she stands" {
   set_time_limit(120s)
   round = Round.all[each(0..Round.all.size)]
-  tab = tune_in(1366, 650, round.name)
+  tab = at_farm(round.name, frame_rate: 2, window: (1366, 650))
   var run = round.new_attempt()
   for direction in copy run.best_route {
     tab.press(direction.name)
@@ -263,21 +251,21 @@ test "on every farm, a climb that's scribbled or spoken is the height at which s
 test "on a phone on its side, the farm, the commentary and the pad are all in view" {
   set_time_limit(120s)
   round = Round.all[each(0..Round.all.size)]
-  tab = tune_in(844, 390, round.name)
+  tab = at_farm(round.name, frame_rate: 2, window: (844, 390))
   window = BoundingBox { x: 0.0, y: 0.0, width: 844.0, height: 390.0 }
   for part in tab.bounding_boxes(css(".screen, .remark, .controls button")) {
     expect is_inside(part, window)
   }
 
-  expect not overlaps(tab.bounding_box(css(".screen")), tab.bounding_box(css(".desk")))
-  expect not overlaps(tab.bounding_box(css(".booth")), tab.bounding_box(css(".controls")))
+  expect not tab.bounding_box(css(".screen")).overlaps(tab.bounding_box(css(".desk")))
+  expect not tab.bounding_box(css(".booth")).overlaps(tab.bounding_box(css(".controls")))
 }
 
 test "on a phone, she's in the picture with every red ring that warns her" {
   set_time_limit(5m)
   (round, width, height) =
     each((Round.final, 320, 568), (Round.final, 390, 844), (Round.smokehouse, 390, 664))
-  tab = tune_in(width, height, round.name)
+  tab = at_farm(round.name, frame_rate: 2, window: (width, height))
   var warnings = 0
   for direction in round.new_attempt().best_route {
     if tab.count(css(".crash circle")) > 0 {

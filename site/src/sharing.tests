@@ -2,8 +2,8 @@ import codec
 import random
 import test_tabs { BrowserTab, css, open_tab, wait }
 import ./viewer {
-  build, build_gables, drawn_map, gables_route, heard, holl_route, kept_farms, make_holl,
-  says_unsaved, play, play_draft, rush, score, verdict, visit_farm,
+  build, build_gables, design_json, drawn_map, gables_route, heard, holl_route, kept_farms,
+  make_holl, play, play_draft, rush, says_unsaved, score, verdict, visit_farm,
 }
 
 with test_tabs
@@ -73,8 +73,7 @@ test "a link leaves the address when she leaves its farm" {
 }
 
 fn forged(roofs: Str, lanes: [Str]) -> Text {
-  plan = "\{\"roofs\":{roofs},\"map\":[\"{lanes.join(`","`)}\"]}"
-  "/#farm={codec.base64_url(`{"name":"X","weather":"noon","plan":` + plan + "}")}"
+  "/#farm={codec.base64_url(design_json("X", roofs, lanes))}"
 }
 
 test "a bad link gets a sentence and the season, and changes nothing that's saved" {

@@ -1,7 +1,7 @@
 import test_tabs { BrowserTab, becomes_true, css, open_tab, role, wait }
 import ./viewer {
-  banner, build, build_gables, gables_route, heard, kept_farms, paint, play, play_draft, rush,
-  score, verdict, visit_farm,
+  banner, build, build_gables, career_figures, gables_route, heard, kept_farms, paint, play,
+  play_draft, rush, saved_farm, score, verdict, visit_farm,
 }
 
 with test_tabs
@@ -32,9 +32,7 @@ test "a built farm is played as in the season, but for a medal of its own" {
   tab.click(css(".result .primary"))
   expect tab.count(css(".kept .gold")) == 1 and tab.count(css(".fixture :is(.best, .gold)")) == 0
   tab.click("Play Nýibær")
-  tab.click("Career")
-  expect tab.texts(css(".figures dd"))[0] == "8"
-  tab.click("Close")
+  expect career_figures(tab, ["Career mouthfuls"]) == ["8"]
   play(tab, "rl")
   expect heard(tab).contains("chances are gone")
   tab.press("b")
@@ -119,11 +117,7 @@ test "the farm that she's on follows another tab's changes" {
 
 test "a saved farm that can't be grazed has no Play and no medal, whatever score is saved with it" {
   tab = open_tab("/")
-  plan = `{"roofs":[3,3],"map":["Swwww~wC*ww"]}`
-  tab.store_file(
-    "farms/0",
-    (`{"best":8,"design":{"name":"X","weather":"noon","plan":` + plan + "}}").bytes,
-  )
+  tab.store_file("farms/0", saved_farm("X", "[3,3]", "Swwww~wC*ww", best: 8).bytes)
   expect kept_farms(tab) == ["X Can't be grazed"]
   tab.click("Farms")
   expect tab.texts(css(".kept button")) == ["Edit", "Copy", "Delete"]

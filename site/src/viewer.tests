@@ -1,9 +1,20 @@
 // Helpers that read the page as a viewer would.
-import test_tabs { BrowserTab, css, wait }
+import test_tabs { BrowserTab, css, open_tab, wait }
+import ./rules/attempt { Attempt }
+import ./rules/moves { Direction }
 import ./rules/plan { Mark }
 
 // The keys that the game takes.
 pub type Press = left | right | up | down | f | z | b | h | r
+
+// Does to a model attempt what this key should do to the page's.
+pub fn apply_key(edit model: Attempt, key: Str) {
+  if Direction.from_name(key) is some(direction) { _ = model.play(direction) }
+  if key == "f" { _ = model.call_farmer() }
+  if key == "z" and not model.is_won() { _ = model.take_back() }
+  while key == "b" and (model.is_lost() or model.is_stuck()) { _ = model.take_back() }
+  while key == "r" and not model.turns.is_empty() { _ = model.take_back() }
+}
 
 // The squares as they're drawn, in the marks of a farm's map, lane after lane.
 pub fn drawn_map(tab: BrowserTab) -> Text {
@@ -58,6 +69,28 @@ pub const brook_route = "rrrrullrldrrudrul"
 pub fn visit_farm(tab: BrowserTab, name: Str) {
   tab.click("Farms")
   tab.click(css(".fixture.{name}"))
+}
+
+// Opens a tab on one of the season's farms.
+pub fn at_farm(name: Str, frame_rate: Int = 10, window: (Int, Int)? = none) -> BrowserTab {
+  tab = open_tab("/")
+  tab.set_frame_rate(frame_rate)
+  if window is some((width, height)) { tab.resize(width, height) }
+  visit_farm(tab, name)
+  tab
+}
+
+// The name and the figure of each row on her career card.
+pub fn career_card(tab: BrowserTab) -> List<(Text, Text)> {
+  tab.click("Career")
+  (names, figures) = (tab.texts(css(".figures dt")), tab.texts(css(".figures dd")))
+  tab.click("Close")
+  List.filled_by(figures.size, row => (names[row], figures[row]))
+}
+
+pub fn career_figures(tab: BrowserTab, names: [Str]) -> List<Text> {
+  card = Map.of(career_card(tab), row => row)
+  names.map(name => card.get(name) else panic("her career has no such figure"))
 }
 
 // Opens the builder, by one of the buttons in Farms.
@@ -146,11 +179,22 @@ pub const holl_route = "rrurdrllrr"
 // The question that's being asked, or "" if there's none.
 pub fn question(tab: BrowserTab) -> Text { tab.texts(css("dialog[role=alertdialog]")).join(" ") }
 
+// A farm as a link or a save holds it. This is spelled by hand, so that a change of format shows.
+pub fn design_json(name: Str, roofs: Str, lanes: [Str]) -> Text {
+  plan = "\{\"roofs\":{roofs},\"map\":[\"{lanes.join(`","`)}\"]}"
+  "\{\"name\":\"{name}\",\"weather\":\"noon\",\"plan\":{plan}}"
+}
+
+// A farm of one lane, as it's saved.
+pub fn saved_farm(name: Str, roofs: Str, lane: Str, best: Int? = none) -> Text {
+  saved_best = best.map(moves => "\"best\":{moves},") else ""
+  "\{{saved_best}\"design\":{design_json(name, roofs, [lane])}}"
+}
+
 // Saves farms named "Old 1", "Old 2" and so on, as another tab would.
 pub fn store_farms(tab: BrowserTab, count: Int) {
-  rest = `"weather":"noon","plan":{"roofs":[2,2],"map":["Sw._..*"]}}}`
   for number in 1..=count {
-    farm = "\{\"design\":\{\"name\":\"Old {number}\",{rest}"
+    farm = saved_farm("Old {number}", "[2,2]", "Sw._..*")
     tab.store_file("farms/0-{number.zero_pad(2)}", farm.bytes)
   }
 
