@@ -1,9 +1,7 @@
 import test_tabs { css, open_tab, wait }
 import ./rules/moves { Direction }
 import ./rules/season { Round }
-import ./viewer {
-  Press, apply_key, at_farm, banner, brook_route, drawn_map, ewe_place, heard, play, rush, score,
-}
+import ./viewer { Press, apply_key, at_farm, banner, drawn_map, ewe_place, heard, play, rush, score }
 
 with test_tabs
 
@@ -72,14 +70,6 @@ test "however the keys are timed, the page ends up showing the true state" (
   expect heard(tab).contains("chances are gone") == model.is_lost()
   expect banner(tab).has("Chances gone") == model.is_lost()
   expect banner(tab).has("Call the farmer") == model.can_call_farmer()
-}
-
-test "the game goes on when nothing can be saved" {
-  tab = open_tab("/")
-  tab.set_storage_full(true)
-  play(tab, brook_route)
-  tab.click("See the result")
-  expect tab.is_visible("Gold for Sóley")
 }
 
 test "random clicks and reloads break nothing" {

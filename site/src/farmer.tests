@@ -2,10 +2,7 @@ import test_tabs { BrowserTab, becomes_true, css, open_tab, wait }
 import ./rules/design { Draft }
 import ./rules/link
 import ./rules/plan { Plan }
-import ./viewer {
-  at_farm, banner, career_card, career_figures, drawn_map, ewe_place, ewe_x, heard, play, rush,
-  score, visit_farm,
-}
+import ./viewer { at_farm, banner, career_figures, drawn_map, ewe_place, ewe_x, heard, play, rush, score, visit_farm }
 
 with test_tabs
 
@@ -113,33 +110,6 @@ test "her record against chimneys is the same before the lift and after it" {
   // This second call is refused, and isn't counted.
   tab.press("f")
   expect career_figures(tab, ["Record against chimneys", "Times carried"]) == ["0–1", "1"]
-}
-
-test "a career that was saved before there was a farmer keeps all that it has" {
-  tab = open_tab("/")
-  counts = `"mouthfuls":40,"rows_fallen":9,"buttercups":2,"chimneys_cleared":3,"chimneys_entered":5`
-  tab.store(:local, "career", `{"best_scores":{"brook":19},` + counts + `,"reviews":6}`)
-  tab.reload()
-  expect career_card(tab) == [
-    ("Career mouthfuls", "40"),
-    ("Mouthfuls per stomach", "10.00"),
-    ("Roof damage, in krónur", "74,000"),
-    ("Rows fallen", "9"),
-    ("Buttercups", "2"),
-    ("Record against chimneys", "3–5"),
-    ("Times carried", "0"),
-    ("Video reviews won", "6 of 6"),
-    ("Chews, all clockwise", "2,440"),
-    ("Regrets", "0"),
-  ]
-  visit_farm(tab, "final")
-  rush(tab, "u")
-  tab.press("f")
-  tab.reload()
-  expect career_figures(tab, ["Times carried", "Career mouthfuls", "Rows fallen"])
-    == ["1", "40", "13"]
-  tab.click("Farms")
-  expect tab.texts(css(".fixture .best")) == ["19 moves"]
 }
 
 test "two tabs each have a farmer, and add their lifts to the same career" {

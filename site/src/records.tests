@@ -1,7 +1,133 @@
 import test_tabs { css, open_tab, wait }
-import ./viewer { build, career_figures, kept_farms, play, play_draft, starter_route }
+import ./viewer {
+  brook_route, build, career_card, career_figures, heard, kept_farms, play, play_draft, rush, score,
+  starter_route, visit_farm,
+}
 
 with test_tabs
+
+test "her best score survives a reload and a worse round, and play resumes at the next farm" {
+  tab = open_tab("/")
+  rush(tab, "ud" + brook_route)
+  tab.reload()
+  expect tab.has_text(css(".scoreboard"), "Heat 2")
+  visit_farm(tab, "brook")
+  play(tab, "udud" + brook_route)
+  tab.click("Farms")
+  expect tab.texts(css(".fixture .best")) == ["19 moves"] and tab.count(css(".fixture .gold")) == 1
+}
+
+test "her career counts what she did, even what was struck out" {
+  tab = open_tab("/")
+  visit_farm(tab, "smokehouse")
+
+  // She eats the front lane down to the stream, and turns back: a drop of two, into the chimney.
+  play(tab, "urrdrrrrl")
+  expect heard(tab).starts_with("She's in the chimney.") and tab.count(css(".upended")) == 1
+  tab.press("z")
+  expect career_card(tab) == [
+    ("Career mouthfuls", "8"),
+    ("Mouthfuls per stomach", "2.00"),
+    ("Roof damage, in krónur", "14,800"),
+    ("Rows fallen", "2"),
+    ("Buttercups", "0"),
+    ("Record against chimneys", "0–1"),
+    ("Times carried", "0"),
+    ("Video reviews won", "1 of 1"),
+    ("Chews, all clockwise", "488"),
+    ("Regrets", "0"),
+  ]
+}
+
+test "clearing the chimney to reach the buttercup goes on her record" {
+  tab = open_tab("/")
+  visit_farm(tab, "smokehouse")
+  play(tab, "urrdrrrrulld")
+  names = ["Rows fallen", "Buttercups", "Record against chimneys"]
+  expect career_figures(tab, names) == ["3", "1", "1–0"]
+}
+
+test "two tabs add to the same career" {
+  (first, second) = (open_tab("/"), open_tab("/"))
+  for _ in 0..3 {
+    first.press("right")
+    second.press("right")
+  }
+
+  expect career_figures(first, ["Career mouthfuls"]) == ["6"]
+}
+
+test "a career that was saved before there was a farmer keeps all that it has" {
+  tab = open_tab("/")
+  counts = `"mouthfuls":40,"rows_fallen":9,"buttercups":2,"chimneys_cleared":3,"chimneys_entered":5`
+  tab.store(:local, "career", `{"best_scores":{"brook":19},` + counts + `,"reviews":6}`)
+  tab.reload()
+  expect career_card(tab) == [
+    ("Career mouthfuls", "40"),
+    ("Mouthfuls per stomach", "10.00"),
+    ("Roof damage, in krónur", "74,000"),
+    ("Rows fallen", "9"),
+    ("Buttercups", "2"),
+    ("Record against chimneys", "3–5"),
+    ("Times carried", "0"),
+    ("Video reviews won", "6 of 6"),
+    ("Chews, all clockwise", "2,440"),
+    ("Regrets", "0"),
+  ]
+  visit_farm(tab, "final")
+  rush(tab, "u")
+  tab.press("f")
+  tab.reload()
+  expect career_figures(tab, ["Times carried", "Career mouthfuls", "Rows fallen"])
+    == ["1", "40", "13"]
+  tab.click("Farms")
+  expect tab.texts(css(".fixture .best")) == ["19 moves"]
+}
+
+test "the game goes on when nothing can be saved" {
+  tab = open_tab("/")
+  tab.set_storage_full(true)
+  play(tab, brook_route)
+  tab.click("See the result")
+  expect tab.is_visible("Gold for Sóley")
+}
+
+test "she can still play when her saved mouthfuls have been edited to an absurd number" {
+  tab = open_tab("/")
+  tab.store(:local, "career", `{"mouthfuls":9000000000000000}`)
+  tab.reload()
+  play(tab, "r")
+  expect career_figures(tab, ["Career mouthfuls"]) == ["9,000,000,000,000,001"]
+}
+
+test "with any one count saved at its limit, she can still do everything that's counted" {
+  count = each(
+    "mouthfuls",
+    "rows_fallen",
+    "buttercups",
+    "chimneys_cleared",
+    "chimneys_entered",
+    "reviews",
+    "times_carried",
+  )
+  tab = open_tab("/")
+  tab.store(:local, "career", "\{\"{count}\":{Size.largest()}}")
+  visit_farm(tab, "smokehouse")
+
+  // She's lifted out of the chimney, and after two reviews she clears it and takes the buttercup.
+  rush(tab, "urrdrrrrl")
+  for key in ["f", "z", "z"] { tab.press(key) }
+  play(tab, "ulld")
+  expect score(tab) == ["12/19", "12", "20"]
+}
+
+test "a damaged save starts a new career" {
+  tab = open_tab("/")
+  tab.store(:local, "career", `{"mouthfuls":-4}`)
+  tab.reload()
+  play(tab, "r")
+  expect career_figures(tab, ["Career mouthfuls"]) == ["1"]
+}
 
 const sentence = "Sóley's saved career can't be read, so a new one begins."
 

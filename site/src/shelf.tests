@@ -64,7 +64,7 @@ test "a medal outlasts a new name or weather and an edit that's undone, but not 
   expect kept_farms(tab) == ["Hóll Approved"]
 }
 
-test "the first hint on the ticket's open farm is for 18 moves" {
+test "on a wide open farm of 207,782 positions, the first hint is for 18 moves" {
   set_time_limit(120s)
   tab = open_tab("/")
   build(tab)

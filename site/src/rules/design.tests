@@ -19,7 +19,7 @@ fn limit_of(roofs: [Int], lanes: Int) -> Limit? {
   limit_broken_by(Plan(roofs, List.filled(lanes, bare_lane(roofs))))
 }
 
-test "each limit on a farm's shape is just where the ticket puts it" {
+test "a farm has 1 to 3 lanes and 2 to 4 roofs, each 2 to 5 high, in at most 23 squares across" {
   expect limit_of([2, 2], 1) is none and limit_of([2, 5, 3, 2], 3) is none
   expect limit_of([2, 2], 0) == :lanes and limit_of([2, 2], 4) == :lanes
   expect limit_of([2], 1) == :roofs and limit_of([2, 2, 2, 2, 2], 1) == :roofs

@@ -1,4 +1,4 @@
-test "the ticket's open farm has 207,782 positions" {
+test "two low roofs with three lanes of grass have 207,782 positions" {
   set_time_limit(120s)
   expect positions(Farm([2, 2], ["www_w*w", "www_www", "Sww_www"]), 250_000)?.size == 207_782
 }
