@@ -101,3 +101,11 @@ test "a damaged farm costs neither the others nor her career" {
   tab.click("Close")
   expect career_figures(tab, ["Career mouthfuls"]) == ["2"]
 }
+
+test "a saved farm that can't be grazed has no Play and no medal, whatever score is saved with it" {
+  tab = open_tab("/")
+  tab.store_file("farms/0", saved_farm("X", "[3,3]", "Swwww~wC*ww", best: 8).bytes)
+  expect kept_farms(tab) == ["X Can't be grazed"]
+  tab.click("Farms")
+  expect tab.texts(css(".kept button")) == ["Edit", "Copy", "Delete"]
+}

@@ -1,4 +1,5 @@
-// Helpers that read the page as a viewer would.
+// The page tests' helpers, which read and work the page as a viewer would.
+import codec
 import test_tabs { BrowserTab, css, open_tab, wait }
 import ./rules/attempt { Attempt }
 import ./rules/moves { Direction }
@@ -180,7 +181,7 @@ pub const holl_route = "rrurdrllrr"
 pub fn question(tab: BrowserTab) -> Text { tab.texts(css("dialog[role=alertdialog]")).join(" ") }
 
 // A farm as a link or a save holds it. This is spelled by hand, so that a change of format shows.
-pub fn design_json(name: Str, roofs: Str, lanes: [Str]) -> Text {
+fn design_json(name: Str, roofs: Str, lanes: [Str]) -> Text {
   plan = "\{\"roofs\":{roofs},\"map\":[\"{lanes.join(`","`)}\"]}"
   "\{\"name\":\"{name}\",\"weather\":\"noon\",\"plan\":{plan}}"
 }
@@ -201,12 +202,54 @@ pub fn store_farms(tab: BrowserTab, count: Int) {
   wait(1s)
 }
 
-// Whether Farms says that the latest changes aren't saved.
-pub fn says_unsaved(tab: BrowserTab) -> Bool {
-  tab.click("Farms")
-  words = tab.texts(css("dialog .unsaved")).join(" ")
-  tab.click("Close")
-  ["aren't saved", "will go on a reload", "Share gives a link that lasts"].all(
-    it => words.contains(it)
-  )
+// The first tab keeps Nýibær, and the second opens Edit on it.
+pub fn two_builders() -> (BrowserTab, BrowserTab) {
+  (first, second) = (open_tab("/"), open_tab("/"))
+  for tab in [first, second] { tab.set_frame_rate(5) }
+  build(first)
+  first.click("Keep")
+  wait(1s)
+  build(second, "Edit Nýibær")
+  (first, second)
+}
+
+// Plays the farm that's in the builder, by this route.
+pub fn win(tab: BrowserTab, route: Str) {
+  play_draft(tab)
+  rush(tab, route)
+  wait(1s)
+}
+
+// The address of the link that's shown, once it's seen to have been copied too.
+pub fn shown_link(tab: BrowserTab) -> Text {
+  shown = tab.value("Link")
+  expect tab.copied() == shown
+    and tab.is_visible("The link is copied.")
+    and shown.starts_with("http")
+  tab.click("Done")
+  "/#{shown.cut('#').1 else ""}"
+}
+
+// The address of a link to Hóll.
+pub fn shared_holl() -> Text {
+  tab = open_tab("/")
+  build(tab)
+  make_holl(tab)
+  expect verdict(tab)[0] == "Approved"
+  tab.click("Share")
+  address = shown_link(tab)
+  tab.close()
+  address
+}
+
+// The address of a link to a farm named X, which may break any rule.
+pub fn forged(roofs: Str, lanes: [Str]) -> Text {
+  "/#farm={codec.base64_url(design_json("X", roofs, lanes))}"
+}
+
+// Opens an address in a friend's browser, which has saves of its own.
+pub fn follow(address: Str) -> BrowserTab {
+  tab = open_tab(address, browser: "friend")
+  wait(1s)
+  tab
 }

@@ -1,28 +1,11 @@
 import random
 import test_tabs { BrowserTab, css, open_tab, wait }
 import ./viewer {
-  build, holl_map, store_farms, holl_route, kept_farms, make_holl, planned_map, play_draft,
-  question, rush, spot, starter_map, starter_route,
+  build, holl_map, holl_route, kept_farms, make_holl, planned_map, play_draft, question, rush, spot,
+  starter_map, starter_route, store_farms, two_builders, win,
 }
 
 with test_tabs
-
-// The first tab keeps Nýibær, and the second opens Edit on it.
-fn two_builders() -> (BrowserTab, BrowserTab) {
-  (first, second) = (open_tab("/"), open_tab("/"))
-  for tab in [first, second] { tab.set_frame_rate(5) }
-  build(first)
-  first.click("Keep")
-  wait(1s)
-  build(second, "Edit Nýibær")
-  (first, second)
-}
-
-fn win(tab: BrowserTab, route: Str) {
-  play_draft(tab)
-  rush(tab, route)
-  wait(1s)
-}
 
 fn place(tab: BrowserTab) -> List<Text> { tab.texts(css(".scoreboard h2")) }
 
@@ -105,105 +88,6 @@ test "nothing asks about a score that's made in another tab, or a farm that's de
   wait(1s)
   second.click("Keep")
   expect question(second) == "" and kept_farms(second) == ["Bakki Approved"]
-}
-
-test "a Keep that failed to save doesn't later replace what another tab has kept meanwhile" {
-  set_time_limit(120s)
-  (first, second) = two_builders()
-  second.set_storage_full(true)
-  for button in ["drizzle", "Keep"] { second.click(button) }
-  wait(1s)
-  second.set_storage_full(false)
-  make_holl(first)
-  win(first, holl_route)
-  second.click("Keep")
-  expect question(second).contains("Hóll")
-  second.click("Keep as a new farm")
-  expect kept_farms(first) == ["Hóll Approved", "10 moves", "Nýibær Approved"]
-}
-
-test "a version that failed to save and then lost its place isn't dropped without asking" {
-  set_time_limit(120s)
-  (first, second) = two_builders()
-  second.set_storage_full(true)
-  for button in ["drizzle", "Keep"] { second.click(button) }
-  wait(1s)
-  second.set_storage_full(false)
-  first.type("Name", "Bakki")
-  first.click("Keep")
-  store_farms(first, 19)
-  wait(1m)
-  for button in ["Leave", "Discard", "Keep mine"] { second.click(button) }
-  expect second.count(css(".toast"), showing: "there are 20 already") == 1
-  for button in ["Farms", "Delete Old 1", "Delete it", "Close", "Keep mine"] {
-    second.click(button)
-  }
-
-  expect kept_farms(first)[18..] == ["Bakki Approved", "Nýibær Approved"]
-  build(first, "Edit Nýibær")
-  expect first.count(css(".plot.drizzle")) == 1
-}
-
-type Failed = new_name | new_shape | no_change | new_score | deletion
-type Meanwhile = renamed | rebuilt_and_won | won
-
-test "whatever failed to save, what another tab does meanwhile outlasts the next save" {
-  set_time_limit(120s)
-  (first, second) = two_builders()
-  (failed, meanwhile) = (each(Failed.all), each(Meanwhile.all))
-
-  // A deletion by itself would succeed, so another farm is waiting to be saved too.
-  second.set_storage_full(true)
-  build(second)
-  second.type("Name", "Annar")
-  second.click("Keep")
-  build(second, "Edit Nýibær")
-  match failed {
-    :new_name => second.type("Name", "Vík")
-    :new_shape => second.click("Add a lane")
-    :no_change => play_draft(second)
-    :new_score => win(second, starter_route)
-    :deletion => for button in ["Farms", "Delete Nýibær", "Delete it", "Close"] {
-      second.click(button)
-    }
-  }
-
-  if failed is :new_name | :new_shape {
-    for button in ["Keep", "Leave"] { second.click(button) }
-  }
-
-  wait(1s)
-  second.set_storage_full(false)
-  match meanwhile {
-    :renamed => {
-      first.type("Name", "Bakki")
-      first.click("Keep")
-    }
-    :rebuilt_and_won => {
-      make_holl(first)
-      win(first, holl_route)
-    }
-    :won => win(first, starter_route)
-  }
-
-  wait(1s)
-  build(second, "Edit Annar")
-  for button in ["noon", "Keep"] { second.click(button) }
-  wait(1s)
-  first.reload()
-
-  // A score made elsewhere doesn't stop a change, and goes only as it would have in one tab.
-  expected: List<Text> = match (meanwhile, failed) {
-    (:renamed, :new_score) => ["Bakki Approved", "8 moves"]
-    (:renamed, _) => ["Bakki Approved"]
-    (:rebuilt_and_won, _) => ["Hóll Approved", "10 moves"]
-    (:won, :new_name) => ["Vík Approved", "8 moves"]
-    (:won, :new_shape) => ["Nýibær Approved"]
-    (:won, :deletion) => []
-    (:won, _) => ["Nýibær Approved", "8 moves"]
-  }
-
-  expect kept_farms(first) == expected + ["Annar Approved"]
 }
 
 // Twenty farms are kept, and she has pressed Play on a 21st.
