@@ -1,28 +1,9 @@
 #!/usr/bin/env node
 // A tab announces its saves through local storage, so while that's full, farms are still saved but
 // other tabs don't hear of it. A page test can't fill the one without the other.
-import assert from "node:assert";
 import { setTimeout as sleep } from "node:timers/promises";
 import { openTab, quit } from "./support/chromium.mjs";
-
-async function until(condition, what) {
-  const deadline = performance.now() + 15_000;
-  while (!(await condition())) {
-    assert(performance.now() < deadline, `gave up waiting for ${what}`);
-    await sleep(20);
-  }
-}
-
-const shows = (tab, selector, text) => until(async () => (await tab.shown(selector)).includes(text), text);
-
-// Presses each button once it's there.
-async function choose(tab, ...labels) {
-  await tab.show();
-  for (const label of labels) {
-    const button = `[...document.querySelectorAll("button:enabled")].find(it => (it.ariaLabel ?? it.textContent) === "${label}")`;
-    await until(() => tab.run(`${button}?.dispatchEvent(new MouseEvent("click", { bubbles: true })) !== undefined`), label);
-  }
-}
+import { choose, shows } from "./support/steps.mjs";
 
 const keys = { l: "ArrowLeft", r: "ArrowRight", u: "ArrowUp", d: "ArrowDown" };
 

@@ -1,7 +1,7 @@
 import test_tabs { BrowserTab, becomes_true, css, open_tab, wait }
 import ./viewer {
-  banner, build, build_gables, career_figures, gables_route, heard, kept_farms, paint, play,
-  play_draft, rush, score, verdict, visit_farm,
+  banner, build, build_gables, career_figures, final_route, gables_route, heard, kept_farms, paint,
+  play, play_draft, rush, score, verdict, visit_farm,
 }
 
 with test_tabs
@@ -77,14 +77,13 @@ test "on a wide open farm of 207,782 positions, the first hint is for 18 moves" 
 
 test "winning, editing and deleting a copy of the Final leave the Final as it was" {
   set_time_limit(120s)
-  route = "rdrlrulrullldlllullldluddruru"
   tab = open_tab("/")
   tab.set_frame_rate(5)
   tab.store(:local, "career", `{"best_scores":{"final":35}}`)
   build(tab, "Copy Stóra-Burst")
   expect verdict(tab) == ["Approved", "It can be grazed clean. The perfect score is 29."]
   play_draft(tab)
-  rush(tab, route)
+  rush(tab, final_route)
   expect kept_farms(tab) == ["Stóra-Burst Approved", "29 moves"]
   build(tab, "Edit Stóra-Burst")
   for button in ["Lower roof 2", "Keep", "Leave", "Farms", "Delete Stóra-Burst", "Delete it"] {
@@ -94,7 +93,7 @@ test "winning, editing and deleting a copy of the Final leave the Final as it wa
   expect tab.texts(css(".best")) == ["35 moves"] and tab.count(css(".final .silver")) == 1
   tab.click("Close")
   visit_farm(tab, "final")
-  play(tab, route)
+  play(tab, final_route)
   expect score(tab) == ["24/24", "29", "29"]
 }
 

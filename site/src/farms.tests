@@ -1,6 +1,7 @@
 import test_tabs { BrowserTab, css, open_tab, wait }
 import ./viewer {
-  build, build_gables, career_figures, kept_farms, paint, planned_map, play, play_draft, saved_farm,
+  build, build_gables, career_figures, kept_farms, paint, planned_map, play, play_draft, question,
+  saved_farm, store_farms,
 }
 
 with test_tabs
@@ -108,4 +109,23 @@ test "a saved farm that can't be grazed has no Play and no medal, whatever score
   expect kept_farms(tab) == ["X Can't be grazed"]
   tab.click("Farms")
   expect tab.texts(css(".kept button")) == ["Edit", "Copy", "Delete"]
+}
+
+test "a damaged farm doesn't count toward the 20, and can be deleted" {
+  set_time_limit(120s)
+  sentence = "A saved farm is damaged"
+  tab = open_tab("/")
+  store_farms(tab, 19)
+  tab.store_file("farms/0-cut", old_farm[..old_farm.size / 2].bytes)
+  tab.reload()
+  tab.click("Farms")
+  expect tab.is_visible("19 of 20") and tab.has_text(css("dialog"), sentence)
+  for button in ["Build a farm", "Keep", "Farms"] { tab.click(button) }
+  expect tab.is_visible("20 of 20")
+  tab.click(css(".damaged button"))
+  expect question(tab).contains("Delete the damaged farm?")
+  tab.click("Delete it")
+  tab.reload()
+  tab.click("Farms")
+  expect tab.is_visible("20 of 20") and not tab.has_text(css("dialog"), sentence)
 }

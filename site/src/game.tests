@@ -136,3 +136,14 @@ test "starting over during the highlights stops them" {
   wait(30s)
   expect banner(tab).is_empty() and score(tab) == ["0/17", "0", "17"]
 }
+
+test "the decision of a review names the kind of move that was struck out" {
+  tab = open_tab("/")
+  for (letters, decision) in [("r", "No bite"), ("rrud", "No step"), ("u", "No slide")] {
+    play(tab, letters)
+    tab.press("z")
+    wait(3s)
+    expect banner(tab) == ["Decision", decision]
+    tab.press("r")
+  }
+}

@@ -100,6 +100,13 @@ test "she can still play when her saved mouthfuls have been edited to an absurd 
   expect career_figures(tab, ["Career mouthfuls"]) == ["9,000,000,000,000,001"]
 }
 
+test "a total that's too large to work out is untold, and one that fits is still given" {
+  tab = open_tab("/")
+  tab.store(:local, "career", `{"mouthfuls":9000000000000000}`)
+  expect career_figures(tab, ["Roof damage, in krónur", "Chews, all clockwise"])
+    == ["Untold", "549,000,000,000,000,000"]
+}
+
 test "with any one count saved at its limit, she can still do everything that's counted" {
   count = each(
     "mouthfuls",

@@ -1,7 +1,7 @@
 import test_tabs { BoundingBox, BrowserTab, becomes_true, css, open_tab, wait }
 import ./rules/feats
 import ./rules/season { Round }
-import ./viewer { at_farm, banner, drawn_map, ewe_place, heard, play, score, visit_farm }
+import ./viewer { at_farm, banner, drawn_map, ewe_place, final_route, heard, play, score, visit_farm }
 
 with test_tabs
 
@@ -105,7 +105,7 @@ test "on a phone, the review of a long slide begins with her in the picture" {
 test "on an upright tablet, the close-up of a big slide has her in the picture" {
   set_time_limit(120s)
   tab = at_farm("final", frame_rate: 2, window: (768, 1024))
-  play(tab, "rdrlrulrullldlllullldluddruru")
+  play(tab, final_route)
   expect becomes_true(20s, () => banner(tab).has("5 of 29"))
   wait(2s)
   expect is_in_shot(tab)

@@ -1,7 +1,7 @@
 import test_tabs { BrowserTab, css, open_tab, wait }
 import ./viewer {
-  build_gables, drawn_map, follow, forged, gables_route, heard, kept_farms, play, play_draft, rush,
-  score, shown_link, verdict, visit_farm,
+  build, build_gables, drawn_map, follow, forged, gables_route, gold_medals, heard, kept_farms,
+  play, play_draft, rush, score, share_draft, shown_link, starter_route, visit_farm,
 }
 
 with test_tabs
@@ -12,9 +12,7 @@ fn shared_gables(tab: BrowserTab) -> Text {
   build_gables(tab, "Swwww~C*www")
   tab.type("Name", odd_name)
   tab.click("drizzle")
-  expect verdict(tab)[0] == "Approved"
-  tab.click("Share")
-  shown_link(tab)
+  share_draft(tab)
 }
 
 test "a link starts just the farm that was shared, which is listed only once it's kept" {
@@ -77,4 +75,19 @@ test "a bad link gets a sentence and the season, and changes nothing that's save
     tab.click("Dismiss")
     expect kept_farms(tab) == farms and tab.stored(:local, "career") == career
   }
+}
+
+test "a link's farm is kept with the best of her rounds there, and not the first or the last" {
+  set_time_limit(120s)
+  builder = open_tab("/")
+  build(builder)
+  friend = follow(share_draft(builder))
+  for route in ["rrrrlrlrll", starter_route, "rrrrlrlrll"] {
+    friend.press("r")
+    play(friend, route)
+    expect score(friend) == ["7/7", "{route.size}", "8"]
+  }
+
+  friend.click("Keep this farm")
+  expect kept_farms(friend) == ["Nýibær Approved", "8 moves"] and gold_medals(friend) == 1
 }

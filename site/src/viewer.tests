@@ -64,8 +64,9 @@ pub fn ewe_x(tab: BrowserTab) -> F64 {
 
 pub fn banner(tab: BrowserTab) -> List<Text> { tab.texts(css(".banner > *")) }
 
-// A perfect route for the first farm.
+// Perfect routes for the first farm and the last.
 pub const brook_route = "rrrrullrldrrudrul"
+pub const final_route = "rdrlrulrullldlllullldluddruru"
 
 pub fn visit_farm(tab: BrowserTab, name: Str) {
   tab.click("Farms")
@@ -230,18 +231,6 @@ pub fn shown_link(tab: BrowserTab) -> Text {
   "/#{shown.cut('#').1 else ""}"
 }
 
-// The address of a link to Hóll.
-pub fn shared_holl() -> Text {
-  tab = open_tab("/")
-  build(tab)
-  make_holl(tab)
-  expect verdict(tab)[0] == "Approved"
-  tab.click("Share")
-  address = shown_link(tab)
-  tab.close()
-  address
-}
-
 // The address of a link to a farm named X, which may break any rule.
 pub fn forged(roofs: Str, lanes: [Str]) -> Text {
   "/#farm={codec.base64_url(design_json("X", roofs, lanes))}"
@@ -252,4 +241,30 @@ pub fn follow(address: Str) -> BrowserTab {
   tab = open_tab(address, browser: "friend")
   wait(1s)
   tab
+}
+
+// Shares the farm that's in the builder, and gives the address of its link.
+pub fn share_draft(tab: BrowserTab) -> Text {
+  expect verdict(tab)[0] == "Approved"
+  tab.click("Share")
+  shown_link(tab)
+}
+
+// The address of a link to Hóll.
+pub fn shared_holl() -> Text {
+  tab = open_tab("/")
+  build(tab)
+  make_holl(tab)
+  address = share_draft(tab)
+  tab.close()
+  address
+}
+
+// How many of the kept farms have gold.
+pub fn gold_medals(tab: BrowserTab) -> Int {
+  tab.click("Farms")
+  wait(1s)
+  count = tab.count(css(".kept .gold"))
+  tab.click("Close")
+  count
 }

@@ -1,21 +1,10 @@
 import random
 import test_tabs { BrowserTab, css, open_tab, wait }
-import ./viewer {
-  build, holl_map, holl_route, kept_farms, make_holl, planned_map, play_draft, question, rush, spot,
-  starter_map, starter_route, store_farms, two_builders, win,
-}
+import ./viewer { build, gold_medals, holl_map, holl_route, kept_farms, make_holl, planned_map, play_draft, question, rush, spot, starter_map, starter_route, store_farms, two_builders, win }
 
 with test_tabs
 
 fn place(tab: BrowserTab) -> List<Text> { tab.texts(css(".scoreboard h2")) }
-
-fn gold_medals(tab: BrowserTab) -> Int {
-  tab.click("Farms")
-  wait(1s)
-  count = tab.count(css(".kept .gold"))
-  tab.click("Close")
-  count
-}
 
 // Each kept farm's name and weather, as a new tab finds them.
 fn weathers() -> List<Text> {
