@@ -1,7 +1,9 @@
 import test_tabs { css, open_tab, wait }
 import ./rules/moves { Direction }
 import ./rules/season { Round }
-import ./viewer { Press, apply_key, at_farm, banner, drawn_map, ewe_place, heard, play, rush, score }
+import ./viewer {
+  Press, apply_key, at_farm, banner, drawn_map, ewe_place, heard, play, rush, score,
+}
 
 with test_tabs
 

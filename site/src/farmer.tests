@@ -2,7 +2,10 @@ import test_tabs { BrowserTab, becomes_true, css, open_tab, wait }
 import ./rules/design { Draft }
 import ./rules/link
 import ./rules/plan { Plan }
-import ./viewer { at_farm, banner, career_figures, drawn_map, ewe_place, ewe_x, heard, play, rush, score, visit_farm }
+import ./viewer {
+  at_farm, banner, career_figures, drawn_map, ewe_place, ewe_x, heard, play, rush, score,
+  visit_farm,
+}
 
 with test_tabs
 

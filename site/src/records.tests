@@ -1,4 +1,4 @@
-import test_tabs { css, open_tab, wait }
+import test_tabs { css, open_tab, role, wait }
 import ./viewer {
   brook_route, build, career_card, career_figures, heard, kept_farms, play, play_draft, rush, score,
   starter_route, visit_farm,
@@ -90,6 +90,10 @@ test "the game goes on when nothing can be saved" {
   play(tab, brook_route)
   tab.click("See the result")
   expect tab.is_visible("Gold for Sóley")
+  tab.press("escape")
+  expect tab.count(role(:alert)) == 1 and career_figures(tab, ["Career mouthfuls"]) == ["17"]
+  tab.click("Farms")
+  expect tab.texts(css(".brook .best")) == ["17 moves"]
 }
 
 test "she can still play when her saved mouthfuls have been edited to an absurd number" {

@@ -1,7 +1,9 @@
 import test_tabs { BoundingBox, BrowserTab, becomes_true, css, open_tab, wait }
 import ./rules/feats
 import ./rules/season { Round }
-import ./viewer { at_farm, banner, drawn_map, ewe_place, final_route, heard, play, score, visit_farm }
+import ./viewer {
+  at_farm, banner, drawn_map, ewe_place, final_route, heard, play, score, visit_farm,
+}
 
 with test_tabs
 

@@ -252,3 +252,21 @@ test "whatever failed to save, what another tab does meanwhile outlasts the next
 
   expect kept_farms(first) == expected + ["Annar Approved"]
 }
+
+test "a saved farm needs no keeping when another fails, but its builder offers Keep to try again" {
+  set_time_limit(120s)
+  tab = open_tab("/")
+  store_farms(tab, 1)
+  tab.set_storage_full(true)
+  build(tab)
+  tab.click("Keep")
+  wait(1s)
+  tab.click("Farms")
+  wait(1s)
+  tab.click("Play Old 1")
+  expect tab.has_text(css(".scoreboard"), "Old 1") and not tab.is_visible("Keep this farm")
+  build(tab, "Edit Old 1")
+  tab.set_storage_full(false)
+  tab.click("Keep")
+  expect tab.is_disabled("Kept") and kept_farms(open_tab("/")).size == 2
+}

@@ -1,6 +1,9 @@
 import random
 import test_tabs { BrowserTab, css, open_tab, wait }
-import ./viewer { build, gold_medals, holl_map, holl_route, kept_farms, make_holl, planned_map, play_draft, question, rush, spot, starter_map, starter_route, store_farms, two_builders, win }
+import ./viewer {
+  build, gold_medals, holl_map, holl_route, kept_farms, make_holl, planned_map, play_draft,
+  question, rush, spot, starter_map, starter_route, store_farms, two_builders, win,
+}
 
 with test_tabs
 
@@ -77,6 +80,15 @@ test "nothing asks about a score that's made in another tab, or a farm that's de
   wait(1s)
   second.click("Keep")
   expect question(second) == "" and kept_farms(second) == ["Bakki Approved"]
+}
+
+test "Leave doesn't ask about a version that was saved before another tab changed it" {
+  set_time_limit(120s)
+  (first, second) = two_builders()
+  for button in ["noon", "Keep"] { first.click(button) }
+  wait(1s)
+  second.click("Leave")
+  expect question(second) == "" and place(second) == ["Heat 1 Lækjarbakki: Over the brook"]
 }
 
 // Twenty farms are kept, and she has pressed Play on a 21st.
