@@ -1,41 +1,35 @@
 // Keeps built farms in the browser. Each is saved by itself, so damage to one costs no other.
-import json
 import page
 import storage
 import widgets/toasts
+import ./disk { Update }
 import ./rules/design { Design, Draft }
 import ./rules/holding { Holding }
 import ./rules/plan { Plan }
 
 pub const max_farms = 20
 
-// A change shows here at once. If it can't be saved, it's tried again along with the next one.
-live saved = storage.records<Holding>("farms")
-
-// These are the same records, but nothing is changed through them, so they're what a reload finds.
-live on_disk = storage.records<Holding>("farms")
-var last_on_disk = Map<Text, Holding>()
-
-// The versions that failed to save, and then lost their place to another tab's.
-pub var displaced: List<Draft> = []
+// The farms as this tab shows them, which isn't always as they're saved. A change shows here at
+// once. If it can't be saved it stays, and is tried again along with the next one.
+live shown = storage.records<Holding>(disk.collection)
 
 // The oldest is first.
-pub live ids = @saved.all.keys().sorted()
-pub live damaged_ids = @saved.unreadable
-pub live has_failed = @saved.has_failed
+pub live ids = @shown.all.keys().sorted()
+pub live damaged_ids = @shown.unreadable
+pub live has_failed = @shown.has_failed
 
-pub fn get(id: Str) -> Holding? { @saved.all.get(id) }
+pub fn get(id: Str) -> Holding? { @shown.all.get(id) }
 
 pub fn would_outlast_reload(id: Str) -> Bool {
-  get(id) is some(farm) and @on_disk.all.get(id)?.design == farm.design
+  get(id) is some(farm) and disk.farms.get(id)?.design == farm.design
 }
 
 // Returns the new farm's id. If there's no room for it, this returns none.
 pub fn add(farm: Holding) -> Text? {
-  await until not @saved.is_loading
-  if @saved.all.size >= max_farms { return none }
+  await until not @shown.is_loading
+  if @shown.all.size >= max_farms { return none }
   id = "{Clock.now().ms().zero_pad(15)}-{page.uuid()}"
-  @saved.set(id, farm)
+  @shown.set(id, farm)
   id
 }
 
@@ -47,59 +41,63 @@ pub fn say_there_is_no_room() {
 }
 
 pub fn save_again(id: Str) {
-  if get(id) is some(farm) { @saved.set(id, farm) }
+  if get(id) is some(farm) { @shown.set(id, farm) }
 }
 
-// Returns false if that farm is no longer kept.
-pub fn revise(id: Str, design: Design) -> Bool { @saved.change(id, it => it.revise(design)) }
+// Returns false if that farm is no longer kept, or if `unless` holds of its newest version.
+pub fn revise(id: Text, design: Design, unless: fn() -> Bool) -> Bool {
+  await catch_up(id)
+  not unless() and @shown.change(id, it => it.revise(design))
+}
 
 pub action note_finish(id: Text, played: Plan, moves: Size) {
   queue if running
 
   await catch_up(id)
-  @saved.change(id, it => it.count_finish(played, moves))
+  @shown.change(id, it => it.count_finish(played, moves))
 }
 
-pub fn remove(id: Str) { @saved.remove(id) }
+pub fn remove(id: Str) { @shown.remove(id) }
 
-// Tabs don't hear of each other's saves while local storage is full. So a farm is read afresh
-// before it's changed.
-pub fn catch_up(id: Text) {
-  :found(file) = await Storage.get_file("farms/{id}") else return
-  text = await Files.read_text(file) else return
-  newer = json.try_decode<Holding>(text) else return
-  if @last_on_disk.get(id) is some(seen) and newer != seen { redo_on(newer, id, seen.design) }
+// A farm is read afresh before it's changed, in case another tab has saved it unheard.
+fn catch_up(id: Text) {
+  if await disk.read_afresh(id) is some(update) { redo_on(update) }
 }
 
 // A change that failed to save would be written over whatever another tab has kept since. So it's
 // made again on that tab's version, as soon as that's heard of.
 task follow_other_tabs {
-  restart on @on_disk.all
+  restart on disk.farms
 
-  before = replace(edit @last_on_disk, @on_disk.all)
+  updates = disk.take_updates()
   if not @has_failed { return }
-  for id, seen in before {
-    if @on_disk.all.get(id) is some(newer) and newer != seen { redo_on(newer, id, seen.design) }
-  }
+  for update in updates { redo_on(update) }
 }
 
-// `seen` is the design that was on disk before `newer`. A deletion holds only for that design.
-fn redo_on(newer: Holding, id: Str, seen: Design) {
+// Makes this tab's change again on the newer version. A deletion holds only for the design it saw.
+fn redo_on(take update: Update) {
+  Update { id, seen, newer } = take update
   late = get(id) else {
-    if newer.design != seen { @saved.set(id, newer) }
+    if newer.design != seen { @shown.set(id, newer) }
     return
   }
 
   var farm = newer
   farm.take_late_change(late, seen)
-  @saved.set(id, farm)
+  @shown.set(id, farm)
   if late.design != seen and late.design != farm.design { offer_as_new(late) }
 }
+
+// The designs that failed to save, and then lost their place to another tab's. Answering the notice
+// removes none, since a builder that still holds one has to ask before it drops it.
+var displaced = Set<Draft>()
+
+pub fn was_displaced(draft: Draft) -> Bool { @displaced.has(draft) }
 
 action offer_as_new(farm: Holding) {
   overlap if running
 
-  @displaced.push(farm.design)
+  @displaced.add(farm.design)
   while await toasts.show_with_button(
     "Your changes to {farm.design.name} weren't saved, and another tab has since changed that farm. Yours can be kept as a new one.",
     "Keep mine",

@@ -17,7 +17,7 @@ type Keeping = kept(id: Text) | declined | no_room
 pub var is_open = false
 pub var draft: Draft = design.starter
 
-// The farm as this builder opened it or last kept it. The draft has changes to lose if it differs.
+// The farm as this builder opened it or last kept it.
 var unchanged: Draft = design.starter
 var history = undo.History<Draft>.new(max_steps: Size.largest())
 var last_gesture = Gesture.single
@@ -29,6 +29,9 @@ live on_shelf = if @id is some(id) { shelf.get(id) } else { none }
 // Once another tab has changed that farm, it's no longer this builder's to replace.
 live is_stale = @on_shelf is some(farm) and farm.design != @unchanged
 live original = if @is_stale { none } else { @on_shelf }
+
+// An unchanged draft can be lost too, if it failed to save and another version took its place.
+live has_work_to_lose = @draft != @unchanged or (@is_stale and shelf.was_displaced(@draft))
 
 pub live can_undo = @history.can_undo()
 pub live is_kept = @original is some(farm) and farm.design == @draft and not shelf.has_failed
@@ -47,7 +50,7 @@ pub fn open(first: Design, kept_as: Text?) {
 
 // Returns false if there are changes to lose, and the player would rather go on building.
 pub fn leave() -> Bool {
-  if @is_open and (@draft != @unchanged or @is_stale and shelf.displaced.has(@draft)) {
+  if @is_open and @has_work_to_lose {
     is_sure = await dialog.confirm(
       "Discard your changes?",
       detail: "They haven't been kept.",
@@ -67,7 +70,11 @@ pub fn keep(design: Design) {
 }
 
 fn shelve(design: Design) -> Keeping {
-  if @id is some(known) { await shelf.catch_up(known) }
+  if @id is some(known) and await shelf.revise(known, design, unless: () => @is_stale) {
+    @unchanged = design
+    return :kept(known)
+  }
+
   if @is_stale and @on_shelf is some(newer) {
     is_sure = await dialog.confirm(
       "Keep this version as a new farm?",
@@ -76,9 +83,6 @@ fn shelve(design: Design) -> Keeping {
       decline: "Go on building",
     )
     if not is_sure { return :declined }
-  } else if @id is some(known) and shelf.revise(known, design) {
-    @unchanged = design
-    return :kept(known)
   }
 
   added = await shelf.add(Holding(design)) else return :no_room
