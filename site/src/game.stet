@@ -33,7 +33,7 @@ pub live can_review = not @attempt.turns.is_empty() and not @attempt.is_won()
 // A farm that failed to save can be tried again.
 pub live can_keep_farm = match @venue {
   :season(_) => false
-  :kept(_, id) => shelf.has_failed and not shelf.would_outlast_reload(id)
+  :kept(_, id) => shelf.save_state(id).needs_retry
   :unkept(_, _) => true
 }
 
@@ -109,7 +109,7 @@ pub fn keep_farm() {
 action announce_once_saved(id: Text) {
   restart if running
 
-  await until shelf.would_outlast_reload(id)
+  await until shelf.save_state(id).outlasts_reload
   toasts.show("It's kept, below the season in Farms.")
 }
 

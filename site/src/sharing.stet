@@ -72,7 +72,7 @@ fn is_on_unsaved(farm: Approved) -> Bool {
   match game.venue {
     :season(_) => false
     :kept(current, id) =>
-      current.design.plan == farm.design.plan and not shelf.would_outlast_reload(id)
+      current.design.plan == farm.design.plan and not shelf.save_state(id).outlasts_reload
     :unkept(current, _) => current == farm
   }
 }

@@ -20,8 +20,26 @@ pub live has_failed = @shown.has_failed
 
 pub fn get(id: Str) -> Holding? { @shown.all.get(id) }
 
-pub fn would_outlast_reload(id: Str) -> Bool {
-  get(id) is some(farm) and disk.farms.get(id)?.design == farm.design
+// Whether a farm's design is really saved. A write takes a moment, and storage says only that some
+// change has failed and not which, so the answer depends on what it's wanted for:
+//
+// - `looks_kept` is for the builder's "Kept". That doesn't wait for the write, but gives way to
+//   Keep while anything has failed, since Keep tries it all again.
+// - `needs_retry` is for "Keep this farm", which comes back only if this very farm has failed.
+// - `outlasts_reload` is for promising that it's kept, or dropping its link, which need certainty.
+pub table SaveState  | looks_kept: Bool | needs_retry: Bool | outlasts_reload: Bool {
+  being_written      | true             | false             | false
+  saved              | true             | false             | true
+  saved_amid_failure | false            | false             | true
+  failed             | false            | true              | false
+}
+
+pub fn save_state(id: Str) -> SaveState {
+  if get(id) is some(farm) and disk.farms.get(id)?.design == farm.design {
+    if @has_failed { :saved_amid_failure } else { :saved }
+  } else {
+    if @has_failed { :failed } else { :being_written }
+  }
 }
 
 // Returns the new farm's id. If there's no room for it, this returns none.

@@ -34,7 +34,8 @@ live original = if @is_stale { none } else { @on_shelf }
 live has_work_to_lose = @draft != @unchanged or (@is_stale and shelf.was_displaced(@draft))
 
 pub live can_undo = @history.can_undo()
-pub live is_kept = @original is some(farm) and farm.design == @draft and not shelf.has_failed
+pub live is_kept =
+  @id is some(id) and @original?.design == @draft and shelf.save_state(id).looks_kept
 
 pub live costs_medal =
   @original is some(farm) and farm.best is not none and farm.design.plan != @draft.plan
