@@ -2,17 +2,14 @@
 //
 // A move counts as soon as it's made, and its film follows. So any film can be cut short by the
 // next key, and nothing is lost but the view.
-import widgets/toasts
 import ./picture/motion { FarmerPose }
 import ./records
 import ./rules/attempt { Attempt }
 import ./rules/feats
-import ./rules/holding { Holding }
 import ./rules/moves { Direction, Move }
 import ./rules/venue { Venue }
 import ./shelf
 import ./shots { Shot }
-import ./workshop
 
 // A review has the moves that it strikes out, the latest first.
 type Film = move(Move) | review(List<Move>) | highlights
@@ -29,13 +26,6 @@ pub live is_in_contention = not @attempt.is_won() and not @attempt.is_lost()
 
 // A clean roof is official, and isn't open to review.
 pub live can_review = not @attempt.turns.is_empty() and not @attempt.is_won()
-
-// A farm that failed to save can be tried again.
-pub live can_keep_farm = match @venue {
-  :season(_) => false
-  :kept(_, id) => shelf.save_state(id).needs_retry
-  :unkept(_, _) => true
-}
 
 // The move that the picture is in the middle of.
 pub live filmed: Move? = match @shot {
@@ -73,44 +63,12 @@ pub fn start(next: Venue) {
   cut_to(:waiting)
 }
 
+// Her attempt goes on, so `next` has to have the same squares and shape.
+pub fn carry_on_at(next: Venue) { @venue = next }
+
 // An attempt that she's making in the season isn't thrown away.
 pub fn return_to_season() {
   if @venue is not :season(_) { start(:season(records.lifetime.next_fixture())) }
-}
-
-// A kept farm is played only as it now stands, and any tab may change it.
-task follow_kept_farm {
-  run while @venue is :kept(before, id) and shelf.get(id)?.design != before.design
-
-  if shelf.get(id) is some(kept) and before.carried_to(kept.design) is some(renamed) {
-    @venue = :kept(renamed, id)
-    return
-  }
-
-  if not workshop.is_open {
-    toasts.show("{before.design.name} is no longer standing as it was.")
-  }
-
-  return_to_season()
-}
-
-pub fn keep_farm() {
-  if @venue is :kept(_, id) {
-    toasts.show("Trying again to save it…", duration: 2s)
-    shelf.save_again(id)
-    announce_once_saved(id)
-  } else if @venue is :unkept(guest, best) {
-    id = await shelf.add(Holding(guest.design, best)) else return shelf.say_there_is_no_room()
-    if @venue is :unkept(current, _) and current == guest { @venue = :kept(guest, id) }
-    announce_once_saved(id)
-  }
-}
-
-action announce_once_saved(id: Text) {
-  restart if running
-
-  await until shelf.save_state(id).outlasts_reload
-  toasts.show("It's kept, below the season in Farms.")
 }
 
 pub fn go(direction: Direction) {

@@ -1,4 +1,5 @@
 // The captions that television lays over the picture.
+import ./exhibition
 import ./game
 import ./rules/feats
 import ./script
@@ -12,8 +13,8 @@ pub view Scoreboard() {
         <b>{game.venue.stage()}</b> " {game.venue.place()}"
         if game.venue is :season(round) { ": {round.title}" }
       </h2>
-      if game.can_keep_farm {
-        <button class="plain" on.click={await game.keep_farm()}>"Keep this farm"</button>
+      if exhibition.can_keep_farm {
+        <button class="plain" on.click={await exhibition.keep_farm()}>"Keep this farm"</button>
       }
     </div>
     <dl>

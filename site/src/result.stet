@@ -1,6 +1,7 @@
 // The official result, which follows the highlights.
 import extra/data_table
 import widgets/dialog
+import ./exhibition
 import ./game
 import ./menu
 import ./picture/medal { Medal }
@@ -28,8 +29,8 @@ pub view ResultCard() {
     <footer>
       <button on.click={game.watch_highlights()}>"Watch again"</button>
       <button on.click={game.start(game.venue)}>"Graze again"</button>
-      if game.can_keep_farm {
-        <button on.click={await game.keep_farm()}>"Keep this farm"</button>
+      if exhibition.can_keep_farm {
+        <button on.click={await exhibition.keep_farm()}>"Keep this farm"</button>
       }
       if game.venue is :season(round) and round.next() is some(next) {
         <button class="primary" autofocus on.click={game.start(:season(next))}>"Next farm"</button>
