@@ -7,6 +7,7 @@ import ./records
 import ./rules/attempt { Attempt }
 import ./rules/feats
 import ./rules/moves { Direction, Move }
+import ./rules/standings
 import ./rules/venue { Venue }
 import ./shelf
 import ./shots { Shot }
@@ -73,8 +74,8 @@ pub fn return_to_season() {
 
 pub fn go(direction: Direction) {
   if @attempt.play(direction) is some(move) {
-    records.note_move(@venue, @farm, move, @attempt.turns.size)
-    if move.to.is_clean() { note_exhibition_score(@attempt.turns.size) }
+    records.note_move(@farm, move)
+    if move.to.is_clean() { note_win(@attempt.turns.size) }
     show(:move(move))
   } else if @filmed is none and @is_in_contention and not @attempt.is_stuck() {
     ahead = moves.neighbor(@attempt.position().square, direction)
@@ -84,15 +85,16 @@ pub fn go(direction: Direction) {
 
 pub fn call_farmer() {
   lift = @attempt.call_farmer() else return
-  records.note_move(@venue, @farm, lift, @attempt.turns.size)
+  records.note_move(@farm, lift)
   show(:move(lift))
 }
 
-fn note_exhibition_score(count: Size) {
+// Each kind of venue has its own place for her best score.
+fn note_win(count: Size) {
   match @venue {
-    :season(_) => return
+    :season(round) => records.note_finish(round, count)
     :kept(_, id) => shelf.note_finish(id, @attempt.plan, count)
-    :unkept(guest, best) => @venue = :unkept(guest, min(count, best else count))
+    :unkept(guest, best) => @venue = :unkept(guest, standings.better_score(count, best))
   }
 }
 

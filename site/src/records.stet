@@ -4,7 +4,7 @@ import widgets/toasts
 import ./rules/career { Career }
 import ./rules/farm { Farm }
 import ./rules/moves { Move }
-import ./rules/venue { Venue }
+import ./rules/season { Round }
 
 live saved = storage.slot("career", Career {})
 pub live lifetime = @saved.value
@@ -19,12 +19,8 @@ task report_damage {
   )
 }
 
-// `number` is how many moves she has made in this attempt, with this one.
-pub fn note_move(venue: Venue, farm: Farm, move: Move, number: Size) {
-  @saved.change(it => {
-    it.count_move(farm, move)
-    if move.to.is_clean() and venue is :season(round) { it.count_finish(round, number) }
-  })
-}
+pub fn note_move(farm: Farm, move: Move) { @saved.change(it => it.count_move(farm, move)) }
+
+pub fn note_finish(round: Round, count: Size) { @saved.change(it => it.count_finish(round, count)) }
 
 pub fn note_review() { @saved.change(it => it.reviews.increment_capped()) }

@@ -51,7 +51,7 @@ pub fn Career.count_finish(edit self, round: Round, moves: Size) {
     name == round.name or @best_scores.get(name) == old @best_scores.get(name)
   }
 
-  @best_scores[round.name] = min(moves, @best(round) else moves)
+  @best_scores[round.name] = standings.better_score(moves, @best(round))
 }
 
 pub fn Career.best(self, round: Round) -> Size? { @best_scores.get(round.name) }

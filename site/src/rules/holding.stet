@@ -2,6 +2,7 @@
 import json { Json }
 import ./design { Design }
 import ./plan { Plan }
+import ./standings
 
 pub type Holding { pub readonly design: Design, pub readonly best: Size? = none }
 pub Holding is Json
@@ -26,7 +27,7 @@ pub fn Holding.count_finish(edit self, played: Plan, moves: Size) {
     @best == old @best
   }
 
-  if played == @design.plan { @best = min(moves, @best else moves) }
+  if played == @design.plan { @best = standings.better_score(moves, @best) }
 }
 
 // Takes in a change that was made to the design `seen`, but couldn't be saved at the time.

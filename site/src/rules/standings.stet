@@ -18,6 +18,9 @@ pub table Prize | label: Str {
   rosette       | "A rosette"
 }
 
+// Her best score once she has finished in this many moves.
+pub fn better_score(moves: Size, best: Size?) -> Size { min(moves, best else moves) }
+
 // A tie goes to Sóley, on artistic merit.
 pub fn prize(moves: Int, perfect: Int) -> Prize {
   claim if moves == perfect { result == :gold }
