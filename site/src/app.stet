@@ -7,6 +7,7 @@ import ./builder { Builder }
 import ./controls { Controls }
 import ./game
 import ./menu { Menu }
+import ./panels
 import ./result { ResultCard }
 import ./screen { Screen }
 import ./sharing { ShareCard }
@@ -38,5 +39,5 @@ view Broadcast() {
     <Booth/>
     <Controls/>
   </div>
-  if game.shot == :result and not menu.is_open { <ResultCard/> }
+  if game.shot == :result and not panels.is_open { <ResultCard/> }
 }

@@ -3,7 +3,7 @@ import icons { Icon }
 import widgets/dialog
 import ./game
 import ./inspector { Stamp }
-import ./menu
+import ./panels
 import ./picture/gables { Gables }
 import ./picture/layout
 import ./picture/medal { Medal }
@@ -51,11 +51,13 @@ pub view Farms() {
 }
 
 fn build_from(first: Design, kept_as: Text? = none) {
-  if await menu.make_way() { workshop.open(first, kept_as) }
+  panels.close()
+  if await workshop.leave() { workshop.open(first, kept_as) }
 }
 
 fn choose(venue: Venue) {
-  if not await menu.make_way() { return }
+  panels.close()
+  if not await workshop.leave() { return }
 
   // Choosing the farm that she's in the middle of doesn't throw that attempt away.
   if venue != game.venue or game.attempt.is_won() { game.start(venue) }

@@ -4,27 +4,22 @@ import widgets/dialog
 import widgets/shortcuts
 import ./controls
 import ./farms { Farms }
+import ./panels
 import ./records
-import ./workshop
-
-type Panel = farms | career | rules
-
-var open: Panel? = none
-pub live is_open = @open is not none
 
 pub view Menu() {
   <nav>
-    <button class="ghost" aria-label="Farms" on.click={@open = :farms}>
+    <button class="ghost" aria-label="Farms" on.click={panels.open(:farms)}>
       <Icon name={icons.map}/><span>"Farms"</span>
     </button>
-    <button class="ghost" aria-label="Career" on.click={@open = :career}>
+    <button class="ghost" aria-label="Career" on.click={panels.open(:career)}>
       <Icon name={icons.trophy}/><span>"Career"</span>
     </button>
-    <button class="ghost" aria-label="Rules" on.click={@open = :rules}>
+    <button class="ghost" aria-label="Rules" on.click={panels.open(:rules)}>
       <Icon name={icons.book_open}/><span>"Rules"</span>
     </button>
   </nav>
-  match @open {
+  match panels.current {
     some(:farms) => <Card title="The season"><Farms/></Card>
     some(:career) => <Card title="Sóley's career"><Statistics/></Card>
     some(:rules) => <Card title="Laws of the game"><Laws/></Card>
@@ -32,19 +27,11 @@ pub view Menu() {
   }
 }
 
-pub fn open_season() { @open = :farms }
-
-// Closes any of these dialogs, and the builder unless the player would rather go on building.
-pub fn make_way() -> Bool {
-  @open = none
-  await workshop.leave()
-}
-
 view Card(title: Str, children: view()) {
-  <dialog.Dialog aria-label={title} on.close={@open = none}>
+  <dialog.Dialog aria-label={title} on.close={panels.close()}>
     <header>
       <h2>{title}</h2>
-      <button class="ghost icon" aria-label="Close" on.click={@open = none}>
+      <button class="ghost icon" aria-label="Close" on.click={panels.close()}>
         <Icon name={icons.x}/>
       </button>
     </header>

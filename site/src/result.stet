@@ -3,7 +3,7 @@ import extra/data_table
 import widgets/dialog
 import ./exhibition
 import ./game
-import ./menu
+import ./panels
 import ./picture/medal { Medal }
 import ./rules/feats
 import ./rules/standings
@@ -35,7 +35,7 @@ pub view ResultCard() {
       if game.venue is :season(round) and round.next() is some(next) {
         <button class="primary" autofocus on.click={game.start(:season(next))}>"Next farm"</button>
       } else {
-        <button class="primary" autofocus on.click={show_medals()}>
+        <button class="primary" autofocus on.click={go_to_farms()}>
           if game.venue is :season(_) { "Her medals" } else { "Farms" }
         </button>
       }
@@ -43,9 +43,9 @@ pub view ResultCard() {
   </dialog.Dialog>
 }
 
-fn show_medals() {
+fn go_to_farms() {
   game.close_result()
-  menu.open_season()
+  panels.open(:farms)
 }
 
 view Standings() {

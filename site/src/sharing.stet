@@ -6,10 +6,11 @@ import widgets/dialog
 import widgets/toasts
 import ./game
 import ./inspector
-import ./menu
+import ./panels
 import ./rules/link
 import ./rules/venue { Approved }
 import ./shelf
+import ./workshop
 
 // The farm goes after a #, which a browser sends to no server.
 const prefix = "farm="
@@ -56,7 +57,10 @@ task open_link {
 
   fragment = router.fragment()
   code = fragment.strip_prefix(prefix) else return
-  _ = await menu.make_way()
+  panels.close()
+
+  // If she goes on building, the link's farm is still started, and waits behind the builder.
+  _ = await workshop.leave()
   if await admit(code) is some(farm) {
     game.start(:unkept(farm, none))
     await until not is_on_unsaved(farm)
