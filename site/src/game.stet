@@ -2,7 +2,8 @@
 //
 // A move counts as soon as it's made, and its film follows. So any film can be cut short by the
 // next key, and nothing is lost but the view.
-import ./picture/motion { FarmerPose }
+import ./picture/footage { Snapshot }
+import ./picture/motion
 import ./records
 import ./rules/attempt { Attempt }
 import ./rules/feats
@@ -41,21 +42,20 @@ pub live analyzed: Move? = match (@shot, @attempt.last_move()) {
   else => none
 }
 
-// This trails the attempt's own position, so that a tuft stays until she gets to it.
-pub live shown_position = match @filmed {
-  some(move) => if motion.has_arrived(move, @progress) { move.to } else { move.from }
-  none => @attempt.position()
+live snapshot: Snapshot? = if @filmed is some(move) {
+  footage.snapshot(@farm, move, @progress)
+} else {
+  none
 }
 
-pub live pose = match (@filmed, @attempt.last_move()) {
-  (some(move), _) => motion.pose_at(@farm, move, @progress)
+// This trails the attempt's own position while a move is being shown.
+pub live shown_position = @snapshot?.position else @attempt.position()
+pub live farmer_pose = @snapshot?.farmer
+
+pub live pose = match (@snapshot, @attempt.last_move()) {
+  (some(shown), _) => shown.ewe
   (none, some(move)) => motion.pose_after(@farm, move)
   (none, none) => motion.resting(@farm, @farm.start, 1)
-}
-
-pub live farmer_pose: FarmerPose? = match @filmed {
-  some(move) if move.is_lift() => motion.farmer_at(@farm, move, @progress)
-  else => none
 }
 
 pub fn start(next: Venue) {
@@ -191,7 +191,7 @@ fn roll(move: Move, speed: F64) {
   var last_frame = await Window.next_frame()
   while @progress != end {
     now = await Window.next_frame()
-    @progress = (@progress + (now - last_frame) * speed / motion.duration_ms(move)).clamp(0.0, 1.0)
+    @progress = (@progress + (now - last_frame) * speed / footage.duration_ms(move)).clamp(0.0, 1.0)
     last_frame = now
   }
 }

@@ -1,5 +1,5 @@
 // The farmer, in his sweater. Whatever is drawn inside him goes under his arm.
-import ./motion { FarmerPose }
+import ./lifting { FarmerPose }
 
 pub view Farmer(pose: FarmerPose?, children: view()) {
   if pose is some(shown) {
