@@ -66,6 +66,7 @@ test "a review takes back the lift, and he can be called again" {
   press(tab, "f")
   press(tab, "z")
   expect is_stuck(tab) and ewe_place(tab) == place and score(tab)[1] == "2" and is_offered(tab)
+  expect banner(tab) == ["Chances gone", "Call the farmer", "Review back to the mistake"]
   press(tab, "f")
   expect is_on(tab, 7, 2) and score(tab)[1] == "3"
 

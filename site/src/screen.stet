@@ -81,7 +81,7 @@ fn reach_of_shot(farm: Farm, position: Position) -> (F64, F64) {
   var left = layout.row_width, right = layout.row_width
   for direction in Direction.all {
     move = moves.step(farm, position, direction) else continue
-    if not farm.is_blocked(move.to.square) { continue }
+    if not feats.is_crash(farm, move) { continue }
     offset = layout.center(farm, move.to.square).x - layout.center(farm, position.square).x
     (left, right) = (max(left, -offset), max(right, offset))
   }

@@ -193,14 +193,12 @@ fn highlight(farm: Farm, number: Int, move: Move) -> Exchange {
   ("Move {number}, in slow motion. A drop of {feats.drop_of(move)}. Watch the ears.", verdict)
 }
 
-// The video referee's decision on the moves that were taken back.
+// The video referee's decision on the moves that were taken back. A lift needs none, since
+// taking one back leaves her stuck, and the banner says that instead.
 pub fn ruling(struck: [Move]) -> Text {
   [move] = struck else return "{struck.size} moves struck out"
-  match move.travel {
-    :walk => if move.is_mouthful() { "No bite" } else { "No step" }
-    :skid | :slide(_) => "No slide"
-    :lift => "No lift"
-  }
+  if move.travel is :skid | :slide(_) { return "No slide" }
+  if move.is_mouthful() { "No bite" } else { "No step" }
 }
 
 table refusal(obstacle: Obstacle) -> Exchange {

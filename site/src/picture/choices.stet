@@ -1,5 +1,6 @@
 // Marks the squares that she can step onto, and shows where each step would leave her.
 import ../rules/farm { Farm }
+import ../rules/feats
 import ../rules/moves { Direction, Move, Position }
 import ./layout
 import ./motion
@@ -32,7 +33,7 @@ pub view Choices(farm: Farm, position: Position, is_faded: Bool, on.choose: Dire
 view Forecast(farm: Farm, move: Move) {
   live landing = layout.center(farm, move.to.square)
 
-  <g class="forecast {move.direction.name}" class.crash={farm.is_blocked(move.to.square)}>
+  <g class="forecast {move.direction.name}" class.crash={feats.is_crash(farm, move)}>
     <path d={layout.line_through(motion.track(farm, move))}/>
     <circle cx={@landing.x} cy={@landing.y} r="16"/>
   </g>
