@@ -7,8 +7,8 @@ import ./plot { Plot }
 import ./rules/design { Design }
 import ./rules/farm { Square }
 import ./rules/inspection { max_green }
+import ./rules/marks { Mark }
 import ./rules/moves { Direction }
-import ./rules/plan { Mark }
 import ./sharing
 import ./specification { Specification }
 import ./workshop

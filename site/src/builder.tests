@@ -109,6 +109,7 @@ test "the name, the weather and the shape can be changed, and each change undone
 test "a copy of the Final is 23 squares across, so no roof can be raised" {
   tab = open_tab("/")
   build(tab, "Copy Stóra-Burst")
+  expect tab.is_visible("23 squares across, of 23 at most")
   for roof in 1..=4 { expect tab.is_disabled("Raise roof {roof}") }
   expect tab.is_disabled("Add a roof") and tab.is_disabled("Add a lane")
   tab.click(spot(23, 3))

@@ -6,8 +6,8 @@ import ./picture/roofs { PlannedRoofs }
 import ./picture/sheep { Ewe }
 import ./picture/motion
 import ./rules/farm { Square }
+import ./rules/marks { Mark }
 import ./rules/moves { Direction }
-import ./rules/plan { Mark }
 import ./workshop { Gesture }
 
 pub var brush = Mark.grass

@@ -110,7 +110,7 @@ fn call(play: Play, move: Move, cue: Int) -> Exchange {
       ("{drop} rows down, {speed} through the valley, and over the ridge.", pick(big_verdicts, cue))
     :clears_chimney =>
       ("Over the chimney. Oh, that is magnificent.", "Lightly smoked, and still in the contest.")
-    :clears_rival => ("Clean over the ram, and he never stirred.", "He'll read about it tomorrow.")
+    :clears_ram => ("Clean over the ram, and he never stirred.", "He'll read about it tomorrow.")
     :buttercup => ("The buttercup. She has the buttercup.", pick(buttercup_verdicts, cue))
     :carried => ("The farmer. Under one arm, and back where she stood.", pick(farmer_verdicts, cue))
   }
@@ -132,7 +132,7 @@ fn lament(defeat: Defeat, cue: Int, weight: Str) -> Exchange {
     :lifted_in_vain =>
       ("The farmer lifts her out, but her chances are gone.", "Lovely sweater, all the same.")
     :stuck(:chimney) => ("She's in the chimney. Her chances are gone.", "So is the family's lunch.")
-    :stuck(:rival) => (
+    :stuck(:ram) => (
       "She has landed on a former champion. Her chances are gone.",
       "He's still asleep. What a professional.",
     )
@@ -144,7 +144,7 @@ fn lament(defeat: Defeat, cue: Int, weight: Str) -> Exchange {
 
 table plea(obstacle: Obstacle) -> Exchange {
   :chimney => ("She's in the chimney. It isn't over, if someone calls the farmer.", "He'll have noticed. The kitchen's full of smoke.")
-  :rival   => ("She has landed on a former champion. The farmer could still save this.", "If he can tell which wool is which.")
+  :ram     => ("She has landed on a former champion. The farmer could still save this.", "If he can tell which wool is which.")
   :stream  => ("She's in the stream. It isn't over, if someone calls the farmer.", "Quickly, before she shrinks.")
   :hay     => ("Right off the farm and into the hay. The farmer could still save this.", "He's looking for his other boot.")
 }
@@ -205,7 +205,7 @@ table refusal(obstacle: Obstacle) -> Exchange {
   :hay     => ("She looks over the edge.", "There's nothing for her down there but grass.")
   :stream  => ("She won't put a hoof in that stream.", "She'd skim it, if she slid down a bare slope.")
   :chimney => ("She considers the chimney. It's warm.", "Round it or over it. Never through.")
-  :rival   => ("She nudges the ram. Nothing.", "He won three titles like that.")
+  :ram     => ("She nudges the ram. Nothing.", "He won three titles like that.")
 }
 
 fn pick(lines: [Str], cue: Int) -> Text { lines[cue % lines.size] }

@@ -1,5 +1,6 @@
 // The builder's fields: the farm's name, its weather and its shape.
 import icons { Icon }
+import ./rules/design { max_width }
 import ./rules/edits { Edit }
 import ./rules/season { Weather }
 import ./workshop
@@ -50,7 +51,7 @@ view Shape() {
 
   <div class="shape" role="group" aria-label="Shape" tabindex="-1">
     <p class="heading">
-      "Shape " <small>"{@plan.map[0].size} squares across, of 23 at most"</small>
+      "Shape " <small>"{@plan.map[0].size} squares across, of {max_width} at most"</small>
     </p>
     <div class="measure">
       <span>"Lanes"</span>

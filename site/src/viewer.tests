@@ -2,8 +2,8 @@
 import codec
 import test_tabs { BrowserTab, css, open_tab, wait }
 import ./rules/attempt { Attempt }
+import ./rules/marks { Mark }
 import ./rules/moves { Direction }
-import ./rules/plan { Mark }
 
 // The keys that the game takes.
 pub type Press = left | right | up | down | f | z | b | h | r
@@ -112,7 +112,7 @@ pub fn planned_map(tab: BrowserTab) -> List<Text> {
     while tab.count(spot(line.size + 1, map.size + 1)) == 1 {
       name = tab.name_of(spot(line.size + 1, map.size + 1))
       mark = Mark.all.first_where(it => name.ends_with(it.label)) else panic("a square has no mark")
-      line.push_char(Char(mark.symbol))
+      line.add(mark.text())
     }
 
     map.push(line)

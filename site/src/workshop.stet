@@ -34,6 +34,7 @@ live original = if @is_stale { none } else { @on_shelf }
 live has_work_to_lose = @draft != @unchanged or (@is_stale and shelf.was_displaced(@draft))
 
 pub live can_undo = @history.can_undo()
+
 pub live is_kept =
   @id is some(id) and @original?.design == @draft and shelf.save_state(id).looks_kept
 

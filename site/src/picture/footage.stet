@@ -1,5 +1,5 @@
-// The film of any move, whether she makes it or the farmer does. It's a function of how far the move
-// has got, from 0 to 1, so it can be run forward, backward or slowly.
+// The film of any move, whether she makes it or the farmer does. It's a function of how far the
+// move has got, from 0 to 1, so it can be run forward, backward or slowly.
 import ../rules/farm { Farm }
 import ../rules/moves { Move, Position }
 import ./lifting { FarmerPose }

@@ -84,7 +84,7 @@ fn final_facing(farm: Farm, move: Move) -> Int {
 fn perch(farm: Farm, square: Square) -> F64 {
   match farm.obstacle(square) {
     some(:chimney) => 38.0
-    some(:rival) => 34.0
+    some(:ram) => 34.0
     else => 0.0
   }
 }

@@ -1,7 +1,8 @@
 // The squares of the roofs, and what stands on them.
 import ../rules/farm { Farm, Square }
+import ../rules/marks { Mark }
 import ../rules/moves { Position }
-import ../rules/plan { Mark, Plan }
+import ../rules/plan { Plan }
 import ./layout
 import ./sheep { Ewe, SleepingRam }
 
@@ -98,7 +99,7 @@ view Obstacles(farm: Farm) {
       place = "translate({layout.center(farm, Square { row, lane }).svg()})"
       match farm.obstacle(Square { row, lane }) {
         some(:chimney) => <g transform={place}><Chimney/></g>
-        some(:rival) => <g transform="{place} rotate({farm.row(row).downhill * 20})">
+        some(:ram) => <g transform="{place} rotate({farm.row(row).downhill * 20})">
           <SleepingRam/>
         </g>
         else => continue

@@ -1,8 +1,11 @@
 // A farm that a player has built, and the limits that it keeps to.
 import json { Json }
 import unicode
-import ./plan { Mark, Plan, bare_lane }
+import ./marks { Mark }
+import ./plan { Plan, bare_lane }
 import ./season { Round, Weather }
+
+pub const max_width = 23
 
 pub data Draft { name: Text, weather: Weather, plan: Plan }
 pub Draft is Json
@@ -15,7 +18,7 @@ pub table Limit | rule: Str {
   lanes         | "A farm has 1 to 3 lanes."
   roofs         | "A farm has 2 to 4 roofs."
   height        | "A roof is 2 to 5 high."
-  width         | "A farm is at most 23 squares across."
+  width         | "A farm is at most {max_width} squares across."
   lane_length   | "Each lane crosses all the roofs, and goes no farther."
   ground        | "A path or a stream goes in a valley, and everything else goes on a roof."
   just_one      | "A farm has only one start and one buttercup."
@@ -49,7 +52,7 @@ pub fn limit_broken_by(plan: Plan) -> Limit? {
   if plan.roofs.size is not 2..=4 { return :roofs }
   if plan.roofs.any(ridge => ridge is not 2..=5) { return :height }
   bare = bare_lane(plan.roofs)
-  if bare.size > 23 { return :width }
+  if bare.size > max_width { return :width }
   for line in plan.map {
     if line.size != bare.size { return :lane_length }
     for row, symbol in line.bytes {

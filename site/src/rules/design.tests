@@ -27,6 +27,8 @@ test "a farm has 1 to 3 lanes and 2 to 4 roofs, each 2 to 5 high, in at most 23 
   expect limit_of([5, 5, 3], 1) == :width
 }
 
+expect Limit.width.rule == "A farm is at most 23 squares across."
+
 test "a map that the builder couldn't have made is outside the limits" {
   maps: List<(Text, Limit)> = [
     ("Sww_w*", :lane_length), ("Sww_w*ww", :lane_length), ("Swwww*w", :ground),

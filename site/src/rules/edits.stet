@@ -1,7 +1,8 @@
 // The changes that the builder can make to a plan.
 import ./design { limit_broken_by }
 import ./farm { Square }
-import ./plan { Mark, Plan, bare_lane }
+import ./marks { Mark }
+import ./plan { Plan, bare_lane }
 
 pub type Edit =
   | paint(Square, Mark)
@@ -12,13 +13,16 @@ pub type Edit =
   | add_lane
   | remove_lane
 
+const earth = Mark.earth.text()
+
 // Returns none if the change would take the farm outside the limits.
 pub fn apply(plan: Plan, change: Edit) -> Plan? {
   changed = match change {
     :paint(square, mark) => painted(plan, square, mark)
     :raise(roof) => raised(plan, roof)
     :lower(roof) => lowered(plan, roof)
-    :add_roof => Plan(plan.roofs + [2], plan.map.map(line => line + "_..."))
+    :add_roof =>
+      Plan(plan.roofs + [2], plan.map.map(line => line + Mark.path.text() + bare_lane([2])))
     :remove_roof(roof) => without_roof(plan, roof)
     :add_lane => Plan(plan.roofs, [bare_lane(plan.roofs)] + plan.map)
     :remove_lane => Plan(plan.roofs, plan.map[1..])
@@ -28,8 +32,8 @@ pub fn apply(plan: Plan, change: Edit) -> Plan? {
 }
 
 fn painted(take plan: Plan, square: Square, mark: Mark) -> Plan {
-  symbol = "{Char(mark.symbol)}"
-  if mark is :start | :buttercup { plan.map = plan.map.map(line => line.replace(symbol, ".")) }
+  symbol = mark.text()
+  if mark is :start | :buttercup { plan.map = plan.map.map(line => line.replace(symbol, earth)) }
   edit line = plan.map[square.lane]
   line = "{line[..square.row]}{symbol}{line[square.row + 1..]}"
   plan
@@ -38,7 +42,8 @@ fn painted(take plan: Plan, square: Square, mark: Mark) -> Plan {
 // A roof grows and shrinks just below its ridge, so that its other squares keep their drops.
 fn raised(take plan: Plan, roof: Int) -> Plan {
   ridge = ridge_row(plan, roof)
-  plan.map = plan.map.map(line => "{line[..ridge]}.{line[ridge..ridge + 1]}.{line[ridge + 1..]}")
+  plan.map =
+    plan.map.map(line => "{line[..ridge]}{earth}{line[ridge..ridge + 1]}{earth}{line[ridge + 1..]}")
   plan.roofs[roof] += 1
   plan
 }

@@ -2,6 +2,7 @@
 //
 // Rows run along the eaves, and are counted from the left across every roof and valley, so a whole
 // row is at one height. Lanes cross the roofs, and are counted from the back.
+import ./marks { Mark }
 
 // A farm's tufts are numbered, so that the ones that are left fit in the bits of a u32.
 pub type Tuft = Int where 0 <= it < 32
@@ -13,7 +14,7 @@ pub type Height = Int where 0 <= it <= 9
 pub type Heading = Int where -1 <= it <= 1
 
 pub data Square { row: Int, lane: Int }
-pub type Obstacle = chimney | stream | rival | hay
+pub type Obstacle = chimney | stream | ram | hay
 pub type Ground = turf(Tuft) | earth | obstacle(Obstacle)
 
 // Ridges and valleys are level, so they have no way downhill.
@@ -34,11 +35,9 @@ pub type Farm {
   // Each green square has a number of its own, and no number is spare.
   claim 0 <= @tuft_count <= 32 and is_numbered(@lanes, @tuft_count)
 
-// Builds a farm from a map with a line for each lane. The maps are written in the source, so a
-// mistake in one is a panic.
-//
-//     w grass    * the buttercup    . bare earth    S her start, on bare earth
-//     _ a path   ~ a stream         C a chimney     R a sleeping rival
+// Builds a farm from a map with a line of marks for each lane. A mistake in the map is a panic. The
+// build tries the season's maps, and a player's gets here only if it's within the limits and
+// finished.
 pub fn Farm.new(roofs: [Height], map: [Str]) -> Farm {
   claim result.roofs == roofs and result.lanes.size == map.size
   claim every lane, line in map { is_read_from(result.lanes[lane], line) }
@@ -48,7 +47,9 @@ pub fn Farm.new(roofs: [Height], map: [Str]) -> Farm {
       and result.is_blocked(square) == (mark_at(map, square) is none | some('~' | 'C' | 'R'))
   }
 
-  Farm { ..Farm.unoccupied(roofs, map), start: find(map, 'S'), buttercup: find(map, '*') }
+  start = find_mark(map, :start) else panic("a map needs a start")
+  buttercup = find_mark(map, :buttercup) else panic("a map needs a buttercup")
+  Farm { ..Farm.unoccupied(roofs, map), start, buttercup }
 }
 
 // This is for drawing a map that may have no start or buttercup yet. It leaves them in the hay.
@@ -94,22 +95,25 @@ fn read_lane(line: Str, edit tuft_count: Int) -> List<Ground> {
   claim old tuft_count <= tuft_count <= 32 and has_numbers(result, old tuft_count, tuft_count)
 
   var lane = List<Ground>()
-  for mark in line.bytes { lane.push(read_ground(mark, edit tuft_count)) }
+  for symbol in line.bytes {
+    mark = Mark.of(symbol) else panic("the map has an unknown mark")
+    lane.push(read_ground(mark, edit tuft_count))
+  }
+
   lane
 }
 
-fn read_ground(mark: u8, edit tuft_count: Int) -> Ground {
+fn read_ground(mark: Mark, edit tuft_count: Int) -> Ground {
   match mark {
-    'w' | '*' => {
+    :grass | :buttercup => {
       tuft = Tuft.of(tuft_count) else panic("a farm has room for 32 tufts")
       tuft_count += 1
       :turf(tuft)
     }
-    '.' | '_' | 'S' => :earth
-    '~' => :obstacle(:stream)
-    'C' => :obstacle(:chimney)
-    'R' => :obstacle(:rival)
-    else => panic("the map has an unknown mark")
+    :earth | :path | :start => :earth
+    :stream => :obstacle(:stream)
+    :chimney => :obstacle(:chimney)
+    :ram => :obstacle(:ram)
   }
 }
 
@@ -124,12 +128,12 @@ fn check_valleys(lane: [Ground], rows: [Row]) {
   }
 }
 
-fn find(map: [Str], mark: u8) -> Square {
+pub fn find_mark(map: [Str], mark: Mark) -> Square? {
   for lane, line in map {
-    if line.bytes.find(mark) is some(row) { return Square { row, lane } }
+    if line.bytes.find(mark.symbol) is some(row) { return Square { row, lane } }
   }
 
-  panic("a map needs a start and a buttercup")
+  none
 }
 
 // Every square of the map, lane after lane.
@@ -210,7 +214,7 @@ spec fn is_read_from(lane: [Ground], line: Str) -> Bool {
       :earth => line[row] is '.' | '_' | 'S'
       :obstacle(:stream) => line[row] == '~'
       :obstacle(:chimney) => line[row] == 'C'
-      :obstacle(:rival) => line[row] == 'R'
+      :obstacle(:ram) => line[row] == 'R'
       :obstacle(:hay) => false
     }
   }

@@ -17,7 +17,7 @@ test "a map gives each square its ground, and each tuft its own number" {
   expect sample.ground(Square { row: 6, lane: 1 }) == :turf(4)
   expect sample.obstacle(Square { row: 3, lane: 0 }) == :chimney
   expect sample.obstacle(Square { row: 5, lane: 0 }) == :stream
-  expect sample.obstacle(Square { row: 8, lane: 0 }) == :rival
+  expect sample.obstacle(Square { row: 8, lane: 0 }) == :ram
   expect sample.obstacle(Square { row: 5, lane: 1 }) is none
 }
 

@@ -79,7 +79,7 @@ test "a long drop carries her its full distance over a low ridge, even off the f
   expect outcome([5, 2], "....S...._w*w", :right) == (:slide(4), 13, 0)
 }
 
-test "she won't step into a chimney, a rival, a stream or the hay" {
+test "she won't step into a chimney, a ram, a stream or the hay" {
   expect first_move([2, 2], "SC._.*.", :right) is none
   expect first_move([2, 2], "SR._.*.", :right) is none
   expect first_move([2, 2], "..S~.*.", :right) is none

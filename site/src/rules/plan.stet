@@ -1,24 +1,12 @@
 // A farm as plain data, from which the farm itself is built.
 import json { Json }
-import ./farm { Farm, Height, Square }
-
-pub table Mark | symbol: u8 | label: Str {
-  grass        | 'w'        | "Grass"
-  earth        | '.'        | "Earth"
-  chimney      | 'C'        | "Chimney"
-  ram          | 'R'        | "Ram"
-  path         | '_'        | "Path"
-  stream       | '~'        | "Stream"
-  start        | 'S'        | "Start"
-  buttercup    | '*'        | "Buttercup"
-}
-
-pub fn Mark.of(symbol: u8) -> Mark? { Mark.all.first_where(mark => mark.symbol == symbol) }
-
-pub fn Mark.is_for_valleys(self) -> Bool { self is :path | :stream }
+import ./farm { Farm, Height, Square, find_mark }
+import ./marks { Mark }
 
 // Earth on every roof, and a path in every valley.
-pub fn bare_lane(roofs: [Int]) -> Text { roofs.map(ridge => ".".repeat(2 * ridge - 1)).join("_") }
+pub fn bare_lane(roofs: [Int]) -> Text {
+  roofs.map(ridge => Mark.earth.text().repeat(2 * ridge - 1)).join(Mark.path.text())
+}
 
 // The heights of the roofs from left to right, and a line of marks for each lane from back to
 // front.
@@ -32,7 +20,7 @@ pub fn Plan.farm(self) -> Farm { Farm(@ridges(), @map) }
 
 // The farm without its grass, which even an unfinished plan has.
 pub fn Plan.buildings(self) -> Farm {
-  mown = @map.map(line => line.replace("w", "."))
+  mown = @map.map(line => line.replace(Mark.grass.text(), Mark.earth.text()))
   Farm.unoccupied(@ridges(), mown)
 }
 
@@ -43,13 +31,7 @@ pub fn Plan.mark_at(self, square: Square) -> Mark? {
   Mark.of(try line.bytes.get(square.row))
 }
 
-pub fn Plan.find(self, mark: Mark) -> Square? {
-  for lane, line in @map {
-    if line.bytes.find(mark.symbol) is some(row) { return Square { row, lane } }
-  }
-
-  none
-}
+pub fn Plan.find(self, mark: Mark) -> Square? { find_mark(@map, mark) }
 
 pub fn Plan.green_count(self) -> Int { @count(:grass) + @count(:buttercup) }
 

@@ -49,7 +49,7 @@ fn Model.slide(edit self, way: Int) {
   var momentum = 0
   while @farm.row(@at.row).height > 0 {
     next = Square { ..@at, row: @at.row + way }
-    if @grass.has(@at) or @farm.obstacle(next) is some(:chimney | :rival | :hay) { return }
+    if @grass.has(@at) or @farm.obstacle(next) is some(:chimney | :ram | :hay) { return }
     @at = next
     momentum += 1
   }

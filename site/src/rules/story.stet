@@ -20,7 +20,7 @@ pub type Play =
   | big_slide
   | overshoot
   | clears_chimney
-  | clears_rival
+  | clears_ram
   | buttercup
   | carried
 
@@ -70,7 +70,7 @@ fn defeat(attempt: Attempt) -> Defeat {
 pub fn describe(farm: Farm, move: Move) -> Play {
   if feats.clears(farm, move, :chimney) { return :clears_chimney }
   if feats.takes_buttercup(farm, move) { return :buttercup }
-  if feats.clears(farm, move, :rival) { return :clears_rival }
+  if feats.clears(farm, move, :ram) { return :clears_ram }
   if feats.overshoots(farm, move) { return :overshoot }
   match move.travel {
     :slide(_) => if feats.is_big_slide(move) { :big_slide } else { :small_slide }

@@ -26,7 +26,7 @@ test "the story of a loss" {
 
 test "obstacles are named when she clears them, and when she doesn't" {
   expect topics([4, 3], "....S..~.C*w.", [:left, :right]).last() == :play(:clears_chimney)
-  expect topics([4, 3], "...S...~.R.*.", [:right]).last() == :play(:clears_rival)
+  expect topics([4, 3], "...S...~.R.*.", [:right]).last() == :play(:clears_ram)
   expect topics([4, 3], "....S..~.C*..", [:right]).last() == :needs_farmer(:chimney)
 }
 
