@@ -144,15 +144,15 @@ view Kept(id: Text, farm: Holding) {
 }
 
 view Thumbnail(plan: Plan) {
-  live farm = plan.buildings()
-  live frame = layout.wide_shot(@farm)
+  live terrain = plan.buildings()
+  live frame = layout.wide_shot(@terrain)
 
   <svg
     class="thumbnail"
     viewBox="{@frame.x} {@frame.y} {@frame.width} {@frame.height}"
     aria-hidden="true"
   >
-    <PlannedRoofs plan={plan} farm={@farm}/>
-    <Gables farm={@farm}/>
+    <PlannedRoofs plan={plan} terrain={@terrain}/>
+    <Gables terrain={@terrain}/>
   </svg>
 }

@@ -43,7 +43,7 @@ pub live analyzed: Move? = match (@shot, @attempt.last_move()) {
 }
 
 live snapshot: Snapshot? = if @filmed is some(move) {
-  footage.snapshot(@farm, move, @progress)
+  footage.snapshot(@farm.terrain, move, @progress)
 } else {
   none
 }
@@ -54,8 +54,8 @@ pub live farmer_pose = @snapshot?.farmer
 
 pub live pose = match (@snapshot, @attempt.last_move()) {
   (some(shown), _) => shown.ewe
-  (none, some(move)) => motion.pose_after(@farm, move)
-  (none, none) => motion.resting(@farm, @farm.start, 1)
+  (none, some(move)) => motion.pose_after(@farm.terrain, move)
+  (none, none) => motion.resting(@farm.terrain, @farm.start, 1)
 }
 
 pub fn start(next: Venue) {

@@ -5,7 +5,7 @@ import ./rules/feats
 import ./script
 
 pub view Scoreboard() {
-  live eaten = game.farm.tuft_count - game.shown_position.tufts_left()
+  live eaten = game.farm.terrain.tuft_count - game.shown_position.tufts_left()
 
   <div class="scoreboard">
     <div class="billing">
@@ -18,11 +18,11 @@ pub view Scoreboard() {
       }
     </div>
     <dl>
-      <div><dt>"Mouthfuls"</dt><dd>"{@eaten}/{game.farm.tuft_count}"</dd></div>
+      <div><dt>"Mouthfuls"</dt><dd>"{@eaten}/{game.farm.terrain.tuft_count}"</dd></div>
       <div><dt>"Moves"</dt><dd>"{game.attempt.turns.size}"</dd></div>
       <div><dt>"Perfect"</dt><dd>"{game.venue.perfect_score()}"</dd></div>
     </dl>
-    <div class="meter" style.width="{100 * @eaten / game.farm.tuft_count}%"></div>
+    <div class="meter" style.width="{100 * @eaten / game.farm.terrain.tuft_count}%"></div>
   </div>
 }
 

@@ -20,15 +20,15 @@ var strokes = 0
 var is_dragging = false
 
 live plan = workshop.draft.plan
-live farm = @plan.buildings()
+live terrain = @plan.buildings()
 
 // The keys' square, which stays on the farm as that shrinks.
 live cursor = nearest(@aim)
 
 fn nearest(square: Square) -> Square {
   Square {
-    row: square.row.clamp(0, @farm.rows.size - 1),
-    lane: square.lane.clamp(0, @farm.lanes.size - 1),
+    row: square.row.clamp(0, @terrain.rows.size - 1),
+    lane: square.lane.clamp(0, @terrain.lanes.size - 1),
   }
 }
 
@@ -58,7 +58,7 @@ task end_stroke {
 }
 
 pub view Plot(rings: [Square], children: view()) {
-  live frame = layout.close_shot(@farm)
+  live frame = layout.close_shot(@terrain)
 
   // Otherwise the first Space would press the button that opened Farms.
   task take_focus { aim_at(Square { row: 0, lane: 0 }) }
@@ -76,17 +76,17 @@ pub view Plot(rings: [Square], children: view()) {
       >
         <g class="drawing" aria-hidden="true">
           <Patterns/>
-          <Hay farm={@farm} row={-1}/>
-          <PlannedRoofs plan={@plan} farm={@farm}/>
-          <Gables farm={@farm}/>
-          <Hay farm={@farm} row={@farm.rows.size}/>
+          <Hay terrain={@terrain} row={-1}/>
+          <PlannedRoofs plan={@plan} terrain={@terrain}/>
+          <Gables terrain={@terrain}/>
+          <Hay terrain={@terrain} row={@terrain.rows.size}/>
           if @plan.find(:start) is some(start) { <Starter start={start}/> }
           for square in rings key (square.lane, square.row) {
-            center = layout.center(@farm, square)
+            center = layout.center(@terrain, square)
             <circle class="ring" cx={center.x} cy={center.y} r="20"/>
           }
         </g>
-        for square in @farm.squares() key (square.lane, square.row) {
+        for square in @terrain.squares() key (square.lane, square.row) {
           <Spot square={square} is_ringed={rings.has(square)}/>
         }
       </svg>
@@ -96,7 +96,7 @@ pub view Plot(rings: [Square], children: view()) {
 }
 
 view Starter(start: Square) {
-  live pose = motion.resting(@farm, start, 1)
+  live pose = motion.resting(@terrain, start, 1)
 
   <g transform="translate({@pose.at.svg()}) rotate({@pose.tilt.to_fixed(1)}) translate(0 15)">
     <Ewe stance={:standing}/>
@@ -111,7 +111,7 @@ view Spot(square: Square, is_ringed: Bool) {
   <path
     id="spot-{square.lane}-{square.row}"
     class="spot"
-    d={layout.outline(@farm, square)}
+    d={layout.outline(@terrain, square)}
     role="button"
     aria-label="Square {square.row + 1} of lane {square.lane + 1}{@remark}: {@holds}"
     tabindex={if square == @cursor { 0 } else { -1 }}

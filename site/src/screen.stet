@@ -35,7 +35,7 @@ pub view Screen() {
 }
 
 view Scene() {
-  live frame = layout.wide_shot(game.farm)
+  live frame = layout.wide_shot(game.farm.terrain)
   live square = game.attempt.position().square
   live reach = reach_of_shot(game.farm, game.attempt.position())
 
@@ -54,14 +54,14 @@ view Scene() {
     aria-label="Sóley is on square {@square.row + 1} of lane {@square.lane + 1}"
   >
     <Patterns/>
-    <Hay farm={game.farm} row={-1}/>
+    <Hay terrain={game.farm.terrain} row={-1}/>
     <Roofs farm={game.farm} position={game.shown_position}/>
-    <Gables farm={game.farm}/>
-    <Hay farm={game.farm} row={game.farm.rows.size}/>
+    <Gables terrain={game.farm.terrain}/>
+    <Hay terrain={game.farm.terrain} row={game.farm.terrain.rows.size}/>
     <Crowd frame={@frame} is_cheering={game.shown_position.is_clean()}/>
     if game.analyzed is some(move) { <Scribbles farm={game.farm} move={move}/> }
     if game.shot is :advising(:step(direction)) {
-      <Ring center={layout.center(game.farm, moves.neighbor(@square, direction))}/>
+      <Ring center={layout.center(game.farm.terrain, moves.neighbor(@square, direction))}/>
     }
     if not game.attempt.is_won() {
       <Choices
@@ -82,7 +82,8 @@ fn reach_of_shot(farm: Farm, position: Position) -> (F64, F64) {
   for direction in Direction.all {
     move = moves.step(farm, position, direction) else continue
     if not feats.is_crash(farm, move) { continue }
-    offset = layout.center(farm, move.to.square).x - layout.center(farm, position.square).x
+    offset =
+      layout.center(farm.terrain, move.to.square).x - layout.center(farm.terrain, position.square).x
     (left, right) = (max(left, -offset), max(right, offset))
   }
 

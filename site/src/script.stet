@@ -56,7 +56,7 @@ pub fn exchange(venue: Venue, attempt: Attempt, shot: Shot) -> Exchange {
 
 fn commentary(venue: Venue, attempt: Attempt) -> Exchange {
   // Each farm starts at a different place in the lists, so that the jokes last.
-  number = if venue is :season(round) { Int(round) } else { attempt.farm.tuft_count }
+  number = if venue is :season(round) { Int(round) } else { attempt.farm.terrain.tuft_count }
   cue = attempt.turns.size + 13 * number
   weight = attempt.last_move().map(weigh) else ""
   match story.topic(attempt) {

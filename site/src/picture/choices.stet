@@ -17,8 +17,8 @@ pub view Choices(farm: Farm, position: Position, is_faded: Bool, on.choose: Dire
         role="presentation"
         on.click={on.choose(move.direction)}
       >
-        <path class="target" d={layout.outline(farm, move.entry)}/>
-        <g transform="translate({layout.center(farm, move.entry).svg()}) rotate({angle(move.direction)})">
+        <path class="target" d={layout.outline(farm.terrain, move.entry)}/>
+        <g transform="translate({layout.center(farm.terrain, move.entry).svg()}) rotate({angle(move.direction)})">
           <circle class="disc" r="11"/>
           <path class="chevron" d="M -2 -5 l 5 5 l -5 5"/>
         </g>
@@ -31,10 +31,10 @@ pub view Choices(farm: Farm, position: Position, is_faded: Bool, on.choose: Dire
 }
 
 view Forecast(farm: Farm, move: Move) {
-  live landing = layout.center(farm, move.to.square)
+  live landing = layout.center(farm.terrain, move.to.square)
 
   <g class="forecast {move.direction.name}" class.crash={feats.is_crash(farm, move)}>
-    <path d={layout.line_through(motion.track(farm, move))}/>
+    <path d={layout.line_through(motion.track(farm.terrain, move))}/>
     <circle cx={@landing.x} cy={@landing.y} r="16"/>
   </g>
 }

@@ -1,5 +1,5 @@
 // What holds the roofs up: a turf wall, a timber gable for each roof, and hay at both ends.
-import ../rules/farm { Farm, Square }
+import ../rules/farm { Square, Terrain }
 import ./layout { eaves_height, ground_y, lane_depth, lane_lean, row_rise, row_width }
 
 const eaves_y = -eaves_height * row_rise
@@ -17,30 +17,30 @@ pub view Patterns() {
   </defs>
 }
 
-pub view Gables(farm: Farm) {
-  live ridges = List.filled_by(farm.rows.size, row => row).filter(row => is_ridge(farm, row))
+pub view Gables(terrain: Terrain) {
+  live ridges = List.filled_by(terrain.rows.size, row => row).filter(row => is_ridge(terrain, row))
 
-  <path class="wall" fill="url(#herringbone)" d={wall(farm)}/>
+  <path class="wall" fill="url(#herringbone)" d={wall(terrain)}/>
   for i, row in @ridges key i {
     <g class="paint-{i % 3}" transform="translate({F64(row) * row_width} 0)">
-      <Gable ridge={farm.row(row).height}/>
+      <Gable ridge={terrain.row(row).height}/>
     </g>
   }
-  for row in 0..farm.rows.size {
-    if farm.obstacle(Square { row, lane: farm.lanes.size - 1 }) == :stream {
+  for row in 0..terrain.rows.size {
+    if terrain.obstacle(Square { row, lane: terrain.lanes.size - 1 }) == :stream {
       <g transform="translate({F64(row) * row_width} 0)"><Waterfall/></g>
     }
   }
 }
 
-fn is_ridge(farm: Farm, row: Int) -> Bool {
-  farm.row(row).height > 0 and farm.row(row).downhill == 0
+fn is_ridge(terrain: Terrain, row: Int) -> Bool {
+  terrain.row(row).height > 0 and terrain.row(row).downhill == 0
 }
 
-fn wall(farm: Farm) -> Text {
+fn wall(terrain: Terrain) -> Text {
   var path = "M {-row_width / 2.0} {ground_y} V {eaves_y}"
-  for row in 0..farm.rows.size {
-    path.add(" {layout.edge(farm, row, layout.front_edge(farm), 0.5)}")
+  for row in 0..terrain.rows.size {
+    path.add(" {layout.edge(terrain, row, layout.front_edge(terrain), 0.5)}")
   }
 
   "{path} V {ground_y} Z"
@@ -91,9 +91,9 @@ view Waterfall() {
 }
 
 // A stack of bales that fills the given row, up to the eaves.
-pub view Hay(farm: Farm, row: Int) {
+pub view Hay(terrain: Terrain, row: Int) {
   live left = (F64(row) - 0.5) * row_width
-  live depth = F64(farm.lanes.size)
+  live depth = F64(terrain.lanes.size)
   live bale = (ground_y - eaves_y) / 3.0
 
   <g class="hay">
@@ -101,11 +101,11 @@ pub view Hay(farm: Farm, row: Int) {
       class="far-side"
       d="M {@left + row_width} {ground_y} V {eaves_y} l {@depth * lane_lean} {-@depth * lane_depth} v {3.0 * @bale} Z"
     />
-    for lane in 0..farm.lanes.size {
-      <path class="top" d={layout.outline(farm, Square { row, lane })}/>
+    for lane in 0..terrain.lanes.size {
+      <path class="top" d={layout.outline(terrain, Square { row, lane })}/>
       <path
         class="twine"
-        d="M {layout.center(farm, Square { row, lane }).svg()} m -25 -11 h 56 m -62 22 h 56"
+        d="M {layout.center(terrain, Square { row, lane }).svg()} m -25 -11 h 56 m -62 22 h 56"
       />
     }
     for level in 0..3 {

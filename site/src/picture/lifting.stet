@@ -1,5 +1,5 @@
 // Where the farmer and the ewe are at each moment of a lift.
-import ../rules/farm { Farm }
+import ../rules/farm { Terrain }
 import ../rules/moves { Move }
 import ./layout { Point }
 import ./motion { Pose, between }
@@ -34,29 +34,30 @@ fn part_of(elapsed: F64, duration: F64) -> F64 { (elapsed / duration).clamp(0.0,
 pub data FarmerPose { at: Point, facing: Int, is_walking: Bool, opacity: F64 }
 
 // He stops just short of what she's stuck in, and fades in and out a row away from her.
-pub fn farmer_at(farm: Farm, lift: Move, progress: F64) -> FarmerPose {
+pub fn farmer_at(terrain: Terrain, lift: Move, progress: F64) -> FarmerPose {
   stages = stages_of(lift, progress)
   way = lift.direction.rows
   offset = 1.0 - stages.coming + 0.6 * (1.0 - stages.carrying) - stages.going
   row = between(lift.from.square.row, lift.to.square.row, stages.carrying) + F64(way) * offset
   lane = between(lift.from.square.lane, lift.to.square.lane, stages.carrying)
   FarmerPose {
-    at: layout.on_surface(farm, row, lane),
+    at: layout.on_surface(terrain, row, lane),
     facing: if stages.raising > 0.5 and stages.going == 0.0 { way } else { -way },
     is_walking: stages.coming < 1.0 or 0.0 < stages.carrying < 1.0 or stages.going > 0.0,
     opacity: min(2.0 * min(stages.coming, 1.0 - stages.going), 1.0),
   }
 }
 
-pub fn ewe_at(farm: Farm, lift: Move, progress: F64) -> Pose {
+pub fn ewe_at(terrain: Terrain, lift: Move, progress: F64) -> Pose {
   stages = stages_of(lift, progress)
   way = lift.direction.rows
-  (stuck, freed) = (motion.resting(farm, lift.from.square, -way), motion.pose_after(farm, lift))
+  (stuck, freed) =
+    (motion.resting(terrain, lift.from.square, -way), motion.pose_after(terrain, lift))
   if stages.raising == 0.0 { return stuck }
   if stages.lowering == 1.0 { return freed }
 
   // He turns her right side up as he takes her.
-  under_arm = farmer_at(farm, lift, progress).at.moved(0.0, -18.0)
+  under_arm = farmer_at(terrain, lift, progress).at.moved(0.0, -18.0)
   Pose {
     at: stuck.at.toward(under_arm, stages.raising).toward(freed.at, stages.lowering),
     tilt: 180.0 * F64(way) * (stages.raising - 1.0) + freed.tilt * stages.lowering,

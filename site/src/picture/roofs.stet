@@ -1,5 +1,5 @@
 // The squares of the roofs, and what stands on them.
-import ../rules/farm { Farm, Square }
+import ../rules/farm { Farm, Square, Terrain }
 import ../rules/marks { Mark }
 import ../rules/moves { Position }
 import ../rules/plan { Plan }
@@ -8,47 +8,51 @@ import ./sheep { Ewe, SleepingRam }
 
 type Surface = grass | mud | dry | path | water
 
-fn surface_of(farm: Farm, square: Square, is_green: Bool) -> Surface {
-  row = farm.row(square.row)
+fn surface_of(terrain: Terrain, square: Square, is_green: Bool) -> Surface {
+  row = terrain.row(square.row)
   if is_green { return :grass }
-  if farm.obstacle(square) == :stream { return :water }
+  if terrain.obstacle(square) == :stream { return :water }
   if row.height == 0 { :path } else if row.downhill == 0 { :dry } else { :mud }
 }
 
 pub view Roofs(farm: Farm, position: Position) {
-  live green = farm.squares().filter(square => position.has_grass(farm, square))
+  live green = farm.terrain.squares().filter(square => position.has_grass(farm, square))
 
-  <Turf farm={farm} green={@green} buttercup={farm.buttercup}/>
+  <Turf terrain={farm.terrain} green={@green} buttercup={farm.buttercup}/>
 }
 
-// `farm` has the plan's buildings.
-pub view PlannedRoofs(plan: Plan, farm: Farm) {
-  live green = farm.squares().filter(square => plan.mark_at(square) is some(:grass | :buttercup))
+// `terrain` has the plan's buildings.
+pub view PlannedRoofs(plan: Plan, terrain: Terrain) {
+  live green = terrain.squares().filter(square => plan.mark_at(square) is some(:grass | :buttercup))
 
-  <Turf farm={farm} green={@green} buttercup={plan.find(:buttercup)}/>
+  <Turf terrain={terrain} green={@green} buttercup={plan.find(:buttercup)}/>
 }
 
-view Turf(farm: Farm, green: [Square], buttercup: Square?) {
+view Turf(terrain: Terrain, green: [Square], buttercup: Square?) {
   <g class="squares">
-    for lane in 0..farm.lanes.size {
-      for row in 0..farm.rows.size {
+    for lane in 0..terrain.lanes.size {
+      for row in 0..terrain.rows.size {
         square = Square { row, lane }
-        <Patch farm={farm} square={square} surface={surface_of(farm, square, green.has(square))}/>
+        <Patch
+          terrain={terrain}
+          square={square}
+          surface={surface_of(terrain, square, green.has(square))}
+        />
       }
     }
   </g>
-  <Obstacles farm={farm}/>
+  <Obstacles terrain={terrain}/>
   if buttercup is some(square) and green.has(square) {
-    <g transform="translate({layout.center(farm, square).svg()})"><Buttercup/></g>
+    <g transform="translate({layout.center(terrain, square).svg()})"><Buttercup/></g>
   }
 }
 
-view Patch(farm: Farm, square: Square, surface: Surface) {
-  live downhill = farm.row(square.row).downhill
+view Patch(terrain: Terrain, square: Square, surface: Surface) {
+  live downhill = terrain.row(square.row).downhill
 
   <g class="square {surface.name}" class.shaded={@downhill > 0} class.level={@downhill == 0}>
-    <path class="ground" d={layout.outline(farm, square)}/>
-    <g transform="translate({layout.center(farm, square).svg()}) skewY({@downhill * 39})">
+    <path class="ground" d={layout.outline(terrain, square)}/>
+    <g transform="translate({layout.center(terrain, square).svg()}) skewY({@downhill * 39})">
       <Texture surface={surface}/>
     </g>
   </g>
@@ -93,13 +97,13 @@ pub view Swatch(mark: Mark) {
   </svg>
 }
 
-view Obstacles(farm: Farm) {
-  for lane in 0..farm.lanes.size {
-    for row in 0..farm.rows.size {
-      place = "translate({layout.center(farm, Square { row, lane }).svg()})"
-      match farm.obstacle(Square { row, lane }) {
+view Obstacles(terrain: Terrain) {
+  for lane in 0..terrain.lanes.size {
+    for row in 0..terrain.rows.size {
+      place = "translate({layout.center(terrain, Square { row, lane }).svg()})"
+      match terrain.obstacle(Square { row, lane }) {
         some(:chimney) => <g transform={place}><Chimney/></g>
-        some(:ram) => <g transform="{place} rotate({farm.row(row).downhill * 20})">
+        some(:ram) => <g transform="{place} rotate({terrain.row(row).downhill * 20})">
           <SleepingRam/>
         </g>
         else => continue

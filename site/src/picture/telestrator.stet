@@ -7,7 +7,7 @@ import ./layout { Point, line_through }
 import ./motion
 
 pub view Scribbles(farm: Farm, move: Move) {
-  live track = motion.track(farm, move)
+  live track = motion.track(farm.terrain, move)
   live landing = @track[@track.size - 1].moved(0.0, -6.0)
 
   // The arrow stops short, so that its head is outside the loop.

@@ -20,14 +20,13 @@ pub type Ground = turf(Tuft) | earth | obstacle(Obstacle)
 // Ridges and valleys are level, so they have no way downhill.
 pub data Row { height: Height = 0, downhill: Heading = 0 }
 
-pub type Farm {
+// The roofs and what's on each square. Even a map with no start or buttercup has this much.
+pub type Terrain {
   // The height of each roof's ridge, from left to right.
   pub readonly roofs: List<Height>,
   pub readonly rows: List<Row>,
   pub readonly lanes: List<List<Ground>>,
   pub readonly tuft_count: Int,
-  pub readonly start: Square,
-  pub readonly buttercup: Square,
 }
   // The rows have the shape of these roofs, and each lane crosses them all.
   claim is_roofline(@rows) and has_ridges(@rows, @roofs)
@@ -35,12 +34,18 @@ pub type Farm {
   // Each green square has a number of its own, and no number is spare.
   claim 0 <= @tuft_count <= 32 and is_numbered(@lanes, @tuft_count)
 
+pub type Farm {
+  pub readonly terrain: Terrain,
+  pub readonly start: Square,
+  pub readonly buttercup: Square,
+}
+
 // Builds a farm from a map with a line of marks for each lane. A mistake in the map is a panic. The
 // build tries the season's maps, and a player's gets here only if it's within the limits and
 // finished.
 pub fn Farm.new(roofs: [Height], map: [Str]) -> Farm {
-  claim result.roofs == roofs and result.lanes.size == map.size
-  claim every lane, line in map { is_read_from(result.lanes[lane], line) }
+  claim result.terrain.roofs == roofs and result.terrain.lanes.size == map.size
+  claim every lane, line in map { is_read_from(result.terrain.lanes[lane], line) }
   claim mark_at(map, result.start) == 'S' and mark_at(map, result.buttercup) == '*'
   claim every square: Square {
     (result.ground(square) is :turf(_)) == (mark_at(map, square) is some('w' | '*'))
@@ -49,11 +54,10 @@ pub fn Farm.new(roofs: [Height], map: [Str]) -> Farm {
 
   start = find_mark(map, :start) else panic("a map needs a start")
   buttercup = find_mark(map, :buttercup) else panic("a map needs a buttercup")
-  Farm { ..Farm.unoccupied(roofs, map), start, buttercup }
+  Farm { terrain: Terrain(roofs, map), start, buttercup }
 }
 
-// This is for drawing a map that may have no start or buttercup yet. It leaves them in the hay.
-pub fn Farm.unoccupied(roofs: [Height], map: [Str]) -> Farm {
+pub fn Terrain.new(roofs: [Height], map: [Str]) -> Terrain {
   claim result.roofs == roofs and result.lanes.size == map.size
   claim every lane, line in map { is_read_from(result.lanes[lane], line) }
 
@@ -71,8 +75,7 @@ pub fn Farm.unoccupied(roofs: [Height], map: [Str]) -> Farm {
     lanes.push(lane)
   }
 
-  hay = Square { row: -1, lane: 0 }
-  Farm { roofs, rows, lanes, tuft_count, start: hay, buttercup: hay }
+  Terrain { roofs, rows, lanes, tuft_count }
 }
 
 fn rows_of(roofs: [Height]) -> List<Row> {
@@ -137,7 +140,7 @@ pub fn find_mark(map: [Str], mark: Mark) -> Square? {
 }
 
 // Every square of the map, lane after lane.
-pub fn Farm.squares(self) -> List<Square> {
+pub fn Terrain.squares(self) -> List<Square> {
   claim every square: Square {
     result.has(square) == (0 <= square.lane < @lanes.size and 0 <= square.row < @rows.size)
   }
@@ -151,19 +154,25 @@ pub fn Farm.squares(self) -> List<Square> {
 }
 
 // The yard beyond the last roof is level with the valleys.
-pub fn Farm.row(self, row: Int) -> Row { @rows.get(row) else Row {} }
+pub fn Terrain.row(self, row: Int) -> Row { @rows.get(row) else Row {} }
 
 // Everything beyond the map is hay, so the edges need no rules of their own.
-pub fn Farm.ground(self, square: Square) -> Ground {
+pub fn Terrain.ground(self, square: Square) -> Ground {
   lane = @lanes.get(square.lane) else return :obstacle(:hay)
   lane.get(square.row) else :obstacle(:hay)
 }
 
-pub fn Farm.obstacle(self, square: Square) -> Obstacle? {
+pub fn Terrain.obstacle(self, square: Square) -> Obstacle? {
   if @ground(square) is :obstacle(obstacle) { obstacle } else { none }
 }
 
-pub fn Farm.is_blocked(self, square: Square) -> Bool { @ground(square) is :obstacle(_) }
+pub fn Terrain.is_blocked(self, square: Square) -> Bool { @ground(square) is :obstacle(_) }
+
+// A farm answers for its terrain.
+pub fn Farm.row(self, row: Int) -> Row { @terrain.row(row) }
+pub fn Farm.ground(self, square: Square) -> Ground { @terrain.ground(square) }
+pub fn Farm.obstacle(self, square: Square) -> Obstacle? { @terrain.obstacle(square) }
+pub fn Farm.is_blocked(self, square: Square) -> Bool { @terrain.is_blocked(square) }
 
 // The square that's a number of rows to the right, in the same lane.
 pub fn Square.shifted(self, rows: Int) -> Square { Square { row: @row + rows, lane: @lane } }
@@ -258,10 +267,10 @@ spec fn is_numbered(lanes: [List<Ground>], count: Int) -> Bool {
 // Going downhill from a slope, each row is one lower than the last. So after as many rows as its
 // height, and no sooner, the ground is level and at the very bottom.
 pub proof fn slope_leads_down(farm: Farm, top: Int, fallen: Height) {
-  require 0 <= top < farm.rows.size
+  require 0 <= top < farm.terrain.rows.size
   require farm.row(top).downhill != 0 and fallen <= farm.row(top).height
 
-  spec slope = farm.rows[top]
+  spec slope = farm.terrain.rows[top]
   spec reached = farm.row(top + slope.downhill * fallen)
   claim slope.height > 0 and reached.height == slope.height - fallen
   claim reached.downhill == if fallen == slope.height { 0 } else { slope.downhill }
@@ -271,7 +280,7 @@ pub proof fn slope_leads_down(farm: Farm, top: Int, fallen: Height) {
 
 // No row is higher than its distance from a valley.
 pub proof fn roofs_rise_gradually(farm: Farm, valley: Int, way: Heading, climbed: Height) {
-  require 0 <= valley < farm.rows.size and farm.row(valley).height == 0
+  require 0 <= valley < farm.terrain.rows.size and farm.row(valley).height == 0
 
   claim farm.row(valley + way * climbed).height <= climbed
 
@@ -280,12 +289,12 @@ pub proof fn roofs_rise_gradually(farm: Farm, valley: Int, way: Heading, climbed
 
 // Every tuft's number belongs to some square.
 pub proof fn tuft_is_somewhere(farm: Farm, tuft: Tuft) {
-  require tuft < farm.tuft_count
+  require tuft < farm.terrain.tuft_count
 
   claim any square: Square { farm.ground(square) == :turf(tuft) }
 
-  if farm.lanes.find_where(lane => lane.has(:turf(tuft))) is some(lane)
-      and farm.lanes[lane].find(:turf(tuft)) is some(row) {
+  if farm.terrain.lanes.find_where(lane => lane.has(:turf(tuft))) is some(lane)
+      and farm.terrain.lanes[lane].find(:turf(tuft)) is some(row) {
     prove farm.ground(Square { row, lane }) == :turf(tuft)
   }
 }

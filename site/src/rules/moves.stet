@@ -24,7 +24,7 @@ pub fn opening_position(farm: Farm) -> Position {
     result.has_grass(farm, square) == (farm.ground(square) is :turf(_))
   }
 
-  Position { square: farm.start, tufts: u32((1 << farm.tuft_count) - 1) }
+  Position { square: farm.start, tufts: u32((1 << farm.terrain.tuft_count) - 1) }
 }
 
 pub fn Position.is_clean(self) -> Bool { @tufts == 0 }
@@ -114,7 +114,7 @@ fn graze(farm: Farm, position: Position, square: Square) -> Position {
 // No bit is set but those of this farm's tufts.
 pub spec fn Position.fits(self, farm: Farm) -> Bool {
   every tuft in 0..32 {
-    if (@tufts >> tuft) & 1 == 1 { tuft < farm.tuft_count }
+    if (@tufts >> tuft) & 1 == 1 { tuft < farm.terrain.tuft_count }
   }
 }
 
@@ -185,7 +185,7 @@ pub proof fn falls_are_real(farm: Farm, from: Position, direction: Direction, mo
   claim if move.travel is :slide(drop) {
     middle = Square { ..move.entry, row: (move.entry.row + move.to.square.row) / 2 }
     drop > 0
-      and farm.rows.get(middle.row) == Row { height: 0, downhill: 0 }
+      and farm.terrain.rows.get(middle.row) == Row { height: 0, downhill: 0 }
       and farm.ground(middle) is :earth | :obstacle(:stream)
   }
 

@@ -1,6 +1,6 @@
 // A farm as plain data, from which the farm itself is built.
 import json { Json }
-import ./farm { Farm, Height, Square, find_mark }
+import ./farm { Farm, Height, Square, Terrain, find_mark }
 import ./marks { Mark }
 
 // Earth on every roof, and a path in every valley.
@@ -18,10 +18,10 @@ pub fn Plan.new(roofs: [Int], map: [Text]) -> Plan { Plan { roofs, map } }
 // Panics if the plan is unfinished.
 pub fn Plan.farm(self) -> Farm { Farm(@ridges(), @map) }
 
-// The farm without its grass, which even an unfinished plan has.
-pub fn Plan.buildings(self) -> Farm {
+// The terrain without its grass, of which an unfinished plan may have too much.
+pub fn Plan.buildings(self) -> Terrain {
   mown = @map.map(line => line.replace(Mark.grass.text(), Mark.earth.text()))
-  Farm.unoccupied(@ridges(), mown)
+  Terrain(@ridges(), mown)
 }
 
 fn Plan.ridges(self) -> List<Height> { @roofs.map(ridge => Height(ridge)) }

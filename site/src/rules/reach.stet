@@ -42,7 +42,7 @@ pub fn never_eaten(farm: Farm, limit: u32) -> List<Square>? {
   }
 
   reached = try positions(farm, limit)
-  farm.squares().filter(square => reached.all(position => position.has_grass(farm, square)))
+  farm.terrain.squares().filter(square => reached.all(position => position.has_grass(farm, square)))
 }
 
 // Unlike the search for a route, this goes on after it has found a win.

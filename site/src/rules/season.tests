@@ -19,7 +19,7 @@ type Model {
 
 fn Model.new(farm: Farm) -> Model {
   var grass = List<Square>()
-  for lane, grounds in farm.lanes {
+  for lane, grounds in farm.terrain.lanes {
     for row, ground in grounds {
       if ground is :turf(_) { grass.push(Square { row, lane }) }
     }
@@ -182,7 +182,7 @@ test "her place and her chances are the model ewe's, who may call the farmer at 
 
 test "valleys have only paths and streams, and streams are only in valleys" {
   course = Round.all[each(0..Round.all.size)].farm()
-  for grounds in course.lanes {
+  for grounds in course.terrain.lanes {
     for row, ground in grounds {
       is_valley = course.row(row).height == 0
       expect ground == :earth or is_valley == (ground == :obstacle(:stream))
