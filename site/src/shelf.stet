@@ -62,7 +62,8 @@ pub fn save_again(id: Str) {
   if get(id) is some(farm) { @shown.set(id, farm) }
 }
 
-// Returns false if that farm is no longer kept, or if `unless` holds of its newest version.
+// Returns false if that farm is no longer kept, or if `unless` holds of its newest version. That's
+// asked only after the wait, since this tab may have changed the farm meanwhile too.
 pub fn revise(id: Text, design: Design, unless: fn() -> Bool) -> Bool {
   await catch_up(id)
   not unless() and @shown.change(id, it => it.revise(design))
@@ -77,7 +78,7 @@ pub action note_finish(id: Text, played: Plan, moves: Size) {
 
 pub fn remove(id: Str) { @shown.remove(id) }
 
-// A farm is read afresh before it's changed, in case another tab has saved it unheard.
+// A farm is read afresh before it's revised or scored, in case another tab has saved it unheard.
 fn catch_up(id: Text) {
   if await disk.read_afresh(id) is some(update) { redo_on(update) }
 }

@@ -41,8 +41,7 @@ pub type Farm {
 }
 
 // Builds a farm from a map with a line of marks for each lane. A mistake in the map is a panic. The
-// build tries the season's maps, and a player's gets here only if it's within the limits and
-// finished.
+// build tries the season's, and a player's gets here only once it's finished and within the limits.
 pub fn Farm.new(roofs: [Height], map: [Str]) -> Farm {
   claim result.terrain.roofs == roofs and result.terrain.lanes.size == map.size
   claim every lane, line in map { is_read_from(result.terrain.lanes[lane], line) }
